@@ -1,0 +1,209 @@
+// The delays, and the links that controllers have accepted between them.
+import json { Json }
+import ./delay { Delay }
+
+pub type Id = Text
+pub type KeptMinutes = Int where 0 <= it <= 1440
+
+pub data Entry {
+  key id: Id,
+  delay: Delay,
+  // The earlier delays that a controller has accepted as its causes. A suggestion isn't stored.
+  causes: Set<Id> = Set(),
+  // The earlier delays that shouldn't be suggested again.
+  dismissed: Set<Id> = Set(),
+  // How many of its minutes it would have lost even without those causes.
+  kept: KeptMinutes = 0,
+}
+
+pub Entry is Json
+
+// The minutes that aren't passed back to any cause.
+pub fn Entry.own_minutes(self) -> Int {
+  claim 0 <= result <= @delay.minutes
+  claim if @causes.is_empty() { result == @delay.minutes }
+
+  if @causes.is_empty() { @delay.minutes } else { min(@kept, @delay.minutes) }
+}
+
+pub type Refusal = missing | not_earlier | before_cause(Delay) | after_effect(Delay)
+
+pub type Log { pub readonly entries: Map<Id, Entry> = Map() }
+  claim every id, entry in @entries { entry.id == id }
+  // A cause is in the log, and begins before its effect.
+  claim every _, entry in @entries {
+    every cause in entry.causes { begins_before(@entries, cause, entry.delay.start) }
+  }
+
+fn begins_before(entries: Map<Id, Entry>, id: Id, start: Int) -> Bool {
+  entries.get(id) is some(entry) and entry.delay.start < start
+}
+
+// Following links from any delay never leads back to it. Each id in the path is a cause of the
+// next.
+pub proof fn links_never_loop(log: Log, path: [Id]) {
+  require path.size >= 2 and log.entries.has(path[0])
+  require every i in 1..path.size { log.has_link(path[i - 1], path[i]) }
+  claim path[0] != path[path.size - 1]
+
+  prove every i in 1..path.size {
+    log.entries[path[0]].delay.start < log.entries[path[i]].delay.start
+  }
+}
+
+pub fn Log.new() -> Log { Log {} }
+
+// Makes a log of saved entries. Two tabs that save at once, or a hand that edits a file, can leave
+// a link whose cause is gone or no longer earlier. Such a link is left out.
+pub fn Log.of(saved: [Entry]) -> Log {
+  claim every entry in saved { result.entries.has(entry.id) }
+
+  Log { entries: without_broken_links(Map.of(saved, entry => (entry.id, entry))) }
+}
+
+fn without_broken_links(given: Map<Id, Entry>) -> Map<Id, Entry> {
+  claim every id, _ in result { given.has(id) }
+  claim every id, entry in given {
+    result.get(id) is some(mended) and is_mended(mended, entry, given)
+  }
+
+  var entries = Map<Id, Entry>()
+  for id, entry in given {
+    invariant every done, _ in entries { given.has(done) }
+    invariant every done, was in given {
+      _rest.has(done) or (entries.get(done) is some(mended) and is_mended(mended, was, given))
+    }
+
+    causes = entry.causes.filter(cause => begins_before(given, cause, entry.delay.start))
+    entries[id] = Entry { ..entry, causes }
+  }
+
+  entries
+}
+
+// Whether `mended` is `entry` with just those causes that exist and begin earlier.
+spec fn is_mended(mended: Entry, entry: Entry, entries: Map<Id, Entry>) -> Bool {
+  mended.id == entry.id
+    and mended.delay == entry.delay
+    and mended.kept == entry.kept
+    and every cause: Id {
+      mended.causes.has(cause)
+        == (entry.causes.has(cause) and begins_before(entries, cause, entry.delay.start))
+    }
+}
+
+pub fn Log.has_link(self, cause: Id, effect: Id) -> Bool {
+  @entries.get(effect) is some(entry) and entry.causes.has(cause)
+}
+
+// The entries in the order that they began.
+pub fn Log.timeline(self) -> List<Entry> {
+  claim is_permutation(result, @entries.values())
+  claim every i in 1..result.size { result[i - 1].delay.start <= result[i].delay.start }
+
+  in_order(@entries.values())
+}
+
+pub fn Log.causes_of(self, entry: Entry) -> List<Entry> {
+  in_order(entry.causes.map(cause => @entries[cause]))
+}
+
+pub fn Log.effects_of(self, id: Id) -> List<Entry> {
+  in_order(@entries.values().filter(other => other.causes.has(id)))
+}
+
+// The id settles a tie, so that the order doesn't depend on how the entries were loaded.
+pub fn in_order(entries: [Entry]) -> List<Entry> {
+  entries.sorted_by(entry => (entry.delay.start, entry.id))
+}
+
+// Adds a delay, or corrects the one that has this id. A correction is refused if it would move the
+// delay past one that it's linked to.
+pub fn Log.record(edit self, id: Id, delay: Delay) {
+  claim if fails { identical(self, old self) } else { @entries.get(id)?.delay == delay }
+  claim if not (old @entries).has(id) { succeeds }
+  claim every a: Id {
+    every b: Id { @has_link(a, b) == (old self).has_link(a, b) }
+  }
+
+  entry = copy @entries.get(id) else {
+    @entries[id] = Entry { id, delay }
+    return
+  }
+
+  for cause in entry.causes {
+    earlier = @entries[cause].delay
+    if earlier.start >= delay.start { fail Refusal.before_cause(earlier) }
+  }
+
+  for _, later in @entries {
+    if later.causes.has(id) and later.delay.start <= delay.start {
+      fail Refusal.after_effect(later.delay)
+    }
+  }
+
+  @entries[id].delay = delay
+}
+
+// Removes a delay, and the links to and from it.
+pub fn Log.remove(edit self, id: Id) {
+  claim not @entries.has(id)
+  claim every other, entry in old @entries {
+    other == id or @entries.get(other)?.delay == entry.delay
+  }
+
+  claim every a: Id {
+    every b: Id {
+      @has_link(a, b) == ((old self).has_link(a, b) and a != id and b != id)
+    }
+  }
+
+  @entries.swap_remove(id)
+  @entries = without_broken_links(@entries)
+}
+
+// Accepts one delay as a cause of another. No other method adds a link.
+pub fn Log.link(edit self, cause: Id, effect: Id) {
+  claim succeeds
+    == (old @entries.get(effect) is some(later)
+      and begins_before(old @entries, cause, later.delay.start))
+  claim if fails { identical(self, old self) }
+  claim if succeeds {
+    every a: Id {
+      every b: Id {
+        @has_link(a, b) == ((old self).has_link(a, b) or (a, b) == (cause, effect))
+      }
+    }
+  }
+
+  if not @entries.has(cause) or not @entries.has(effect) { fail Refusal.missing }
+  if @entries[cause].delay.start >= @entries[effect].delay.start { fail Refusal.not_earlier }
+  @entries[effect].causes.add(cause)
+}
+
+pub fn Log.unlink(edit self, cause: Id, effect: Id) {
+  claim every a: Id {
+    every b: Id {
+      @has_link(a, b) == ((old self).has_link(a, b) and (a, b) != (cause, effect))
+    }
+  }
+
+  if edit @entries.get(effect) is some(entry) { entry.causes.swap_remove(cause) }
+}
+
+// Stops a delay from being suggested as a cause of another.
+pub fn Log.dismiss(edit self, cause: Id, effect: Id) {
+  claim every a: Id {
+    every b: Id { @has_link(a, b) == (old self).has_link(a, b) }
+  }
+
+  if edit @entries.get(effect) is some(entry) { entry.dismissed.add(cause) }
+}
+
+pub fn Log.keep(edit self, id: Id, minutes: KeptMinutes) {
+  claim every a: Id {
+    every b: Id { @has_link(a, b) == (old self).has_link(a, b) }
+  }
+
+  if edit @entries.get(id) is some(entry) { entry.kept = minutes }
+}

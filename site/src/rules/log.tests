@@ -1,0 +1,54 @@
+import ./examples { delay_at, log_of }
+
+fn three_in_a_row() -> Log {
+  log_of(
+    [("a", delay_at(10, 3)), ("b", delay_at(20, 3)), ("c", delay_at(30, 3))],
+    [("a", "b"), ("b", "c")],
+  )
+}
+
+test "a cause has to begin strictly before its effect" {
+  var log = three_in_a_row()
+  log.record("twin", delay_at(20, 1))
+  expect log.link("c", "a") fails Refusal.not_earlier
+  expect log.link("b", "b") fails Refusal.not_earlier
+  expect log.link("twin", "b") fails Refusal.not_earlier
+  expect log.link("nobody", "b") fails Refusal.missing
+}
+
+test "accepting a link twice makes one link" {
+  var log = three_in_a_row()
+  log.link("a", "b")
+  expect log.entries["b"].causes.keys() == ["a"]
+}
+
+test "a correction can't move a delay past one that it's linked to" {
+  var log = three_in_a_row()
+  expect log.record("b", delay_at(10, 3)) fails Refusal.before_cause(Delay { start: 10, .. })
+  expect log.record("b", delay_at(30, 3)) fails Refusal.after_effect(Delay { start: 30, .. })
+  log.record("b", delay_at(11, 3))
+  log.record("b", delay_at(29, 8))
+  expect log.has_link("a", "b") and log.has_link("b", "c")
+}
+
+test "removing a delay takes its links with it" {
+  var log = three_in_a_row()
+  log.remove("b")
+  expect log.timeline().map(entry => (entry.id, entry.causes.size)) == [("a", 0), ("c", 0)]
+}
+
+test "saved links that loop or dangle are left out, and the rest stay" {
+  log = Log.of([
+    Entry { id: "b", delay: delay_at(20, 3), causes: Set.of(["a", "gone", "b"]) },
+    Entry { id: "a", delay: delay_at(10, 3), causes: Set.of(["b"]) },
+  ])
+  expect log.entries["a"].causes.is_empty() and log.entries["b"].causes.keys() == ["a"]
+}
+
+test "a delay never keeps more minutes than it has" {
+  var log = three_in_a_row()
+  log.keep("b", 2)
+  expect log.entries["b"].own_minutes() == 2
+  log.record("b", delay_at(20, 1))
+  expect log.entries["b"].own_minutes() == 1
+}
