@@ -1,0 +1,79 @@
+import ./examples { delay_at, log_of }
+
+fn origins_of(log: Log, id: Str) -> List<(Text, Int)> {
+  Ledger.of(log).origins[id].into_list().sorted()
+}
+
+test "a chain passes every minute back to its first delay" {
+  log = log_of(
+    [("c", delay_at(30, 9)), ("a", delay_at(10, 2)), ("b", delay_at(20, 4))],
+    [("a", "b"), ("b", "c")],
+  )
+  expect origins_of(log, "a") == [("a", 2)]
+  expect origins_of(log, "c") == [("a", 9)]
+}
+
+fn two_causes() -> Log {
+  log_of(
+    [
+      ("a", delay_at(10, 2)), ("b", delay_at(11, 4)), ("c", delay_at(20, 9)),
+      ("d", delay_at(30, 6)),
+    ],
+    [("a", "c"), ("b", "c"), ("c", "d")],
+  )
+}
+
+test "where causes meet, the minutes are divided by their lengths, and so are later ones" {
+  expect origins_of(two_causes(), "c") == [("a", 3), ("b", 6)]
+  expect origins_of(two_causes(), "d") == [("a", 2), ("b", 4)]
+}
+
+test "minutes that a delay keeps make it an origin too" {
+  var log = two_causes()
+  log.keep("c", 3)
+  expect origins_of(log, "c") == [("a", 2), ("b", 4), ("c", 3)]
+  expect origins_of(log, "d") == [("a", 1), ("b", 3), ("c", 2)]
+}
+
+test "chains that part and meet again don't count a minute twice" {
+  var log = two_causes()
+  log.link("a", "d")
+
+  // The 6 minutes go 1 to a and 5 to c, whose 5 go 2 to a and 3 to b.
+  expect origins_of(log, "d") == [("a", 3), ("b", 3)]
+}
+
+test "a tie goes to the earlier cause, whichever was accepted first" {
+  delays = [("z", delay_at(10, 3)), ("b", delay_at(11, 3)), ("c", delay_at(20, 1))]
+  expect origins_of(log_of(delays, [("b", "c"), ("z", "c")]), "c") == [("z", 1)]
+}
+
+type Slot = Int where 0 <= it <= 5
+
+type Step =
+  | record(Slot, Slot, Slot)
+  | link(Slot, Slot)
+  | unlink(Slot, Slot)
+  | keep(Slot, Slot)
+  | remove(Slot)
+
+fn take_step(edit log: Log, step: Step) {
+  match step {
+    :record(id, start, minutes) => log.record("{id}", delay_at(start, minutes + 1))
+    :link(cause, effect) => log.link("{cause}", "{effect}")
+    :unlink(cause, effect) => log.unlink("{cause}", "{effect}")
+    :keep(id, minutes) => log.keep("{id}", minutes)
+    :remove(id) => log.remove("{id}")
+  }
+}
+
+test "any log can be traced, and gives the same answer after a reload" (steps: List<Step>) {
+  var log = Log()
+  for slot in 0..6 { log.record("{slot}", delay_at(slot, slot + 1)) }
+  for step in steps {
+    _ = take_step(edit log, step) catch _ {}
+  }
+
+  reloaded = Log.of(log.entries.values().reversed())
+  expect Ledger.of(reloaded).origins == Ledger.of(log).origins
+}
