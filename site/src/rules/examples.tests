@@ -1,7 +1,9 @@
 // Small logs for the tests of the rules.
+import time { Date, DayNumber }
 import ./clock { Minute }
 import ./delay { Delay, Fault, Minutes }
 import ./log { Log }
+import ./period { Period }
 
 pub fn delay_at(
   start: Minute,
@@ -19,4 +21,24 @@ pub fn log_of(delays: [(Str, Delay)], links: [(Str, Str)] = []) -> Log {
   for (id, delay) in delays { log.record(id, delay) }
   for (cause, effect) in links { log.link(cause, effect) }
   log
+}
+
+// Day 0 has two small door faults at Mill that spread, one long signal fault that doesn't, and a
+// delay that nobody explained. The second door's chain runs on past midnight.
+pub fn two_days() -> Log {
+  log_of(
+    [
+      ("door", delay_at(480, 2, fault: :doors, train: "1")),
+      ("mystery", delay_at(481, 4, place: "Quay", train: "2")),
+      ("held", delay_at(485, 9, train: "3")),
+      ("signal", delay_at(700, 10, fault: :signal, place: "Quay", train: "1")),
+      ("late door", delay_at(1438, 3, fault: :doors, train: "4")),
+      ("next day", delay_at(1441, 7, train: "5")),
+    ],
+    [("door", "held"), ("mystery", "held"), ("late door", "next day")],
+  )
+}
+
+pub fn days(first: DayNumber, last: DayNumber) -> Period {
+  Period { first: Date.from_day_number(first), last: Date.from_day_number(last) }
 }

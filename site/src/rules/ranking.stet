@@ -1,0 +1,70 @@
+// Ranks recurring faults by all the minutes that were traced to them.
+import ./delay { Fault }
+import ./incidents { Incident, unexplained_part }
+
+// What makes two incidents the same fault happening again.
+pub table Grouping | label: Str {
+  place            | "By place"
+  train            | "By train"
+  kind             | "By kind"
+}
+
+// `site` is the place or the train, and is empty when faults are grouped by their kind alone.
+pub data Culprit { fault: Fault, site: Text }
+
+pub fn culprit_of(incident: Incident, grouping: Grouping) -> Culprit? {
+  claim (result is none) == (incident.delay.fault is none)
+
+  site = match grouping {
+    :place => incident.delay.place[..]
+    :train => incident.delay.train[..]
+    :kind => ""
+  }
+
+  Culprit { fault: try incident.delay.fault, site }
+}
+
+pub data Recurring { culprit: Culprit, total: Int = 0, incidents: List<Incident> = [] }
+
+pub fn Recurring.own(self) -> Int { @incidents.sum(it => it.own) }
+pub fn Recurring.knock_on(self) -> Int { @total - @own() }
+
+pub fn rank(incidents: [Incident], grouping: Grouping) -> List<Recurring> {
+  claim every i in 1..result.size { result[i - 1].total >= result[i].total }
+  claim every row in result { row.total == row.incidents.sum(it => it.total) }
+  claim every row in result {
+    row.incidents == incidents.filter(it => culprit_of(it, grouping) == row.culprit)
+  }
+
+  // The ranking and the unexplained total hold every minute between them.
+  claim result.sum(row => row.total) + incidents.sum(unexplained_part)
+    == incidents.sum(it => it.total)
+
+  var rows = Map<Culprit, Recurring>()
+  for at, incident in incidents {
+    invariant every culprit, row in rows {
+      row.culprit == culprit and row.total == row.incidents.sum(it => it.total)
+    }
+
+    invariant every culprit: Culprit {
+      (rows.get(culprit)?.incidents else [])
+        == incidents[..at].filter(it => culprit_of(it, grouping) == culprit)
+    }
+
+    invariant rows.values().sum(row => row.total) + incidents[..at].sum(unexplained_part)
+      == incidents[..at].sum(it => it.total)
+
+    culprit = culprit_of(incident, grouping) else continue
+    edit row = rows.get_or_insert(culprit, Recurring { culprit })
+    row.total += incident.total
+    row.incidents.push(incident)
+  }
+
+  rows.values().sorted_by(row => (-row.total, Int(row.culprit.fault), row.culprit.site))
+}
+
+// The place, counting from 1, that a fault would have if only its own minutes were counted.
+pub fn place_as_logged(rows: [Recurring], row: Recurring) -> Int {
+  own = row.own()
+  1 + rows.count(other => other.own() > own)
+}
