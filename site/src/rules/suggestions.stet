@@ -1,0 +1,90 @@
+// Proposes causes for a delay. Nothing here changes the log, so a suggestion has no effect on any
+// figure until a controller accepts it.
+import ./delay { Delay }
+import ./log { Entry }
+import ./network { Network }
+
+const most_suggestions = 4
+const most_stops = 3
+
+// A clue counts for `strength` while the earlier delay lasts, and fades over `reach` minutes once
+// that has cleared. A late driver can carry a delay through a break and into the next shift.
+pub table Clue       | strength: Int | reach: Int {
+  same_train         | 90            | 45
+  same_driver        | 80            | 240
+  same_place         | 80            | 10
+  nearby(stops: Int) | 60            | 10
+}
+
+pub data Suggestion { cause: Entry, clues: List<Clue>, score: Int }
+
+// The likeliest comes first.
+pub fn suggest(effect: Entry, candidates: [Entry], network: Network) -> List<Suggestion> {
+  claim every it in result {
+    can_be_offered(it.cause, effect) and candidates.has(it.cause)
+  }
+
+  var found = List<Suggestion>()
+  for cause in candidates {
+    if not can_be_offered(cause, effect) { continue }
+    gap = max(0, effect.delay.start - cause.delay.end())
+    clues = shared_by(cause.delay, effect.delay, network).filter(clue => gap <= clue.reach)
+    if not clues.is_empty() {
+      found.push(Suggestion { cause, clues, score: clues.sum(clue => score(clue, gap)) })
+    }
+  }
+
+  found.sort_by(it => (-it.score, -it.cause.delay.start))
+  found.truncate(most_suggestions)
+  found
+}
+
+pub fn can_be_offered(cause: Entry, effect: Entry) -> Bool {
+  cause.delay.start < effect.delay.start
+    and not effect.causes.has(cause.id)
+    and not effect.dismissed.has(cause.id)
+}
+
+fn shared_by(cause: Delay, effect: Delay, network: Network) -> List<Clue> {
+  var clues = List<Clue>()
+  if cause.train == effect.train {
+    clues.push(:same_train)
+  } else if cause.driver == effect.driver and not cause.driver.is_empty() {
+    clues.push(:same_driver)
+  }
+
+  if cause.place == effect.place {
+    clues.push(:same_place)
+  } else if network.stops_between(cause.place, effect.place) is some(stops)
+      and stops <= most_stops {
+    clues.push(:nearby(stops))
+  }
+
+  clues
+}
+
+fn score(clue: Clue, gap: Int) -> Int {
+  distance = if clue is :nearby(stops) { 10 * stops } else { 0 }
+  (clue.strength - distance) * (2 * clue.reach - gap) / (2 * clue.reach)
+}
+
+// Says why it's suggested, as in "Same train, cleared 4 min before".
+pub fn Suggestion.reason(self, effect: Delay) -> Text {
+  words = @clues.map(clue => match clue {
+    :same_train => "same train"
+    :same_driver => "same driver"
+    :same_place => "same place"
+    :nearby(stops) => "{stops.with_noun("stop", "stops")} away"
+  })
+
+  gap = effect.start - @cause.delay.end()
+  timing = if gap < 0 {
+    "still going on"
+  } else if gap == 0 {
+    "had just cleared"
+  } else {
+    "cleared {gap} min before"
+  }
+
+  "{words.join(", ")}, {timing}"
+}
