@@ -1,0 +1,61 @@
+// The open daybook: what's saved in the browser, and every way to change it.
+import json { Json }
+import storage
+import ./now
+import ./rules/changes { Change, changes_between }
+import ./rules/log { Entry, Id, Log }
+import ./rules/network { Network }
+import ./rules/trace { Ledger }
+import ./sample/city
+import ./sample/sample { sample_log }
+
+data Shelf { is_sample_open: Bool = true, is_sample_written: Bool = false }
+Shelf is Json
+
+// The sample is saved apart from a controller's own daybook, so trying things in it does no harm.
+live shelf = storage.slot("shelf", Shelf {})
+live own_entries = storage.records<Entry>("delays")
+live own_network = storage.slot("lines", Network {})
+live sample_entries = storage.records<Entry>("sample-delays")
+live sample_network = storage.slot("sample-lines", city.subway)
+
+pub live is_sample = @shelf.value.is_sample_open
+
+pub live is_loading = @own_entries.is_loading
+  or @sample_entries.is_loading
+  or (@is_sample and not @shelf.value.is_sample_written)
+
+pub live network = if @is_sample { @sample_network.value } else { @own_network.value }
+
+pub live current =
+  Log.of(if @is_sample { @sample_entries.all.values() } else { @own_entries.all.values() })
+
+pub live timeline = @current.timeline()
+pub live ledger = Ledger.of(@current)
+
+task write_sample_once {
+  run while @is_sample and not @sample_entries.is_loading and not @shelf.value.is_sample_written
+
+  yesterday = now.today.plus_days(-1) else now.today
+  save(changes_between(@current, sample_log(yesterday)))
+  @shelf.change(it => it.is_sample_written = true)
+}
+
+pub fn open(is_sample: Bool) { @shelf.change(it => it.is_sample_open = is_sample) }
+
+fn save(changes: [Change]) {
+  for change in changes {
+    match change.after {
+      some(entry) => if @is_sample {
+        @sample_entries.set(change.id, entry)
+      } else {
+        @own_entries.set(change.id, entry)
+      }
+      none => if @is_sample {
+        @sample_entries.remove(change.id)
+      } else {
+        @own_entries.remove(change.id)
+      }
+    }
+  }
+}

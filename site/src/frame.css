@@ -1,0 +1,34 @@
+.shell > header {
+  color-scheme: dark;
+  border: 0;
+  background:
+    linear-gradient(90deg, #d9382c 33.3%, #1f6fd0 0 66.6%, #12894e 0) bottom / 100% 3px no-repeat,
+    #1b1917;
+  color: #f5f2ec;
+}
+
+.brand :global(svg) { color: #ff8438; }
+
+main {
+  display: grid;
+  grid-template-columns: minmax(0, 1fr);
+  align-content: start;
+  gap: 1rem;
+  box-sizing: border-box;
+  width: 100%;
+  max-width: 90rem;
+  margin-inline: auto;
+  padding: 1rem 1.5rem 3rem;
+}
+
+.sample-notice {
+  display: flex;
+  flex-wrap: wrap;
+  gap: 0 0.75rem;
+  color: var(--muted-foreground);
+  font-size: 0.85rem;
+}
+
+@media (max-width: 40rem) {
+  main { padding-inline: 0.75rem; }
+}

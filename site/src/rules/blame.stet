@@ -1,0 +1,28 @@
+// One delay's minutes, origin by origin, as the page shows them.
+import ./delay { Fault }
+import ./log { Entry, in_order }
+import ./trace { Ledger }
+
+pub data Portion { origin: Entry, minutes: Int, is_own: Bool }
+
+// The earliest origin comes first, so any minutes of the delay's own come last.
+pub fn portions_of(ledger: Ledger, entry: Entry) -> List<Portion> {
+  origins = ledger.origins.get(entry.id) else return []
+  in_order(origins.map((id, _) => ledger.log.entries[id])).map(origin => {
+    Portion { origin, minutes: origins[origin.id], is_own: origin.id == entry.id }
+  })
+}
+
+pub fn blame_label(fault: Fault?) -> Str { fault?.label else "Unexplained" }
+
+pub table Standing | label: Str {
+  original         | "Original fault"
+  knock_on         | "Knock-on"
+  unexplained      | "Unexplained"
+}
+
+// A delay that keeps any minutes of its own is an origin, even if it passes the rest back.
+pub fn standing_of(entry: Entry) -> Standing {
+  if entry.own_minutes() == 0 { return :knock_on }
+  if entry.delay.fault is none { :unexplained } else { :original }
+}

@@ -1,0 +1,2 @@
+.day-picker { --gap: 0.35rem; flex-wrap: nowrap; }
+.day-picker input { width: auto; }

@@ -1,0 +1,61 @@
+// One day's page of the daybook.
+import icons { Icon }
+import locale
+import time { Date }
+import ../book
+import ../frame { Frame }
+import ../now
+import ../parts/totals { Balance }
+import ../rules/clock
+import ../rules/incidents { Totals, incidents_in }
+import ../rules/period { Period }
+import ./day_table { DayTable }
+
+view Day(edit day: Date? = none, edit delay: Text = "") at "/" in Frame {
+  live shown = @day else opening_day()
+  live period = Period.day(@shown)
+  live entries = book.timeline.filter(entry => @period.has(entry.delay.start))
+  live found = incidents_in(book.ledger, @period)
+
+  fn turn_to(other: Date?) {
+    @day = other else return
+    @delay = ""
+  }
+
+  <title>"Daybook · Subway Delay Daybook"</title>
+  <header class="screen-head">
+    <hgroup>
+      <h1>{locale.date(@shown, :full)}</h1>
+      <p>"{@entries.size.with_noun("delay", "delays")} logged"</p>
+    </hgroup>
+    <DayPicker day={@shown} on.pick={turn_to(value)}/>
+  </header>
+  <section class="panel overview" aria-label="The day's minutes">
+    <Balance totals={Totals.of(@found)}/>
+  </section>
+  <DayTable entries={@entries} day={@shown} selected={@delay}/>
+}
+
+// Nothing is logged in the sample as the days go by, so it opens at its last page.
+fn opening_day() -> Date {
+  if book.is_sample and book.timeline.last() is some(last) { return clock.day_of(last.delay.start) }
+  now.today
+}
+
+view DayPicker(day: Date, on.pick: Date?) {
+  <div class="row day-picker">
+    <button class="icon" aria-label="Previous day" on.click={on.pick(day.plus_days(-1))}>
+      <Icon name={icons.chevron_left}/>
+    </button>
+    <input type="date" aria-label="Day" value={day} on.change={on.pick(value)}/>
+    <button
+      class="icon"
+      aria-label="Next day"
+      disabled={day >= now.today}
+      on.click={on.pick(day.plus_days(1))}
+    >
+      <Icon name={icons.chevron_right}/>
+    </button>
+    <button disabled={day == now.today} on.click={on.pick(now.today)}>"Today"</button>
+  </div>
+}

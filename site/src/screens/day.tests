@@ -1,0 +1,35 @@
+import test_tabs { css, open_tab }
+import ../testing { balance, days_ago, morning, open_with, rows, six_weeks }
+
+with test_tabs
+
+test "a day lists its own delays in order, with where their minutes went" {
+  tab = open_with(six_weeks())
+  expect rows(tab) == [
+    "08:00 1 Mill 2 Sticking door",
+    "08:01 2 Park 4 Passenger alarm",
+    "08:05 3 Quay 9 Knock-on of Passenger alarm +1",
+    "08:20 4 Mill 6 Knock-on of Passenger alarm +1",
+    "08:30 5 Mill 5 Unexplained",
+  ]
+  expect balance(tab) == ["26", "6", "15", "5"]
+}
+
+test "the days can be turned, but not past today" {
+  tab = open_with(six_weeks())
+  tab.click("Next day")
+  expect balance(tab) == ["0", "0", "0", "0"] and tab.is_disabled("Next day")
+  tab.type("Day", "{days_ago(9)}")
+  tab.press("enter")
+  tab.click("Previous day")
+  expect rows(tab) == ["14:00 1 Quay 16 Signal fault"]
+}
+
+test "a first visit opens the sample's last day, and one's own daybook starts empty" {
+  tab = open_tab("/")
+  expect balance(tab) == ["78", "21", "47", "10"]
+  tab.click("Open my daybook")
+  expect balance(tab) == ["0", "0", "0", "0"]
+  tab.reload()
+  expect not tab.is_visible("Open my daybook")
+}

@@ -1,0 +1,3 @@
+.traced-to { display: inline-flex; align-items: center; gap: 0.4rem; font-weight: 600; }
+.traced-to.passed { color: var(--muted-foreground); font-weight: 400; }
+.traced-to.passed > :global(svg) { margin-inline: 0.4rem 0.05rem; color: var(--tone); }

@@ -1,0 +1,77 @@
+import fields
+import icons { Icon }
+import time { Date }
+import extra/data_table
+import ../book
+import ../parts/marks { FaultIcon, Place, tone_of }
+import ../rules/blame { blame_label, portions_of }
+import ../rules/clock
+import ../rules/log { Entry, Id }
+
+data Row { id: Id, start: Int, train: Text, place: Text, minutes: Int }
+Row is fields.Fields
+
+fn row_of(entry: Entry) -> Row {
+  delay = entry.delay
+  Row {
+    id: entry.id,
+    start: delay.start,
+    train: delay.train,
+    place: delay.place,
+    minutes: delay.minutes,
+  }
+}
+
+pub view DayTable(entries: [Entry], day: Date, selected: Str) {
+  live columns = [
+    data_table.column("start", "Time", cell_class: "card-top"),
+    data_table.column("train", "Train"),
+    data_table.column("place", "Place"),
+    data_table.column("minutes", "Min"),
+    data_table.column("origins", "Traced to", has_data: false),
+  ]
+  live table = data_table.table(
+    entries.map(row_of),
+    row => row.id,
+    @columns,
+    default_sort: "start",
+    is_paged: false,
+  )
+
+  <data_table.Table table={@table} label="The day's delays" class="day-table">
+    view cell(row, field) {
+      match field {
+        "start" => <a
+          class="row-link time"
+          href="/?day={day}&delay={row.id}"
+          aria-label="{clock.label(row.start)}, train {row.train}"
+          aria-current={if row.id == selected { "true" }}
+        >
+          {clock.label(row.start)}
+        </a>
+        "place" => <Place name={row.place}/>
+        "origins" => if book.current.entries.get(row.id) is some(entry) {
+          <TracedTo entry={entry}/>
+        }
+        else => "{@table.cell_text(row, field)}"
+      }
+    }
+  </data_table.Table>
+}
+
+// Names the origin that has the most of a delay's minutes, and counts the others.
+view TracedTo(entry: Entry) {
+  portions = portions_of(book.ledger, entry)
+  largest = portions.max_by(portion => portion.minutes) else return
+  fault = largest.origin.delay.fault
+
+  <span class="traced-to" class.passed={not largest.is_own} data-tone={tone_of(fault)}>
+    if largest.is_own {
+      <FaultIcon fault={fault}/>
+    } else {
+      <Icon name={icons.corner_down_right}/><span class="sr-only">"Knock-on of "</span>
+    }
+    {blame_label(fault)}
+    if portions.size > 1 { <small>" +{portions.size - 1}"</small> }
+  </span>
+}

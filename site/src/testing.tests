@@ -1,0 +1,66 @@
+// Opens the page on a small daybook whose figures can be worked out by hand.
+import json
+import test_tabs { BrowserTab, css, open_blank_tab, wait }
+import time { Date }
+import ./rules/clock { minutes_per_day }
+import ./rules/delay { Delay, Fault, Minutes }
+import ./rules/log { Entry }
+import ./rules/network { Line, Network }
+
+pub fn days_ago(days: Int) -> Date { time.date(Clock.now() - 24h * days) }
+
+// `at` is the time as it's read aloud, so 805 is 08:05.
+pub fn logged(
+  id: Str,
+  days: Int,
+  at: Int,
+  place: Str,
+  train: Str,
+  minutes: Minutes,
+  fault: Fault? = none,
+  after: List<Text> = [],
+) -> Entry {
+  start = days_ago(days).day_number() * minutes_per_day + at / 100 * 60 + at % 100
+  Entry { id, delay: Delay { start, place, train, minutes, fault }, causes: Set.of(after) }
+}
+
+// Yesterday, a door and an alarm met at train 3, whose 9 minutes go 3 to the door and 6 to the
+// alarm. Train 4's 6 minutes follow them, 2 and 4. Train 5's 5 minutes haven't been linked.
+pub fn morning() -> List<Entry> {
+  [
+    logged("door", 1, 800, "Mill", "1", 2, fault: :doors),
+    logged("alarm", 1, 801, "Park", "2", 4, fault: :alarm),
+    logged("meeting", 1, 805, "Quay", "3", 9, after: ["door", "alarm"]),
+    logged("tail", 1, 820, "Mill", "4", 6, after: ["meeting"]),
+    logged("loose", 1, 830, "Mill", "5", 5),
+  ]
+}
+
+// The same, with a long signal fault ten days ago, and another door at Mill forty days ago.
+pub fn six_weeks() -> List<Entry> {
+  morning() + [
+    logged("signal", 10, 1400, "Quay", "1", 16, fault: :signal),
+    logged("old door", 40, 815, "Mill", "7", 3, fault: :doors),
+    logged("old tail", 40, 819, "Quay", "8", 8, after: ["old door"]),
+  ]
+}
+
+pub fn open_with(entries: [Entry], address: Str? = none) -> BrowserTab {
+  tab = open_blank_tab()
+  line = Line { name: "One", color: :red, stations: ["Mill", "Quay", "Park"] }
+  tab.store(:local, "shelf", `{"is_sample_open":false}`)
+  tab.store(:local, "lines", json.encode(Network { lines: [line] }))
+  tab.visit(address else "/?day={days_ago(1)}")
+  for entry in entries {
+    tab.store_file("delays/{entry.id}", json.encode(entry).bytes)
+  }
+
+  tab.reload()
+  wait(1s)
+  tab
+}
+
+// All the minutes, and then the direct, the knock-on and the unexplained.
+pub fn balance(tab: BrowserTab) -> List<Text> { tab.texts(css(".balance dd")) }
+
+pub fn rows(tab: BrowserTab) -> List<Text> { tab.texts(css("tbody tr")) }
