@@ -3,6 +3,7 @@ import json { Json }
 import storage
 import ./now
 import ./rules/changes { Change, changes_between }
+import ./rules/delay { Delay }
 import ./rules/log { Entry, Id, Log }
 import ./rules/network { Network }
 import ./rules/trace { Ledger }
@@ -42,6 +43,15 @@ task write_sample_once {
 }
 
 pub fn open(is_sample: Bool) { @shelf.change(it => it.is_sample_open = is_sample) }
+
+pub fn record(id: Id, delay: Delay) { revise(log => log.record(id, delay)) }
+
+// A change that's refused saves nothing.
+fn revise<E>(make_change: fn(edit Log) fails E) fails E {
+  var revised = copy @current
+  make_change(edit revised)
+  save(changes_between(@current, revised))
+}
 
 fn save(changes: [Change]) {
   for change in changes {

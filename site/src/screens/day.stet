@@ -1,17 +1,24 @@
 // One day's page of the daybook.
 import icons { Icon }
 import locale
+import page
 import time { Date }
 import ../book
 import ../frame { Frame }
 import ../now
 import ../parts/totals { Balance }
 import ../rules/clock
+import ../rules/draft { Draft }
 import ../rules/incidents { Totals, incidents_in }
+import ../rules/log { Id }
 import ../rules/period { Period }
 import ./day_table { DayTable }
+import ./delay_form { DelayForm }
+
+data Editing { id: Id, draft: Draft }
 
 view Day(edit day: Date? = none, edit delay: Text = "") at "/" in Frame {
+  var editing: Editing? = none
   live shown = @day else opening_day()
   live period = Period.day(@shown)
   live entries = book.timeline.filter(entry => @period.has(entry.delay.start))
@@ -22,6 +29,17 @@ view Day(edit day: Date? = none, edit delay: Text = "") at "/" in Frame {
     @delay = ""
   }
 
+  fn select(id: Id) {
+    entry = book.current.entries.get(id) else return
+    @day = clock.day_of(entry.delay.start)
+    @delay = id
+  }
+
+  fn start_logging() {
+    draft = Draft { day: @shown, at: clock.time_of(now.read_clock()) }
+    @editing = Editing { id: page.uuid(), draft }
+  }
+
   <title>"Daybook · Subway Delay Daybook"</title>
   <header class="screen-head">
     <hgroup>
@@ -29,11 +47,25 @@ view Day(edit day: Date? = none, edit delay: Text = "") at "/" in Frame {
       <p>"{@entries.size.with_noun("delay", "delays")} logged"</p>
     </hgroup>
     <DayPicker day={@shown} on.pick={turn_to(value)}/>
+    <button class="primary" on.click={start_logging()}>
+      <Icon name={icons.plus}/>"Log a delay"
+    </button>
   </header>
   <section class="panel overview" aria-label="The day's minutes">
     <Balance totals={Totals.of(@found)}/>
   </section>
   <DayTable entries={@entries} day={@shown} selected={@delay}/>
+  if @editing is some(open) {
+    <DelayForm
+      id={open.id}
+      first={open.draft}
+      on.saved={
+        select(open.id)
+        @editing = none
+      }
+      on.close={@editing = none}
+    />
+  }
 }
 
 // Nothing is logged in the sample as the days go by, so it opens at its last page.

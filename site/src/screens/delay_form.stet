@@ -1,0 +1,90 @@
+// The dialog in which a delay is logged or corrected.
+import locale
+import text_search
+import widgets/combobox
+import widgets/dialog
+import ../book
+import ../now
+import ../rules/clock
+import ../rules/delay { Delay, Fault }
+import ../rules/draft { Draft, KnownNames, Problem }
+import ../rules/log { Id, Refusal }
+
+// A click outside doesn't close it, since that would lose what's been typed.
+pub view DelayForm(id: Id, first: Draft, on.saved, on.close) {
+  var draft = first
+  var problem = ""
+  live known = KnownNames.of(book.timeline, book.network)
+  live places = @known.places.filter(place => text_search.contains(place, @draft.place.trim()))
+  live title = if book.current.entries.has(id) { "Correct this delay" } else { "Log a delay" }
+
+  fn save() {
+    book.record(id, @draft.to_delay(@known, now.read_clock())) catch e {
+      @problem = match e {
+        Problem(it) => it.message
+        Refusal(it) => explain(it)
+      }
+
+      return
+    }
+
+    on.saved()
+  }
+
+  <dialog.AlertDialog aria-label={@title} on.close={on.close()}>
+    <form on.submit={save()} on.input={@problem = ""}>
+      <h2>{@title}</h2>
+      <div class="fields">
+        <label class="two">
+          "Place"
+          <combobox.Combobox
+            autofocus
+            text={@draft.place}
+            options={@places}
+            on.input={@draft.place = value}
+            on.pick={@draft.place = value}
+          >
+            view row(place) { {place} }
+          </combobox.Combobox>
+        </label>
+        <label>"Train" <input autocomplete="off" value={edit @draft.train}/></label>
+        <label>
+          "Minutes" <input inputmode="numeric" autocomplete="off" value={edit @draft.minutes}/>
+        </label>
+        <label class="two">"Began on" <input type="date" value={edit @draft.day}/></label>
+        <label class="two">"Began at" <input type="time" value={edit @draft.at}/></label>
+        <label class="two">
+          "Fault"
+          <select value={edit @draft.fault}>
+            <option value="">"None seen, or only held up"</option>
+            for fault in Fault.all { <option value={fault.name}>{fault.label}</option> }
+          </select>
+        </label>
+        <label class="two">
+          "Driver (optional)" <input autocomplete="off" value={edit @draft.driver}/>
+        </label>
+        <label class="four">"Note (optional)" <textarea value={edit @draft.note}></textarea></label>
+      </div>
+      if not @problem.is_empty() { <p class="alert danger" role="alert">{@problem}</p> }
+      <footer>
+        <button type="button" on.click={on.close()}>"Cancel"</button>
+        <button class="primary">"Save"</button>
+      </footer>
+    </form>
+  </dialog.AlertDialog>
+}
+
+fn explain(refusal: Refusal) -> Text {
+  match refusal {
+    :before_cause(cause) =>
+      "It has to begin after its cause, {describe(cause)}. Remove that link first."
+    :after_effect(effect) =>
+      "It has to begin before its effect, {describe(effect)}. Remove that link first."
+    :missing | :not_earlier => "That couldn't be saved."
+  }
+}
+
+fn describe(delay: Delay) -> Text {
+  day = locale.date(clock.day_of(delay.start), :month_and_day)
+  "train {delay.train} at {clock.label(delay.start)} on {day}"
+}
