@@ -1,6 +1,11 @@
 import calls { CallError }
 import ./frame { Frame }
+import ./book
+import ./rules/log { Log }
 import ./screens/day
+
+// No handler or task makes a link in any other way, so a suggestion can't come to count by itself.
+claim never uses Log.link except [book.accept]
 
 view NotFound(error: CallError) at else in Frame {
   <title>"Not found · Subway Delay Daybook"</title>

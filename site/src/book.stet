@@ -1,10 +1,11 @@
 // The open daybook: what's saved in the browser, and every way to change it.
 import json { Json }
 import storage
+import widgets/toasts
 import ./now
 import ./rules/changes { Change, changes_between }
 import ./rules/delay { Delay }
-import ./rules/log { Entry, Id, Log }
+import ./rules/log { Entry, Id, KeptMinutes, Log }
 import ./rules/network { Network }
 import ./rules/trace { Ledger }
 import ./sample/city
@@ -45,6 +46,18 @@ task write_sample_once {
 pub fn open(is_sample: Bool) { @shelf.change(it => it.is_sample_open = is_sample) }
 
 pub fn record(id: Id, delay: Delay) { revise(log => log.record(id, delay)) }
+
+pub fn accept(cause: Id, effect: Id) {
+  revise(log => log.link(cause, effect)) catch _ {
+    toasts.show("Those two can't be linked any more.", kind: :error)
+  }
+}
+
+pub fn unlink(cause: Id, effect: Id) { revise(log => log.unlink(cause, effect)) }
+
+pub fn dismiss(cause: Id, effect: Id) { revise(log => log.dismiss(cause, effect)) }
+
+pub fn keep(id: Id, minutes: KeptMinutes) { revise(log => log.keep(id, minutes)) }
 
 // A change that's refused saves nothing.
 fn revise<E>(make_change: fn(edit Log) fails E) fails E {

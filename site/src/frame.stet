@@ -1,6 +1,7 @@
 // What surrounds every screen.
 import icons { Icon }
 import router
+import widgets/toasts
 import widgets/tooltips
 import ./book
 
@@ -20,6 +21,7 @@ pub view Frame(children: view()) {
         children()
       }
     </main>
+    <toasts.ToastList/>
     <tooltips.Tooltips/>
   </div>
 }

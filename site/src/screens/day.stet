@@ -10,10 +10,11 @@ import ../parts/totals { Balance }
 import ../rules/clock
 import ../rules/draft { Draft }
 import ../rules/incidents { Totals, incidents_in }
-import ../rules/log { Id }
+import ../rules/log { Entry, Id }
 import ../rules/period { Period }
 import ./day_table { DayTable }
 import ./delay_form { DelayForm }
+import ./inspector { Inspector }
 
 data Editing { id: Id, draft: Draft }
 
@@ -54,7 +55,22 @@ view Day(edit day: Date? = none, edit delay: Text = "") at "/" in Frame {
   <section class="panel overview" aria-label="The day's minutes">
     <Balance totals={Totals.of(@found)}/>
   </section>
-  <DayTable entries={@entries} day={@shown} selected={@delay}/>
+  if @entries.is_empty() {
+    <div class="panel empty">
+      <Icon name={icons.train_front}/>
+      <h2>"Nothing is logged for this day"</h2>
+      <p>"When a train is delayed, press “Log a delay”. Then link it to whatever held it up."</p>
+    </div>
+  } else {
+    <Spread
+      key={@shown}
+      day={@shown}
+      entries={@entries}
+      chosen={@delay}
+      costliest={@found.max_by(incident => incident.total)?.id else ""}
+      on.correct={@editing = Editing { id: value.id, draft: Draft.of(value.delay) }}
+    />
+  }
   if @editing is some(open) {
     <DelayForm
       id={open.id}
@@ -66,6 +82,21 @@ view Day(edit day: Date? = none, edit delay: Text = "") at "/" in Frame {
       on.close={@editing = none}
     />
   }
+}
+
+// The day's list, beside the delay that's selected in it.
+view Spread(day: Date, entries: [Entry], chosen: Str, costliest: Str, on.correct: Entry) {
+  // This is kept from when the day opened, so that a new link doesn't move the selection.
+  var opening: Id = costliest
+  live selected =
+    book.current.entries.get(chosen) else book.current.entries.get(@opening) else entries.first()
+
+  entry = @selected else return
+
+  <div class="spread">
+    <div class="panel flush"><DayTable entries={entries} day={day} selected={entry.id}/></div>
+    <Inspector entry={entry} on.correct={on.correct(entry)}/>
+  </div>
 }
 
 // Nothing is logged in the sample as the days go by, so it opens at its last page.

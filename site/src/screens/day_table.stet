@@ -8,14 +8,14 @@ import ../rules/blame { blame_label, portions_of }
 import ../rules/clock
 import ../rules/log { Entry, Id }
 
-data Row { id: Id, start: Int, train: Text, place: Text, minutes: Int }
+data Row { id: Id, start: Text, train: Text, place: Text, minutes: Int }
 Row is fields.Fields
 
 fn row_of(entry: Entry) -> Row {
   delay = entry.delay
   Row {
     id: entry.id,
-    start: delay.start,
+    start: clock.label(delay.start),
     train: delay.train,
     place: delay.place,
     minutes: delay.minutes,
@@ -44,10 +44,10 @@ pub view DayTable(entries: [Entry], day: Date, selected: Str) {
         "start" => <a
           class="row-link time"
           href="/?day={day}&delay={row.id}"
-          aria-label="{clock.label(row.start)}, train {row.train}"
+          aria-label="{row.start}, train {row.train}"
           aria-current={if row.id == selected { "true" }}
         >
-          {clock.label(row.start)}
+          {row.start}
         </a>
         "place" => <Place name={row.place}/>
         "origins" => if book.current.entries.get(row.id) is some(entry) {

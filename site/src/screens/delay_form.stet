@@ -1,14 +1,13 @@
 // The dialog in which a delay is logged or corrected.
-import locale
 import text_search
 import widgets/combobox
 import widgets/dialog
 import ../book
 import ../now
-import ../rules/clock
 import ../rules/delay { Delay, Fault }
 import ../rules/draft { Draft, KnownNames, Problem }
 import ../rules/log { Id, Refusal }
+import ../wording
 
 // A click outside doesn't close it, since that would lose what's been typed.
 pub view DelayForm(id: Id, first: Draft, on.saved, on.close) {
@@ -84,7 +83,4 @@ fn explain(refusal: Refusal) -> Text {
   }
 }
 
-fn describe(delay: Delay) -> Text {
-  day = locale.date(clock.day_of(delay.start), :month_and_day)
-  "train {delay.train} at {clock.label(delay.start)} on {day}"
-}
+fn describe(delay: Delay) -> Text { "train {delay.train} ({wording.day_and_time(delay)})" }

@@ -1,0 +1,134 @@
+// Where a controller links a delay to the earlier ones that caused it.
+import icons { Icon }
+import text_search
+import widgets/combobox
+import ../book
+import ../rules/clock
+import ../rules/log { Entry, Id, KeptMinutes }
+import ../rules/suggestions { suggest }
+import ../rules/trace { passed_back }
+import ../wording
+
+const most_matches = 8
+
+pub view Causes(entry: Entry) {
+  live passed = passed_back(book.current, entry)
+
+  <section aria-label="Causes" tabindex="-1">
+    <h3>"Caused by"</h3>
+    if @passed.is_empty() {
+      <p class="muted">"No earlier delay is linked to this one."</p>
+    }
+    <ul class="links">
+      for share in @passed {
+        cause = book.current.entries.get(share.id) else continue
+        <li>
+          <div>{name_of(cause, entry)}<small>"Takes {wording.minutes(share.minutes)}"</small></div>
+          <button
+            class="ghost icon small"
+            aria-label="Unlink {name_of(cause, entry)}"
+            data-tip="Unlink"
+            on.click={book.unlink(cause.id, entry.id)}
+          >
+            <Icon name={icons.unlink}/>
+          </button>
+        </li>
+      }
+    </ul>
+    if not @passed.is_empty() { <OwnMinutes entry={entry}/> }
+    <Suggested entry={entry}/>
+    <CausePicker entry={entry}/>
+  </section>
+}
+
+fn name_of(cause: Entry, effect: Entry) -> Text {
+  at = wording.time_seen_from(clock.day_of(effect.delay.start), cause.delay)
+  "{at} {wording.train_and_place(cause.delay)}"
+}
+
+view OwnMinutes(entry: Entry) {
+  live own = entry.own_minutes()
+
+  <label class="own">
+    <span>
+      "Minutes it would have lost anyway: "<strong>"{@own} of {entry.delay.minutes}"</strong>
+    </span>
+    <input
+      type="range"
+      aria-label="Minutes it would have lost anyway"
+      min="0"
+      max={entry.delay.minutes}
+      value={@own}
+      on.change={book.keep(entry.id, KeptMinutes.of(value) else return)}
+    />
+    if entry.delay.fault is some(fault) and @own == 0 {
+      <small>"Its “{fault.label}” isn't counted as an original fault until it keeps some."</small>
+    }
+  </label>
+}
+
+view Suggested(entry: Entry) {
+  live offered = suggest(entry, book.timeline, book.network)
+
+  if @offered.is_empty() { return }
+  <h3>"Suggested "<small>"Not counted until you accept"</small></h3>
+  <ul class="suggestions">
+    for it in @offered key it.cause.id {
+      name = name_of(it.cause, entry)
+      <li>
+        <div>{name}<small>{it.reason(entry.delay)}</small></div>
+        <button
+          class="small accept"
+          aria-label="Accept {name}"
+          on.click={book.accept(it.cause.id, entry.id)}
+        >
+          "Accept"
+        </button>
+        <button
+          class="ghost icon small"
+          aria-label="Dismiss {name}"
+          data-tip="Dismiss"
+          on.click={book.dismiss(it.cause.id, entry.id)}
+        >
+          <Icon name={icons.x}/>
+        </button>
+      </li>
+    }
+  </ul>
+}
+
+// Finds any earlier delay, for a cause that wasn't suggested.
+view CausePicker(entry: Entry) {
+  var typed = ""
+  live matches = latest_matches(entry, @typed)
+
+  <combobox.Combobox
+    aria-label="Link an earlier delay"
+    placeholder="Link an earlier delay by train, place or time"
+    text={@typed}
+    options={@matches}
+    no_options="No earlier delay matches."
+    on.input={@typed = value}
+    on.pick={
+      book.accept(value, entry.id)
+      @typed = ""
+    }
+  >
+    view row(id) {
+      if book.current.entries.get(id) is some(cause) { {name_of(cause, entry)} }
+    }
+  </combobox.Combobox>
+}
+
+fn latest_matches(effect: Entry, typed: Str) -> List<Id> {
+  var found = List<Id>()
+  for cause in reverse book.timeline {
+    if found.size == most_matches { break }
+    if cause.delay.start >= effect.delay.start or effect.causes.has(cause.id) { continue }
+    text =
+      "{clock.label(cause.delay.start)} {wording.train_and_place(cause.delay)} {cause.delay.driver}"
+    if typed.words().all(word => text_search.contains(text, word)) { found.push(cause.id) }
+  }
+
+  found
+}

@@ -1,0 +1,81 @@
+import test_tabs { BrowserTab, css, role }
+import ../testing { balance, morning, open_with }
+
+with test_tabs
+
+fn open_at(row: Str) -> BrowserTab {
+  tab = open_with(morning())
+  tab.click(role(:link, row))
+  tab
+}
+
+fn origins(tab: BrowserTab) -> List<Text> { tab.texts(css(".origins li")) }
+fn links(tab: BrowserTab) -> List<Text> { tab.texts(css(".links li > div")) }
+fn suggestions(tab: BrowserTab) -> List<Text> { tab.texts(css(".suggestions li > div")) }
+
+test "where causes meet, each shows the minutes that it takes" {
+  tab = open_at("08:05, train 3")
+  expect links(tab) == ["08:00 Train 1 at Mill Takes 3 min", "08:01 Train 2 at Park Takes 6 min"]
+  tab.click(role(:link, "08:20, train 4"))
+  expect origins(tab)
+    == ["Sticking door 08:00 Train 1 at Mill 2 min", "Passenger alarm 08:01 Train 2 at Park 4 min"]
+}
+
+test "a suggestion counts only once it's accepted, and until it's unlinked" {
+  tab = open_at("08:30, train 5")
+  expect suggestions(tab) == ["08:20 Train 4 at Mill Same place, cleared 4 min before"]
+  expect balance(tab) == ["26", "6", "15", "5"]
+  tab.click("Accept 08:20 Train 4 at Mill")
+  tab.reload()
+  expect balance(tab) == ["26", "6", "20", "0"] and suggestions(tab).is_empty()
+  tab.click("Unlink 08:20 Train 4 at Mill")
+  expect balance(tab) == ["26", "6", "15", "5"]
+  expect origins(tab) == ["Unexplained This delay itself 5 min"]
+}
+
+test "a dismissed suggestion stays away, but can still be linked by hand" {
+  tab = open_at("08:30, train 5")
+  tab.click("Dismiss 08:20 Train 4 at Mill")
+  tab.reload()
+  expect suggestions(tab).is_empty() and balance(tab) == ["26", "6", "15", "5"]
+  tab.type(css(".halves [role=combobox]"), "mill 08:2")
+  tab.click(role(:option, "08:20 Train 4 at Mill"))
+  expect links(tab) == ["08:20 Train 4 at Mill Takes 5 min"]
+}
+
+test "only an earlier delay is offered as a cause" {
+  tab = open_at("08:01, train 2")
+  tab.type(css(".halves [role=combobox]"), "train")
+  expect tab.texts(css("[role=option]")) == ["08:00 Train 1 at Mill"]
+}
+
+test "a double click removes one link and not the next too" {
+  tab = open_at("08:05, train 3")
+  tab.double_click("Unlink 08:00 Train 1 at Mill")
+  expect links(tab) == ["08:01 Train 2 at Park Takes 9 min"]
+}
+
+test "minutes that a delay keeps aren't passed back" {
+  tab = open_at("08:05, train 3")
+  tab.type("Minutes it would have lost anyway", "3")
+  tab.press("tab")
+
+  // It keeps 3 of its 9, and so 2 of the 6 that follow it. Those 5 have no fault.
+  expect balance(tab) == ["26", "6", "10", "10"]
+  expect links(tab) == ["08:00 Train 1 at Mill Takes 2 min", "08:01 Train 2 at Park Takes 4 min"]
+}
+
+test "a correction can't put a delay before its cause or after its effect" {
+  tab = open_at("08:05, train 3")
+  tab.click("Correct")
+  tab.type("Began at", "08:01")
+  tab.click("Save")
+  expect tab.has_text(css("dialog .alert"), "It has to begin after its cause, train 2")
+  tab.type("Began at", "08:20")
+  tab.click("Save")
+  expect tab.has_text(css("dialog .alert"), "It has to begin before its effect, train 4")
+  tab.type("Began at", "08:19")
+  tab.type("Minutes", "12")
+  tab.click("Save")
+  expect links(tab) == ["08:00 Train 1 at Mill Takes 4 min", "08:01 Train 2 at Park Takes 8 min"]
+}

@@ -1,0 +1,13 @@
+article { display: grid; grid-template-columns: minmax(0, 1fr); gap: 1rem; scroll-margin-top: 4rem; }
+header { display: flex; align-items: start; gap: 0.25rem; }
+hgroup { flex: 1; min-width: 0; overflow-wrap: anywhere; }
+h2 { font-size: 1.25rem; }
+.facts { display: flex; flex-wrap: wrap; gap: 0 1rem; color: var(--muted-foreground); }
+.note { font-style: italic; white-space: pre-line; }
+
+.halves { display: grid; grid-template-columns: repeat(auto-fit, minmax(min(17rem, 100%), 1fr)); gap: 1rem 1.75rem; }
+section { display: grid; gap: 0.5rem; align-content: start; }
+.origins { display: grid; gap: 0.5rem; margin: 0; padding: 0; list-style: none; }
+.origins li { display: flex; align-items: center; gap: 0.6rem; }
+.origins li > div { flex: 1; min-width: 0; overflow-wrap: anywhere; }
+.origins small { display: block; color: var(--muted-foreground); }

@@ -1,0 +1,64 @@
+// All that's known about the selected delay.
+import icons { Icon }
+import ../book
+import ../parts/marks { FaultIcon, MinuteBar, Place }
+import ../rules/blame { blame_label, portions_of }
+import ../rules/clock
+import ../rules/log { Entry }
+import ../wording
+import ./causes { Causes }
+
+pub view Inspector(entry: Entry, on.correct) {
+  delay = entry.delay
+
+  <article id="inspector" class="panel" aria-label="The selected delay">
+    <header>
+      <hgroup>
+        <h2>"Train {delay.train} lost {delay.minutes.with_noun("minute", "minutes")}"</h2>
+        <p class="facts">
+          <span>{wording.day_and_time(delay)}</span>
+          <Place name={delay.place}/>
+          if delay.fault is some(fault) { <span>{fault.label}</span> }
+          if not delay.driver.is_empty() { <span>"Driver {delay.driver}"</span> }
+        </p>
+        if not delay.note.is_empty() { <p class="note">{delay.note}</p> }
+      </hgroup>
+      <button class="ghost small" on.click={on.correct()}>
+        <Icon name={icons.pencil}/>"Correct"
+      </button>
+    </header>
+    <div class="halves">
+      <Causes key={entry.id} entry={entry}/>
+      <Origins entry={entry}/>
+    </div>
+  </article>
+}
+
+view Origins(entry: Entry) {
+  live portions = portions_of(book.ledger, entry)
+
+  <section aria-label="Origins">
+    <h3>"Its minutes end up with"</h3>
+    <MinuteBar portions={@portions}/>
+    <ul class="origins">
+      for portion in @portions key portion.origin.id {
+        origin = portion.origin.delay
+        at = wording.time_seen_from(clock.day_of(entry.delay.start), origin)
+        <li>
+          <FaultIcon fault={origin.fault}/>
+          <div>
+            {blame_label(origin.fault)}
+            <small>
+              if portion.is_own {
+                "This delay itself"
+              } else {
+                "{at} {wording.train_and_place(origin)}"
+              }
+            </small>
+          </div>
+          <strong>{wording.minutes(portion.minutes)}</strong>
+        </li>
+      }
+    </ul>
+  </section>
+}

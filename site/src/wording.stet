@@ -1,0 +1,18 @@
+// Phrases that several screens use.
+import locale
+import time { Date }
+import ./rules/clock
+import ./rules/delay { Delay }
+
+// Such as "08:05", or "Mar 3, 08:05" if it began on another day than the one that's being read.
+pub fn time_seen_from(day: Date, delay: Delay) -> Text {
+  if clock.day_of(delay.start) == day { clock.label(delay.start) } else { day_and_time(delay) }
+}
+
+pub fn day_and_time(delay: Delay) -> Text {
+  "{locale.date(clock.day_of(delay.start), :month_and_day)}, {clock.label(delay.start)}"
+}
+
+pub fn train_and_place(delay: Delay) -> Text { "Train {delay.train} at {delay.place}" }
+
+pub fn minutes(count: Int) -> Text { "{count.with_commas()} min" }
