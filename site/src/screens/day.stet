@@ -95,7 +95,7 @@ view Spread(day: Date, entries: [Entry], chosen: Str, costliest: Str, on.correct
 
   <div class="spread">
     <div class="panel flush"><DayTable entries={entries} day={day} selected={entry.id}/></div>
-    <Inspector entry={entry} on.correct={on.correct(entry)}/>
+    <Inspector entry={entry} day={day} on.correct={on.correct(entry)}/>
   </div>
 }
 

@@ -5,6 +5,9 @@ h2 { font-size: 1.25rem; }
 .facts { display: flex; flex-wrap: wrap; gap: 0 1rem; color: var(--muted-foreground); }
 .note { font-style: italic; white-space: pre-line; }
 
+.story { padding-block: 0.85rem; border-block: 1px solid var(--rule); }
+.wake { color: var(--primary-text); font-weight: 600; }
+
 .halves { display: grid; grid-template-columns: repeat(auto-fit, minmax(min(17rem, 100%), 1fr)); gap: 1rem 1.75rem; }
 section { display: grid; gap: 0.5rem; align-content: start; }
 .origins { display: grid; gap: 0.5rem; margin: 0; padding: 0; list-style: none; }

@@ -1,14 +1,19 @@
 // All that's known about the selected delay.
 import icons { Icon }
+import time { Date }
 import ../book
 import ../parts/marks { FaultIcon, MinuteBar, Place }
 import ../rules/blame { blame_label, portions_of }
+import ../rules/chain { Chain }
 import ../rules/clock
 import ../rules/log { Entry }
 import ../wording
 import ./causes { Causes }
+import ./chain_diagram { ChainDiagram }
 
-pub view Inspector(entry: Entry, on.correct) {
+pub view Inspector(entry: Entry, day: Date, on.correct) {
+  live linked = Chain.around(book.current, entry)
+
   delay = entry.delay
 
   <article id="inspector" class="panel" aria-label="The selected delay">
@@ -27,11 +32,29 @@ pub view Inspector(entry: Entry, on.correct) {
         <Icon name={icons.pencil}/>"Correct"
       </button>
     </header>
+    if @linked.entries.size > 1 {
+      <section class="story" aria-label="Its chain">
+        <p class="wake">{summarize(@linked, entry)}</p>
+        <ChainDiagram chain={@linked} selected={entry} day={day}/>
+      </section>
+    }
     <div class="halves">
       <Causes key={entry.id} entry={entry}/>
       <Origins entry={entry}/>
     </div>
   </article>
+}
+
+fn summarize(linked: Chain, entry: Entry) -> Text {
+  wake = linked.wake_of(book.ledger, entry.id)
+  if wake.minutes == 0 {
+    lost = linked.entries.sum(it => it.delay.minutes)
+    return "One of {linked.entries.size} linked delays, which lost {lost} minutes in all."
+  }
+
+  own = entry.own_minutes()
+  later = wake.delays.with_noun("later delay", "later delays")
+  "Its {own.with_noun("minute", "minutes")} grew to {own + wake.minutes}, across {later}."
 }
 
 view Origins(entry: Entry) {

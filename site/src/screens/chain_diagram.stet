@@ -1,0 +1,83 @@
+// Draws a chain with a row for each delay. Each block is a minute, in its origin's color.
+import locale
+import time { Date }
+import ../book
+import ../parts/marks { MinuteBar }
+import ../rules/blame { portions_of }
+import ../rules/chain { Chain, Link }
+import ../rules/clock
+import ../rules/log { Entry }
+import ../wording
+
+// Over a longer time, the lines between minutes would hide the bars.
+const longest_with_blocks = 90
+
+pub view ChainDiagram(chain: Chain, selected: Entry, day: Date) {
+  <figure class="chain" class.blocks={chain.to - chain.from <= longest_with_blocks}>
+    <div class="axis" aria-hidden="true">
+      for tick in chain.ticks() {
+        <span style.left="{chain.percent_at(tick)}%">{tick_label(chain, tick)}</span>
+      }
+    </div>
+    <div class="rows">
+      <Wires chain={chain} selected={selected}/>
+      for entry in chain.entries {
+        <ChainRow chain={chain} entry={entry} day={day} is_selected={entry.id == selected.id}/>
+      }
+    </div>
+  </figure>
+}
+
+fn tick_label(chain: Chain, tick: Int) -> Text {
+  if chain.step < clock.minutes_per_day { return clock.label(tick) }
+  locale.date(Date.from_day_number(tick / clock.minutes_per_day), :month_and_day)
+}
+
+view ChainRow(chain: Chain, entry: Entry, day: Date, is_selected: Bool) {
+  delay = entry.delay
+  left = chain.percent_at(delay.start)
+  right = chain.percent_at(delay.end())
+
+  <a
+    href="/?day={day}&delay={entry.id}"
+    aria-label="{wording.time_seen_from(day, delay)} {wording.train_and_place(delay)}, {wording.minutes(delay.minutes)}"
+    aria-current={if is_selected { "true" }}
+  >
+    <span class="who"><strong>{delay.train}</strong>" {delay.place}"</span>
+    <span class="track">
+      <span
+        class="bar"
+        style.left="{left}%"
+        style.width="{right - left}%"
+        style.--minutes="{delay.minutes}"
+      >
+        <MinuteBar portions={portions_of(book.ledger, entry)}/>
+        <b>"{delay.minutes}"</b>
+      </span>
+    </span>
+  </a>
+}
+
+// The picture is stretched over the rows, so a unit is a percent across and a row down.
+view Wires(chain: Chain, selected: Entry) {
+  <svg viewBox="0 0 100 {chain.entries.size}" preserveAspectRatio="none" aria-hidden="true">
+    for tick in chain.ticks() {
+      <path class="tick" d="M {chain.percent_at(tick)} 0 V {chain.entries.size}"/>
+    }
+    for link in chain.links() key (link.cause, link.effect) {
+      ends = [chain.entries[link.cause].id, chain.entries[link.effect].id]
+      <path class="wire" class.near={ends.has(selected.id)} d={wire(chain, link)}/>
+    }
+  </svg>
+}
+
+// A wire drops from the first minute of its cause. Every later row starts to the right of that, so
+// it never runs through a bar.
+fn wire(chain: Chain, link: Link) -> Text {
+  start = chain.entries[link.cause].delay.start
+  from = (chain.percent_at(start) + chain.percent_at(start + 1)) / 2.0
+  to = chain.percent_at(chain.entries[link.effect].delay.start)
+  (top, level) = (F64(link.cause) + 0.5, F64(link.effect) + 0.5)
+  bend = min(to, from + 2.0)
+  "M {from.to_fixed(2)} {top} V {level - 0.3} Q {from.to_fixed(2)} {level} {bend.to_fixed(2)} {level} H {to.to_fixed(2)}"
+}
