@@ -52,7 +52,9 @@ h3 small { margin-left: 0.25rem; color: var(--muted-foreground); font-weight: 40
 }
 
 .panel.flush { padding: 0; overflow: clip; }
-.panel { --background: var(--sheet); }
+.panel tr { --row-background: var(--sheet); }
+.panel :is(th, td):first-child { padding-left: 1rem; }
+.panel :is(th, td):last-child { padding-right: 1rem; }
 .panel tr:has([aria-current]) { --row-background: var(--picked); }
 
 .split-bar { display: flex; gap: 1px; height: 0.6rem; border-radius: 3px; overflow: hidden; }

@@ -5,9 +5,10 @@
     linear-gradient(90deg, #d9382c 33.3%, #1f6fd0 0 66.6%, #12894e 0) bottom / 100% 3px no-repeat,
     #1b1917;
   color: #f5f2ec;
+  padding-inline: max(1.5rem, 50% - 43.5rem);
 }
 
-.brand :global(svg) { color: #ff8438; }
+.brand :global(svg) { background: #e8590c; color: #fff; }
 
 main {
   display: grid;
@@ -30,5 +31,5 @@ main {
 }
 
 @media (max-width: 40rem) {
-  main { padding-inline: 0.75rem; }
+  main, .shell > header { padding-inline: 0.75rem; }
 }

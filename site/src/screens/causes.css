@@ -9,3 +9,4 @@ li small::first-letter { text-transform: uppercase; }
 .suggestions li { border: 1px dashed var(--unexplained); }
 .accept { background: var(--direct); color: var(--sheet); }
 .own { gap: 0.1rem; font-size: 0.85rem; font-weight: 400; }
+.link { justify-self: start; font-size: 0.85rem; }

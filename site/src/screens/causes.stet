@@ -68,9 +68,17 @@ view OwnMinutes(entry: Entry) {
 }
 
 view Suggested(entry: Entry) {
+  // A delay that already has a cause doesn't need its suggestions in the way.
+  var is_open = entry.causes.is_empty()
   live offered = suggest(entry, book.timeline, book.network)
 
   if @offered.is_empty() { return }
+  if not @is_open {
+    <button class="link" on.click={@is_open = true}>
+      "Show {@offered.size.with_noun("more suggestion", "more suggestions")}"
+    </button>
+    return
+  }
   <h3>"Suggested "<small>"Not counted until you accept"</small></h3>
   <ul class="suggestions">
     for it in @offered key it.cause.id {

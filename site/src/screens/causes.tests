@@ -79,3 +79,11 @@ test "a correction can't put a delay before its cause or after its effect" {
   tab.click("Save")
   expect links(tab) == ["08:00 Train 1 at Mill Takes 4 min", "08:01 Train 2 at Park Takes 8 min"]
 }
+
+test "a delay that has a cause offers its other suggestions on request" {
+  tab = open_at("08:05, train 3")
+  tab.click("Unlink 08:00 Train 1 at Mill")
+  expect suggestions(tab).is_empty()
+  tab.click("Show 1 more suggestion")
+  expect suggestions(tab) == ["08:00 Train 1 at Mill 1 stop away, cleared 3 min before"]
+}

@@ -10,7 +10,7 @@ test "a day lists its own delays in order, with where their minutes went" {
     "08:01 2 Park 4 Passenger alarm",
     "08:05 3 Quay 9 Knock-on of Passenger alarm +1",
     "08:20 4 Mill 6 Knock-on of Passenger alarm +1",
-    "08:30 5 Mill 5 Unexplained",
+    "08:30 5 Mill 5 Unexplained A cause is suggested",
   ]
   expect balance(tab) == ["26", "6", "15", "5"]
 }

@@ -4,9 +4,10 @@ import time { Date }
 import extra/data_table
 import ../book
 import ../parts/marks { FaultIcon, Place, tone_of }
-import ../rules/blame { blame_label, portions_of }
+import ../rules/blame { blame_label, portions_of, standing_of }
 import ../rules/clock
 import ../rules/log { Entry, Id }
+import ../rules/suggestions { suggest }
 
 data Row { id: Id, start: Text, train: Text, place: Text, minutes: Int }
 Row is fields.Fields
@@ -24,10 +25,10 @@ fn row_of(entry: Entry) -> Row {
 
 pub view DayTable(entries: [Entry], day: Date, selected: Str) {
   live columns = [
-    data_table.column("start", "Time", cell_class: "card-top"),
-    data_table.column("train", "Train"),
-    data_table.column("place", "Place"),
-    data_table.column("minutes", "Min"),
+    data_table.column("start", "Time", width: 76),
+    data_table.column("train", "Train", width: 64),
+    data_table.column("place", "Place", width: 156),
+    data_table.column("minutes", "Min", width: 56),
     data_table.column("origins", "Traced to", has_data: false),
   ]
   live table = data_table.table(
@@ -38,7 +39,7 @@ pub view DayTable(entries: [Entry], day: Date, selected: Str) {
     is_paged: false,
   )
 
-  <data_table.Table table={@table} label="The day's delays" class="day-table">
+  <data_table.Table table={@table} label="The day's delays" class="day-table" cards={false}>
     view cell(row, field) {
       match field {
         "start" => <a
@@ -46,6 +47,7 @@ pub view DayTable(entries: [Entry], day: Date, selected: Str) {
           href="/?day={day}&delay={row.id}"
           aria-label="{row.start}, train {row.train}"
           aria-current={if row.id == selected { "true" }}
+          on.click={reveal_inspector()}
         >
           {row.start}
         </a>
@@ -57,6 +59,11 @@ pub view DayTable(entries: [Entry], day: Date, selected: Str) {
       }
     }
   </data_table.Table>
+}
+
+// On a narrow screen the inspector is below the list, where a new selection wouldn't be seen.
+fn reveal_inspector() {
+  if Window.matches_media("(max-width: 70rem)") { Window.scroll_to("inspector") }
 }
 
 // Names the origin that has the most of a delay's minutes, and counts the others.
@@ -73,5 +80,11 @@ view TracedTo(entry: Entry) {
     }
     {blame_label(fault)}
     if portions.size > 1 { <small>" +{portions.size - 1}"</small> }
+    if standing_of(entry) == :unexplained
+        and not suggest(entry, book.timeline, book.network).is_empty() {
+      <span class="hint" data-tip="A cause is suggested">
+        <Icon name={icons.lightbulb}/><span class="sr-only">"A cause is suggested"</span>
+      </span>
+    }
   </span>
 }

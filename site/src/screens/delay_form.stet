@@ -55,7 +55,7 @@ pub view DelayForm(id: Id, first: Draft, on.saved, on.close) {
         <label class="two">
           "Fault"
           <select value={edit @draft.fault}>
-            <option value="">"None seen, or only held up"</option>
+            <option value="">"None seen"</option>
             for fault in Fault.all { <option value={fault.name}>{fault.label}</option> }
           </select>
         </label>
