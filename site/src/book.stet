@@ -3,7 +3,7 @@ import json { Json }
 import storage
 import widgets/toasts
 import ./now
-import ./rules/changes { Change, changes_between }
+import ./rules/changes { Change, History, Step, changes_between }
 import ./rules/delay { Delay }
 import ./rules/log { Entry, Id, KeptMinutes, Log }
 import ./rules/network { Network }
@@ -16,12 +16,15 @@ Shelf is Json
 
 // The sample is saved apart from a controller's own daybook, so trying things in it does no harm.
 live shelf = storage.slot("shelf", Shelf {})
-live own_entries = storage.records<Entry>("delays")
+live own_entries = storage.records<Entry>("delays", on.outside_change: forget_steps())
 live own_network = storage.slot("lines", Network {})
-live sample_entries = storage.records<Entry>("sample-delays")
+live sample_entries = storage.records<Entry>("sample-delays", on.outside_change: forget_steps())
 live sample_network = storage.slot("sample-lines", city.subway)
 
-pub live is_sample = @shelf.value.is_sample_open
+pub var history = History()
+
+// Each tab keeps to the daybook that it opened, so another tab can't send its entries astray.
+pub var is_sample = @shelf.value.is_sample_open
 
 pub live is_loading = @own_entries.is_loading
   or @sample_entries.is_loading
@@ -43,27 +46,55 @@ task write_sample_once {
   @shelf.change(it => it.is_sample_written = true)
 }
 
-pub fn open(is_sample: Bool) { @shelf.change(it => it.is_sample_open = is_sample) }
+pub fn open(is_sample: Bool) {
+  @is_sample = is_sample
+  @shelf.change(it => it.is_sample_open = is_sample)
+  forget_steps()
+}
 
-pub fn record(id: Id, delay: Delay) { revise(log => log.record(id, delay)) }
+// Undo mustn't reach into the other daybook, or erase what another tab has done.
+fn forget_steps() { @history = History() }
+
+pub fn record(id: Id, delay: Delay) {
+  label = if @current.entries.has(id) { "correcting a delay" } else { "logging a delay" }
+  revise(label, log => log.record(id, delay))
+}
+
+pub fn remove(id: Id) { revise("deleting a delay", log => log.remove(id)) }
 
 pub fn accept(cause: Id, effect: Id) {
-  revise(log => log.link(cause, effect)) catch _ {
+  revise("accepting a link", log => log.link(cause, effect)) catch _ {
     toasts.show("Those two can't be linked any more.", kind: :error)
   }
 }
 
-pub fn unlink(cause: Id, effect: Id) { revise(log => log.unlink(cause, effect)) }
+pub fn unlink(cause: Id, effect: Id) { revise("removing a link", log => log.unlink(cause, effect)) }
 
-pub fn dismiss(cause: Id, effect: Id) { revise(log => log.dismiss(cause, effect)) }
+pub fn dismiss(cause: Id, effect: Id) {
+  revise("dismissing a suggestion", log => log.dismiss(cause, effect))
+}
 
-pub fn keep(id: Id, minutes: KeptMinutes) { revise(log => log.keep(id, minutes)) }
+pub fn keep(id: Id, minutes: KeptMinutes) {
+  revise("changing the minutes that a delay keeps", log => log.keep(id, minutes))
+}
 
 // A change that's refused saves nothing.
-fn revise<E>(make_change: fn(edit Log) fails E) fails E {
+fn revise<E>(label: Str, make_change: fn(edit Log) fails E) fails E {
   var revised = copy @current
   make_change(edit revised)
-  save(changes_between(@current, revised))
+  step = Step { label, changes: changes_between(@current, revised) }
+  save(step.changes)
+  @history.add(step)
+}
+
+pub fn undo() {
+  toasts.show("Undid {@history.next_undo() else return}.")
+  save(@history.undo())
+}
+
+pub fn redo() {
+  toasts.show("Redid {@history.next_redo() else return}.")
+  save(@history.redo())
 }
 
 fn save(changes: [Change]) {

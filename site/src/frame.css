@@ -8,6 +8,7 @@
   padding-inline: max(1.5rem, 50% - 43.5rem);
 }
 
+.tools { --gap: 0.1rem; flex-wrap: nowrap; }
 .brand :global(svg) { background: #e8590c; color: #fff; }
 
 main {

@@ -1,17 +1,39 @@
 // What surrounds every screen.
 import icons { Icon }
 import router
+import widgets/shortcuts
 import widgets/toasts
 import widgets/tooltips
 import ./book
+import ./now
+import ./screens/delay_form
+
+type Command = new_delay | undo | redo
+
+const commands: List<shortcuts.Command<Command>> = [
+  shortcuts.Command { id: :new_delay, label: "Log a delay", keys: "n" },
+  shortcuts.Command { id: :undo, label: "Undo", keys: "mod+z" },
+  shortcuts.Command { id: :redo, label: "Redo", keys: "mod+shift+z" },
+]
+
+fn run(command: Command) {
+  match command {
+    :new_delay => delay_form.start_logging(now.today)
+    :undo => book.undo()
+    :redo => book.redo()
+  }
+}
 
 pub view Frame(children: view()) {
-  <div class="shell">
+  var listener = shortcuts.Listener()
+
+  <div class="shell" on.keydown={if @listener.press(event, commands) is some(id) { run(id) }}>
     <header>
       <a class="brand" href="/"><Icon name={icons.train_front_tunnel}/>"Delay Daybook"</a>
       <nav>
         <a href="/" aria-current={mark_if_at("")}><Icon name={icons.notebook_pen}/>"Daybook"</a>
       </nav>
+      <div class="row tools"><UndoButtons/></div>
     </header>
     <main>
       if book.is_loading {
@@ -21,6 +43,7 @@ pub view Frame(children: view()) {
         children()
       }
     </main>
+    <delay_form.OpenForm/>
     <toasts.ToastList/>
     <tooltips.Tooltips/>
   </div>
@@ -33,6 +56,30 @@ fn mark_if_at(segment: Str) -> Str? {
 fn switch_book(is_sample: Bool) {
   book.open(is_sample)
   router.push("/")
+}
+
+view UndoButtons() {
+  undoes = book.history.next_undo()
+  redoes = book.history.next_redo()
+
+  <button
+    class="ghost icon"
+    aria-label="Undo"
+    data-tip="Undo {undoes else ""}"
+    disabled={undoes is none}
+    on.click={book.undo()}
+  >
+    <Icon name={icons.undo_2}/>
+  </button>
+  <button
+    class="ghost icon"
+    aria-label="Redo"
+    data-tip="Redo {redoes else ""}"
+    disabled={redoes is none}
+    on.click={book.redo()}
+  >
+    <Icon name={icons.redo_2}/>
+  </button>
 }
 
 view SampleNotice() {

@@ -18,3 +18,36 @@ pub fn changes_between(before: Log, after: Log) -> List<Change> {
 
   changes
 }
+
+// One thing that a controller did, such as "accepting a link".
+pub data Step { label: Text, changes: List<Change> }
+
+const most_steps = 100
+
+// A step holds only the entries that it changed, so a long history of a large log stays small.
+pub type History { done: List<Step> = [], undone: List<Step> = [] }
+
+pub fn History.new() -> History { History {} }
+
+pub fn History.next_undo(self) -> Str? { @done.last()?.label }
+pub fn History.next_redo(self) -> Str? { @undone.last()?.label }
+
+pub fn History.add(edit self, step: Step) {
+  if step.changes.is_empty() { return }
+  if @done.size == most_steps { _ = @done.remove(0) }
+  @done.push(step)
+  @undone.clear()
+}
+
+// Returns the changes that take the last step back.
+pub fn History.undo(edit self) -> List<Change> {
+  step = @done.pop() else return []
+  @undone.push(step)
+  step.changes.map(it => Change { id: it.id, before: it.after, after: it.before })
+}
+
+pub fn History.redo(edit self) -> List<Change> {
+  step = @undone.pop() else return []
+  @done.push(step)
+  step.changes
+}

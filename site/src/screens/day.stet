@@ -1,25 +1,20 @@
 // One day's page of the daybook.
 import icons { Icon }
 import locale
-import page
 import time { Date }
 import ../book
 import ../frame { Frame }
 import ../now
 import ../parts/totals { Balance }
 import ../rules/clock
-import ../rules/draft { Draft }
 import ../rules/incidents { Totals, incidents_in }
 import ../rules/log { Entry, Id }
 import ../rules/period { Period }
 import ./day_table { DayTable }
-import ./delay_form { DelayForm }
+import ./delay_form { start_logging }
 import ./inspector { Inspector }
 
-data Editing { id: Id, draft: Draft }
-
 view Day(edit day: Date? = none, edit delay: Text = "") at "/" in Frame {
-  var editing: Editing? = none
   live shown = @day else opening_day()
   live period = Period.day(@shown)
   live entries = book.timeline.filter(entry => @period.has(entry.delay.start))
@@ -30,17 +25,6 @@ view Day(edit day: Date? = none, edit delay: Text = "") at "/" in Frame {
     @delay = ""
   }
 
-  fn select(id: Id) {
-    entry = book.current.entries.get(id) else return
-    @day = clock.day_of(entry.delay.start)
-    @delay = id
-  }
-
-  fn start_logging() {
-    draft = Draft { day: @shown, at: clock.time_of(now.read_clock()) }
-    @editing = Editing { id: page.uuid(), draft }
-  }
-
   <title>"Daybook · Subway Delay Daybook"</title>
   <header class="screen-head">
     <hgroup>
@@ -48,7 +32,7 @@ view Day(edit day: Date? = none, edit delay: Text = "") at "/" in Frame {
       <p>"{@entries.size.with_noun("delay", "delays")} logged"</p>
     </hgroup>
     <DayPicker day={@shown} on.pick={turn_to(value)}/>
-    <button class="primary" on.click={start_logging()}>
+    <button class="primary" on.click={start_logging(@shown)}>
       <Icon name={icons.plus}/>"Log a delay"
     </button>
   </header>
@@ -68,24 +52,12 @@ view Day(edit day: Date? = none, edit delay: Text = "") at "/" in Frame {
       entries={@entries}
       chosen={@delay}
       costliest={@found.max_by(incident => incident.total)?.id else ""}
-      on.correct={@editing = Editing { id: value.id, draft: Draft.of(value.delay) }}
-    />
-  }
-  if @editing is some(open) {
-    <DelayForm
-      id={open.id}
-      first={open.draft}
-      on.saved={
-        select(open.id)
-        @editing = none
-      }
-      on.close={@editing = none}
     />
   }
 }
 
 // The day's list, beside the delay that's selected in it.
-view Spread(day: Date, entries: [Entry], chosen: Str, costliest: Str, on.correct: Entry) {
+view Spread(day: Date, entries: [Entry], chosen: Str, costliest: Str) {
   // This is kept from when the day opened, so that a new link doesn't move the selection.
   var opening: Id = costliest
   live selected =
@@ -95,7 +67,7 @@ view Spread(day: Date, entries: [Entry], chosen: Str, costliest: Str, on.correct
 
   <div class="spread">
     <div class="panel flush"><DayTable entries={entries} day={day} selected={entry.id}/></div>
-    <Inspector entry={entry} day={day} on.correct={on.correct(entry)}/>
+    <Inspector entry={entry} day={day}/>
   </div>
 }
 

@@ -1,16 +1,38 @@
 // The dialog in which a delay is logged or corrected.
+import page
+import router
 import text_search
+import time { Date }
 import widgets/combobox
 import widgets/dialog
 import ../book
 import ../now
+import ../rules/clock
 import ../rules/delay { Delay, Fault }
 import ../rules/draft { Draft, KnownNames, Problem }
-import ../rules/log { Id, Refusal }
+import ../rules/log { Entry, Id, Refusal }
 import ../wording
 
+data Editing { id: Id, draft: Draft }
+
+var editing: Editing? = none
+
+pub fn start_logging(day: Date) {
+  @editing = Editing { id: page.uuid(), draft: Draft { day, at: clock.time_of(now.read_clock()) } }
+}
+
+pub fn start_correcting(entry: Entry) {
+  @editing = Editing { id: entry.id, draft: Draft.of(entry.delay) }
+}
+
+pub view OpenForm() {
+  if @editing is some(open) {
+    <DelayForm key={open.id} id={open.id} first={open.draft} on.close={@editing = none}/>
+  }
+}
+
 // A click outside doesn't close it, since that would lose what's been typed.
-pub view DelayForm(id: Id, first: Draft, on.saved, on.close) {
+view DelayForm(id: Id, first: Draft, on.close) {
   var draft = first
   var problem = ""
   live known = KnownNames.of(book.timeline, book.network)
@@ -27,7 +49,9 @@ pub view DelayForm(id: Id, first: Draft, on.saved, on.close) {
       return
     }
 
-    on.saved()
+    day = clock.day_of(book.current.entries[id].delay.start)
+    router.push("/?day={day}&delay={id}")
+    on.close()
   }
 
   <dialog.AlertDialog aria-label={@title} on.close={on.close()}>

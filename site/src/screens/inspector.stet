@@ -1,6 +1,7 @@
 // All that's known about the selected delay.
 import icons { Icon }
 import time { Date }
+import widgets/toasts
 import ../book
 import ../parts/marks { FaultIcon, MinuteBar, Place }
 import ../rules/blame { blame_label, portions_of }
@@ -10,8 +11,9 @@ import ../rules/log { Entry }
 import ../wording
 import ./causes { Causes }
 import ./chain_diagram { ChainDiagram }
+import ./delay_form { start_correcting }
 
-pub view Inspector(entry: Entry, day: Date, on.correct) {
+pub view Inspector(entry: Entry, day: Date) {
   live linked = Chain.around(book.current, entry)
 
   delay = entry.delay
@@ -28,8 +30,12 @@ pub view Inspector(entry: Entry, day: Date, on.correct) {
         </p>
         if not delay.note.is_empty() { <p class="note">{delay.note}</p> }
       </hgroup>
-      <button class="ghost small" on.click={on.correct()}>
+      <button class="ghost small" on.click={start_correcting(entry)}>
         <Icon name={icons.pencil}/>"Correct"
+      </button>
+      // With a key, a double click can't also delete the delay that's shown next.
+      <button key={entry.id} class="ghost small" on.click={delete(entry)}>
+        <Icon name={icons.trash_2}/>"Delete"
       </button>
     </header>
     if @linked.entries.size > 1 {
@@ -43,6 +49,11 @@ pub view Inspector(entry: Entry, day: Date, on.correct) {
       <Origins entry={entry}/>
     </div>
   </article>
+}
+
+fn delete(entry: Entry) {
+  toasts.show("Deleted the delay to train {entry.delay.train}. Undo brings it back.")
+  book.remove(entry.id)
 }
 
 fn summarize(linked: Chain, entry: Entry) -> Text {
