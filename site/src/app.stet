@@ -3,6 +3,7 @@ import ./frame { Frame }
 import ./book
 import ./rules/log { Log }
 import ./screens/day
+import ./screens/faults
 
 // No handler or task makes a link in any other way, so a suggestion can't come to count by itself.
 claim never uses Log.link except [book.accept]

@@ -32,6 +32,9 @@ pub view Frame(children: view()) {
       <a class="brand" href="/"><Icon name={icons.train_front_tunnel}/>"Delay Daybook"</a>
       <nav>
         <a href="/" aria-current={mark_if_at("")}><Icon name={icons.notebook_pen}/>"Daybook"</a>
+        <a href="/faults" aria-current={mark_if_at("faults")}>
+          <Icon name={icons.chart_bar_decreasing}/>"Faults"
+        </a>
       </nav>
       <div class="row tools"><UndoButtons/></div>
     </header>

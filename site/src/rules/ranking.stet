@@ -29,6 +29,11 @@ pub data Recurring { culprit: Culprit, total: Int = 0, incidents: List<Incident>
 pub fn Recurring.own(self) -> Int { @incidents.sum(it => it.own) }
 pub fn Recurring.knock_on(self) -> Int { @total - @own() }
 
+// The minutes that it usually begins with.
+pub fn Recurring.typical(self) -> F64 { F64(@incidents.sum(it => it.size)) / F64(@incidents.size) }
+
+pub fn Recurring.is_small_and_recurring(self) -> Bool { @incidents.size >= 3 and @typical() <= 5.0 }
+
 pub fn rank(incidents: [Incident], grouping: Grouping) -> List<Recurring> {
   claim every i in 1..result.size { result[i - 1].total >= result[i].total }
   claim every row in result { row.total == row.incidents.sum(it => it.total) }
@@ -63,7 +68,12 @@ pub fn rank(incidents: [Incident], grouping: Grouping) -> List<Recurring> {
   rows.values().sorted_by(row => (-row.total, Int(row.culprit.fault), row.culprit.site))
 }
 
-// The place, counting from 1, that a fault would have if only its own minutes were counted.
+// Places count from 1, and faults that tie share one.
+pub fn place_as_traced(rows: [Recurring], row: Recurring) -> Int {
+  1 + rows.count(other => other.total > row.total)
+}
+
+// The place that a fault would have if only its own minutes were counted.
 pub fn place_as_logged(rows: [Recurring], row: Recurring) -> Int {
   own = row.own()
   1 + rows.count(other => other.own() > own)

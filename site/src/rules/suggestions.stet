@@ -86,5 +86,6 @@ pub fn Suggestion.reason(self, effect: Delay) -> Text {
     "cleared {gap} min before"
   }
 
-  "{words.join(", ")}, {timing}"
+  reason = "{words.join(", ")}, {timing}"
+  reason[..1].upper_ascii() + reason[1..]
 }

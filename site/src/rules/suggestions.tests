@@ -19,7 +19,7 @@ fn offered_for(cause: Delay) -> List<Text> {
 }
 
 test "the same train is suggested for 45 minutes after it cleared" {
-  expect offered_for(delay_at(450, 5, place: "End")) == ["a: same train, cleared 45 min before"]
+  expect offered_for(delay_at(450, 5, place: "End")) == ["a: Same train, cleared 45 min before"]
   expect offered_for(delay_at(449, 5, place: "End")).is_empty()
 }
 
@@ -28,14 +28,14 @@ test "another train is suggested if it was within three stops on one line" {
     == ["a: 3 stops away, still going on"]
   expect offered_for(delay_at(498, 5, place: "End", train: "2")).is_empty()
   expect offered_for(delay_at(498, 5, place: "Hill", train: "2")).is_empty()
-  expect offered_for(delay_at(495, 5, train: "2")) == ["a: same place, had just cleared"]
+  expect offered_for(delay_at(495, 5, train: "2")) == ["a: Same place, had just cleared"]
   expect offered_for(delay_at(484, 5, train: "2")).is_empty()
 }
 
 test "a driver carries a delay to another train, but two blank drivers aren't the same" {
   earlier = delay_at(400, 5, place: "End", train: "2")
   expect offered_for(Delay { ..earlier, driver: "Ada" })
-    == ["a: same driver, cleared 95 min before"]
+    == ["a: Same driver, cleared 95 min before"]
   expect offered(log_of([("a", earlier), ("it", delay_at(500, 4))])).is_empty()
 }
 
@@ -47,7 +47,7 @@ test "the likeliest is first, and none is offered once it's been answered" {
     ("it", delay_at(500, 4)),
   ])
   expect offered(log)
-    == ["both: same train, same place, cleared 5 min before", "near: 1 stop away, still going on"]
+    == ["both: Same train, same place, cleared 5 min before", "near: 1 stop away, still going on"]
   log.link("both", "it")
   log.dismiss("near", "it")
   expect offered(log).is_empty()

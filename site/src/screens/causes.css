@@ -4,7 +4,6 @@ ul:empty { display: none; }
 li { display: flex; align-items: center; gap: 0.25rem; padding: 0.4rem 0.35rem 0.4rem 0.7rem; border: 1px solid var(--rule); border-radius: 8px; }
 li > div { flex: 1; min-width: 0; overflow-wrap: anywhere; }
 li small { display: block; color: var(--muted-foreground); }
-li small::first-letter { text-transform: uppercase; }
 .links li { background: var(--paper); }
 .suggestions li { border: 1px dashed var(--unexplained); }
 .accept { background: var(--direct); color: var(--sheet); }

@@ -5,7 +5,7 @@ with test_tabs
 
 test "the costliest chain opens first, with each bar at its time and each wire at its link" {
   tab = open_with(morning())
-  expect tab.texts(css("#inspector h2")) == ["Train 2 lost 4 minutes"]
+  expect tab.texts(css("#detail h2")) == ["Train 2 lost 4 minutes"]
   expect tab.texts(css(".wake")) == ["Its 4 minutes grew to 14, across 2 later delays."]
   expect tab.texts(css(".chain a")) == ["1 Mill 2", "2 Park 4", "3 Quay 9", "4 Mill 6"]
   expect tab.texts(css(".chain .axis span")) == ["08:00", "08:10", "08:20", "08:30"]

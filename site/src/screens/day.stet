@@ -10,6 +10,7 @@ import ../rules/clock
 import ../rules/incidents { Totals, incidents_in }
 import ../rules/log { Entry, Id }
 import ../rules/period { Period }
+import ./day_strip { DayStrip }
 import ./day_table { DayTable }
 import ./delay_form { start_logging }
 import ./inspector { Inspector }
@@ -38,6 +39,7 @@ view Day(edit day: Date? = none, edit delay: Text = "") at "/" in Frame {
   </header>
   <section class="panel overview" aria-label="The day's minutes">
     <Balance totals={Totals.of(@found)}/>
+    <DayStrip day={@shown} on.pick={turn_to(value)}/>
   </section>
   if @entries.is_empty() {
     <div class="panel empty">

@@ -33,3 +33,13 @@ test "a first visit opens the sample's last day, and one's own daybook starts em
   tab.reload()
   expect not tab.is_visible("Open my daybook")
 }
+
+test "the strip has a bar as tall as each day's minutes, which opens that day" {
+  tab = open_with(six_weeks())
+  full = tab.bounding_box(css(".days")).height
+  bars = tab.bounding_boxes(css(".days i")).map(bar => (26.0 * bar.height / full).round())
+  expect bars.size == 28 and bars[26] == 26.0 and bars[17] == 16.0
+  expect bars.count(height => height > 1.0) == 2
+  tab.click(css(".days button:nth-child(18)"))
+  expect rows(tab) == ["14:00 1 Quay 16 Signal fault"]
+}

@@ -3,3 +3,10 @@
 .traced-to.passed > :global(svg) { margin-inline: 0.4rem 0.05rem; color: var(--tone); }
 .hint { display: inline-flex; color: var(--primary-text); }
 .day-table { max-height: max(20rem, 100dvh - 19rem); }
+.traced-to { vertical-align: middle; }
+
+/* A phone has room only for the icons. */
+@media (max-width: 40rem) {
+  .words { position: absolute; width: 1px; overflow: hidden; clip-path: inset(50%); }
+  .day-table :global(:is(th, td)) { padding-inline: 0.35rem; }
+}

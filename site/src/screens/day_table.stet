@@ -1,8 +1,9 @@
 import fields
 import icons { Icon }
 import time { Date }
-import extra/data_table
+import extra/data_table { Query }
 import ../book
+import ../parts/detail { reveal_detail }
 import ../parts/marks { FaultIcon, Place, tone_of }
 import ../rules/blame { blame_label, portions_of, standing_of }
 import ../rules/clock
@@ -24,19 +25,21 @@ fn row_of(entry: Entry) -> Row {
 }
 
 pub view DayTable(entries: [Entry], day: Date, selected: Str) {
+  var query = Query { page_size: 100 }
   live columns = [
-    data_table.column("start", "Time", width: 76),
-    data_table.column("train", "Train", width: 64),
-    data_table.column("place", "Place", width: 156),
-    data_table.column("minutes", "Min", width: 56),
-    data_table.column("origins", "Traced to", has_data: false),
+    data_table.column("start", "Time"),
+    data_table.column("train", "Train"),
+    data_table.column("place", "Place"),
+    data_table.column("minutes", "Min"),
+    data_table.column("origins", "Origin", has_data: false),
   ]
   live table = data_table.table(
     entries.map(row_of),
     row => row.id,
     @columns,
+    query: @query,
     default_sort: "start",
-    is_paged: false,
+    on.query: @query = value,
   )
 
   <data_table.Table table={@table} label="The day's delays" class="day-table" cards={false}>
@@ -47,7 +50,7 @@ pub view DayTable(entries: [Entry], day: Date, selected: Str) {
           href="/?day={day}&delay={row.id}"
           aria-label="{row.start}, train {row.train}"
           aria-current={if row.id == selected { "true" }}
-          on.click={reveal_inspector()}
+          on.click={reveal_detail()}
         >
           {row.start}
         </a>
@@ -59,11 +62,7 @@ pub view DayTable(entries: [Entry], day: Date, selected: Str) {
       }
     }
   </data_table.Table>
-}
-
-// On a narrow screen the inspector is below the list, where a new selection wouldn't be seen.
-fn reveal_inspector() {
-  if Window.matches_media("(max-width: 70rem)") { Window.scroll_to("inspector") }
+  if @table.page_count > 1 { <data_table.Footer table={@table}/> }
 }
 
 // Names the origin that has the most of a delay's minutes, and counts the others.
@@ -78,7 +77,7 @@ view TracedTo(entry: Entry) {
     } else {
       <Icon name={icons.corner_down_right}/><span class="sr-only">"Knock-on of "</span>
     }
-    {blame_label(fault)}
+    <span class="words">{blame_label(fault)}</span>
     if portions.size > 1 { <small>" +{portions.size - 1}"</small> }
     if standing_of(entry) == :unexplained
         and not suggest(entry, book.timeline, book.network).is_empty() {

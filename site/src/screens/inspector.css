@@ -1,4 +1,3 @@
-article { display: grid; grid-template-columns: minmax(0, 1fr); gap: 1rem; scroll-margin-top: 4rem; }
 header { display: flex; align-items: start; gap: 0.25rem; }
 hgroup { flex: 1; min-width: 0; overflow-wrap: anywhere; }
 h2 { font-size: 1.25rem; }

@@ -18,7 +18,7 @@ pub view Inspector(entry: Entry, day: Date) {
 
   delay = entry.delay
 
-  <article id="inspector" class="panel" aria-label="The selected delay">
+  <article id="detail" class="panel detail" aria-label="The selected delay">
     <header>
       <hgroup>
         <h2>"Train {delay.train} lost {delay.minutes.with_noun("minute", "minutes")}"</h2>
@@ -30,12 +30,12 @@ pub view Inspector(entry: Entry, day: Date) {
         </p>
         if not delay.note.is_empty() { <p class="note">{delay.note}</p> }
       </hgroup>
-      <button class="ghost small" on.click={start_correcting(entry)}>
-        <Icon name={icons.pencil}/>"Correct"
+      <button class="ghost small" aria-label="Correct" on.click={start_correcting(entry)}>
+        <Icon name={icons.pencil}/><span class="wide-only">"Correct"</span>
       </button>
       // With a key, a double click can't also delete the delay that's shown next.
-      <button key={entry.id} class="ghost small" on.click={delete(entry)}>
-        <Icon name={icons.trash_2}/>"Delete"
+      <button key={entry.id} class="ghost small" aria-label="Delete" on.click={delete(entry)}>
+        <Icon name={icons.trash_2}/><span class="wide-only">"Delete"</span>
       </button>
     </header>
     if @linked.entries.size > 1 {

@@ -1,0 +1,2 @@
+.dates { --gap: 0.4rem; flex-wrap: nowrap; color: var(--muted-foreground); }
+input { width: auto; }

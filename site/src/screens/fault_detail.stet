@@ -1,0 +1,70 @@
+// One recurring fault's history.
+import locale
+import ../parts/marks { FaultIcon }
+import ../parts/worst_cases { WorstCases }
+import ../rules/period { Period }
+import ../rules/ranking { Grouping, Recurring }
+import ../rules/trend { bars_over, percent_of }
+import ../wording
+
+const most_bars = 60
+
+pub fn name_of(row: Recurring, by: Grouping) -> Text {
+  (label, site) = (row.culprit.fault.label, row.culprit.site)
+  match by {
+    :place => "{label} at {site}"
+    :train => "{label} on train {site}"
+    :kind => label
+  }
+}
+
+pub view FaultDetail(row: Recurring, by: Grouping, period: Period) {
+  times = row.incidents.size.with_noun("time", "times")
+  later = row.incidents.sum(it => it.reached)
+
+  <article id="detail" class="panel detail" aria-label="The selected fault">
+    <h2><FaultIcon fault={row.culprit.fault}/>{name_of(row, by)}</h2>
+    <p class="summary">
+      "It happened {times}, for {row.typical().to_fixed(1)} minutes on average."
+      if later > 0 {
+        " Each spread to {(F64(later) / F64(row.incidents.size)).to_fixed(1)} later delays on average, which added {wording.minutes(row.knock_on())} in all."
+      } else {
+        " No later delay was traced to it."
+      }
+    </p>
+    <History row={row} period={period}/>
+    <WorstCases incidents={row.incidents}/>
+  </article>
+}
+
+view History(row: Recurring, period: Period) {
+  live days_each = if period.days() <= most_bars {
+    1
+  } else {
+    7 * period.days().ceil_div(7 * most_bars)
+  }
+
+  live bars = bars_over(
+    period,
+    @days_each,
+    row.incidents.map(it => (period.nearest(it.delay.start), it.total)),
+  )
+  live largest = @bars.map(bar => bar.minutes).max() else 0
+
+  each = if @days_each == 1 { "each day" } else { "every {@days_each} days" }
+
+  <figure>
+    <div class="history" role="img" aria-label="Minutes {each}, up to {@largest}">
+      for bar in @bars {
+        <span data-tip="From {locale.date(bar.first, :month_and_day)}: {wording.minutes(bar.minutes)}">
+          <i style.height="{percent_of(bar.minutes, @largest)}%"></i>
+        </span>
+      }
+    </div>
+    <figcaption class="chart-foot">
+      <span>{locale.date(period.first)}</span>
+      <span>"Minutes {each}, up to {@largest}"</span>
+      <span>{locale.date(period.last)}</span>
+    </figcaption>
+  </figure>
+}
