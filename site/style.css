@@ -19,7 +19,7 @@ h1, h2, h3, p, dl, dd, figure { margin: 0; }
 h1 { font-size: 1.6rem; letter-spacing: -0.02em; }
 h2 { font-size: 1.1rem; }
 h3 { font-size: 0.9rem; }
-h3 small { margin-left: 0.25rem; color: var(--muted-foreground); font-weight: 400; }
+:is(h2, h3) small { margin-left: 0.25rem; font-size: 0.8rem; color: var(--muted-foreground); font-weight: 400; }
 .time { font-variant-numeric: tabular-nums; font-weight: 600; }
 
 [data-tone="doors"] { --tone: light-dark(#e8590c, #ff8438); }

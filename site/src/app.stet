@@ -4,6 +4,7 @@ import ./book
 import ./rules/log { Log }
 import ./screens/day
 import ./screens/faults
+import ./screens/hotspots
 
 // No handler or task makes a link in any other way, so a suggestion can't come to count by itself.
 claim never uses Log.link except [book.accept]

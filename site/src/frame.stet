@@ -35,6 +35,9 @@ pub view Frame(children: view()) {
         <a href="/faults" aria-current={mark_if_at("faults")}>
           <Icon name={icons.chart_bar_decreasing}/>"Faults"
         </a>
+        <a href="/hotspots" aria-current={mark_if_at("hotspots")}>
+          <Icon name={icons.flame}/>"Hotspots"
+        </a>
       </nav>
       <div class="row tools"><UndoButtons/></div>
     </header>

@@ -3,6 +3,7 @@ import locale
 import time { Date }
 import ./rules/clock
 import ./rules/delay { Delay }
+import ./rules/hotspots { Spot }
 
 // Such as "08:05", or "Mar 3, 08:05" if it began on another day than the one that's being read.
 pub fn time_seen_from(day: Date, delay: Delay) -> Text {
@@ -16,3 +17,8 @@ pub fn day_and_time(delay: Delay) -> Text {
 pub fn train_and_place(delay: Delay) -> Text { "Train {delay.train} at {delay.place}" }
 
 pub fn minutes(count: Int) -> Text { "{count.with_commas()} min" }
+
+pub fn spot_name(spot: Spot) -> Text {
+  hours = spot.hour.map(hour => "{clock.label(hour * 60)} to {clock.label(hour * 60 + 59)}")
+  "{spot.place else "All places"}, {hours else "all day"}"
+}

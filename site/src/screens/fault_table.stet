@@ -93,9 +93,7 @@ view NameCell(row: Row, by: Grouping, is_selected: Bool) {
       {row.name}
     </a>
     if row.places_gained > 0 {
-      <small title="It ranks this much higher than by its direct minutes alone">
-        "▲{row.places_gained}"
-      </small>
+      <small>"▲{row.places_gained}"</small>
     }
   </span>
 }

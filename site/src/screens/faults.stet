@@ -31,7 +31,7 @@ view Faults(edit by: Grouping = :place, edit fault: Text = "") at "/faults" in F
     <div class="report">
       <section class="panel flush" aria-label="Ranking">
         <div class="panel-bar">
-          <h2>"Ranking"</h2>
+          <h2>"Ranking "<small>"▲ places gained by counting knock-on"</small></h2>
           <div class="segmented" role="group" aria-label="Grouping">
             for grouping in Grouping.all {
               <button aria-pressed={@by == grouping} on.click={@by = grouping}>

@@ -1,0 +1,7 @@
+.settings { color: var(--muted-foreground); }
+.settings .segmented { margin-right: 1rem; }
+.charts { display: grid; grid-template-columns: minmax(0, 1fr); gap: 1rem; }
+.detail { position: sticky; top: 4.25rem; }
+.figures { display: flex; justify-content: space-between; gap: 0.75rem; }
+dt { color: var(--muted-foreground); font-size: 0.8rem; }
+dd { font-size: 1.7rem; font-weight: 700; line-height: 1.2; }

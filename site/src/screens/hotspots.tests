@@ -1,0 +1,38 @@
+import test_tabs { BrowserTab, css }
+import ../testing { open_with, six_weeks }
+
+with test_tabs
+
+fn open_hotspots() -> BrowserTab { open_with(six_weeks(), address: "/hotspots") }
+
+fn detail(tab: BrowserTab) -> List<Text> { tab.texts(css("#detail :is(h2, dd)")) }
+
+test "small troubles are shown where they began, and the long signal fault isn't one" {
+  tab = open_hotspots()
+  expect tab.texts(css(".grid .name strong")) == ["13", "10"]
+  expect tab.texts(css("button.cell")) == ["13", "10"]
+
+  // Two doors and the unlinked delay began at Mill, and reached three later delays between them.
+  expect detail(tab) == ["Mill, 08:00 to 08:59", "3", "13", "1.0"]
+  tab.click("All places, 08:00 to 08:59: 23 knock-on minutes")
+  expect detail(tab) == ["All places, 08:00 to 08:59", "4", "23", "1.3"]
+}
+
+test "per trouble, the one alarm at Park spreads further" {
+  tab = open_hotspots()
+  tab.click("Per trouble")
+  expect tab.texts(css("button.cell")) == ["10", "4"]
+  expect detail(tab) == ["Park, 08:00 to 08:59", "1", "10", "2.0"]
+}
+
+test "a spot that a lower limit leaves out is no longer selected" {
+  tab = open_hotspots()
+  tab.click("Park, all day: 10 knock-on minutes")
+  expect detail(tab)[0] == "Park, all day"
+  tab.click("2 min")
+  expect detail(tab) == ["Mill, 08:00 to 08:59", "1", "5", "2.0"]
+}
+
+test "an empty daybook says so" {
+  expect open_with([], address: "/hotspots").is_visible("No delays are logged in this period.")
+}
