@@ -6,6 +6,7 @@ import ../rules/hotspots { Hotspots, Measure, Spot, Spread, small_troubles }
 import ../rules/incidents { Incident }
 import ../wording
 import ./heat_grid { HeatGrid }
+import ./heat_map { HeatMap }
 import ./spot_button { selected_in }
 
 const limits: List<Int> = [2, 3, 5, 10]
@@ -42,6 +43,7 @@ view HotspotsScreen(edit longest: Int = 5, edit measure: Measure = :total) at "/
   if @selected is some(spot) {
     <div class="report">
       <div class="charts">
+        <HeatMap spots={@spots} selected={spot}/>
         <HeatGrid spots={@spots} selected={spot}/>
       </div>
       <SpotDetail spot={spot} troubles={@troubles.filter(trouble => spot.has(trouble))}/>

@@ -27,7 +27,7 @@ test "per trouble, the one alarm at Park spreads further" {
 
 test "a spot that a lower limit leaves out is no longer selected" {
   tab = open_hotspots()
-  tab.click("Park, all day: 10 knock-on minutes")
+  tab.click(css(".grid .name", showing: "Park"))
   expect detail(tab)[0] == "Park, all day"
   tab.click("2 min")
   expect detail(tab) == ["Mill, 08:00 to 08:59", "1", "5", "2.0"]
@@ -35,4 +35,13 @@ test "a spot that a lower limit leaves out is no longer selected" {
 
 test "an empty daybook says so" {
   expect open_with([], address: "/hotspots").is_visible("No delays are logged in this period.")
+}
+
+test "a station's circle has an area in proportion to its knock-on" {
+  tab = open_hotspots()
+  expect tab.texts(css(".strip li")) == ["13 Mill", "Quay", "10 Park"]
+  areas = tab.bounding_boxes(css(".stop i")).map(circle => circle.width * circle.height)
+  expect (13.0 * areas[1] / areas[0]).round() == 10.0
+  tab.click(css(".strip li:last-child button"))
+  expect detail(tab) == ["Park, all day", "1", "10", "2.0"]
 }
