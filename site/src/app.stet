@@ -5,6 +5,7 @@ import ./rules/log { Log }
 import ./screens/day
 import ./screens/faults
 import ./screens/hotspots
+import ./screens/lines
 
 // No handler or task makes a link in any other way, so a suggestion can't come to count by itself.
 claim never uses Log.link except [book.accept]

@@ -87,6 +87,10 @@ fn revise<E>(label: Str, make_change: fn(edit Log) fails E) fails E {
   @history.add(step)
 }
 
+pub fn change_network<E>(make_change: pure fn(edit Network) fails E) fails E {
+  if @is_sample { @sample_network.change(make_change) } else { @own_network.change(make_change) }
+}
+
 pub fn undo() {
   toasts.show("Undid {@history.next_undo() else return}.")
   save(@history.undo())

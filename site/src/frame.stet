@@ -1,6 +1,7 @@
 // What surrounds every screen.
 import icons { Icon }
 import router
+import widgets/dialog
 import widgets/shortcuts
 import widgets/toasts
 import widgets/tooltips
@@ -31,13 +32,10 @@ pub view Frame(children: view()) {
     <header>
       <a class="brand" href="/"><Icon name={icons.train_front_tunnel}/>"Delay Daybook"</a>
       <nav>
-        <a href="/" aria-current={mark_if_at("")}><Icon name={icons.notebook_pen}/>"Daybook"</a>
-        <a href="/faults" aria-current={mark_if_at("faults")}>
-          <Icon name={icons.chart_bar_decreasing}/>"Faults"
-        </a>
-        <a href="/hotspots" aria-current={mark_if_at("hotspots")}>
-          <Icon name={icons.flame}/>"Hotspots"
-        </a>
+        <NavLink to="" label="Daybook"><Icon name={icons.notebook_pen}/></NavLink>
+        <NavLink to="faults" label="Faults"><Icon name={icons.chart_bar_decreasing}/></NavLink>
+        <NavLink to="hotspots" label="Hotspots"><Icon name={icons.flame}/></NavLink>
+        <NavLink to="lines" label="Lines"><Icon name={icons.route}/></NavLink>
       </nav>
       <div class="row tools"><UndoButtons/></div>
     </header>
@@ -50,13 +48,18 @@ pub view Frame(children: view()) {
       }
     </main>
     <delay_form.OpenForm/>
+    <dialog.ConfirmDialog/>
     <toasts.ToastList/>
     <tooltips.Tooltips/>
   </div>
 }
 
-fn mark_if_at(segment: Str) -> Str? {
-  if (router.segments().first() else "") == segment { "page" } else { none }
+view NavLink(to: Str, label: Str, children: view()) {
+  is_here = (router.segments().first() else "") == to
+
+  <a href="/{to}" aria-current={if is_here { "page" }}>
+    children() {label}
+  </a>
 }
 
 fn switch_book(is_sample: Bool) {

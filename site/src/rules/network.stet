@@ -1,5 +1,6 @@
 // The lines, which tell which stations are near each other.
 import json { Json }
+import ./names { spelled_as }
 
 pub table Color | css: Literal {
   red           | "#d9382c"
@@ -31,3 +32,38 @@ pub fn Network.stations(self) -> List<Text> {
 pub fn Network.stops_between(self, from: Str, to: Str) -> Int? {
   @lines.filter_map(line => (try line.stations.find(from) - try line.stations.find(to)).abs()).min()
 }
+
+pub table LineProblem | message: Str {
+  no_name             | "Give the line a name."
+  name_taken          | "Another line has that name."
+  too_short           | "List at least two stations, each on a row of its own."
+  repeated_station    | "A station is listed twice."
+}
+
+// Reads a line as it was typed, with a station on each row.
+pub fn Line.read(name: Str, color: Color, rows: Str, known_places: [Text]) -> Line {
+  if name.is_blank() { fail LineProblem.no_name }
+  var stations = List<Text>()
+  for row in rows.lines() {
+    station = spelled_as(row, stations + known_places)
+    if stations.has(station) { fail LineProblem.repeated_station }
+    if not station.is_empty() { stations.push(station) }
+  }
+
+  if stations.size < 2 { fail LineProblem.too_short }
+  Line { name: name.trim(), color, stations }
+}
+
+// Puts a line in the place of the one that's called `replacing`, or else at the end.
+pub fn Network.put(edit self, line: Line, replacing: Str) {
+  if @lines.any(other => other.name != replacing and other.name == line.name) {
+    fail LineProblem.name_taken
+  }
+
+  match @lines.find_where(other => other.name == replacing) {
+    some(at) => @lines[at] = line
+    none => @lines.push(line)
+  }
+}
+
+pub fn Network.remove(edit self, name: Str) { @lines.retain(line => line.name != name) }

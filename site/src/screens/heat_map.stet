@@ -14,7 +14,7 @@ pub view HeatMap(spots: Hotspots, selected: Spot) {
   <section class="panel" aria-label="Along the lines">
     <h2>"Along the lines "<small>"An interchange is shown on each of its lines"</small></h2>
     if book.network.lines.is_empty() {
-      <p class="muted">"Add your lines to see these places on a map."</p>
+      <p class="muted"><a href="/lines">"Add your lines"</a>" to see these places on a map."</p>
     }
     for i, line in book.network.lines key i {
       <StripMap line={line}>

@@ -1,0 +1,46 @@
+import test_tabs { BrowserTab, css, role }
+import ../testing { balance, days_ago, logged, morning, open_with }
+
+with test_tabs
+
+fn submit(tab: BrowserTab, name: Str, stations: Str) -> List<Text> {
+  tab.type("Name", name)
+  tab.type("Stations", stations)
+  tab.click("Save")
+  tab.texts(css("dialog .alert"))
+}
+
+test "a new line makes its stations neighbors, however they're capitalized" {
+  tab = open_with(
+    [logged("a", 1, 800, "Zoo", "1", 5), logged("b", 1, 802, "Mill", "2", 3)],
+    address: "/lines",
+  )
+  tab.click("Add a line")
+  expect submit(tab, "Two", "mill\n\n Hill \nZOO\n").is_empty()
+  expect tab.texts(css(".station")) == ["Mill", "Quay", "Park", "Mill", "Hill", "Zoo"]
+  tab.visit("/?day={days_ago(1)}&delay=b")
+  expect tab.texts(css(".suggestions small")) == ["2 stops away, still going on"]
+}
+
+test "a line that makes no sense is refused with the reason" {
+  tab = open_with([], address: "/lines")
+  tab.click("Add a line")
+  expect submit(tab, " ", "A\nB") == ["Give the line a name."]
+  expect submit(tab, "One", "A\nB") == ["Another line has that name."]
+  expect submit(tab, "Two", "A") == ["List at least two stations, each on a row of its own."]
+  expect submit(tab, "Two", "A\nB\na") == ["A station is listed twice."]
+  tab.click("Cancel")
+  expect tab.texts(css(".strip h3")) == ["One"]
+}
+
+test "a line can be renamed and removed, and its delays stay" {
+  tab = open_with(morning(), address: "/lines")
+  tab.click("Edit One")
+  expect submit(tab, "Loop", "Park\nMill").is_empty()
+  expect tab.texts(css(".strip :is(h3, .station)")) == ["Loop", "Park", "Mill"]
+  tab.click("Remove Loop")
+  tab.click(css("dialog .danger"))
+  expect tab.is_visible("There are no lines yet")
+  tab.click(role(:link, "Faults"))
+  expect balance(tab)[0] == "26"
+}
