@@ -6,6 +6,7 @@ import ./screens/day
 import ./screens/faults
 import ./screens/hotspots
 import ./screens/lines
+import ./screens/search
 
 // No handler or task makes a link in any other way, so a suggestion can't come to count by itself.
 claim never uses Log.link except [book.accept]

@@ -35,6 +35,7 @@ pub view Frame(children: view()) {
         <NavLink to="" label="Daybook"><Icon name={icons.notebook_pen}/></NavLink>
         <NavLink to="faults" label="Faults"><Icon name={icons.chart_bar_decreasing}/></NavLink>
         <NavLink to="hotspots" label="Hotspots"><Icon name={icons.flame}/></NavLink>
+        <NavLink to="search" label="Search"><Icon name={icons.search}/></NavLink>
         <NavLink to="lines" label="Lines"><Icon name={icons.route}/></NavLink>
       </nav>
       <div class="row tools"><UndoButtons/></div>

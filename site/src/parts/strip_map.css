@@ -16,6 +16,7 @@ li:first-child .stop { --from: 50%; }
 li:last-child .stop { --to: 50%; }
 .stop::before { content: ""; width: 0.9rem; height: 0.9rem; border: 3px solid var(--line); border-radius: 50%; background: var(--sheet); }
 .stop::before, .stop > :global(*) { grid-area: 1 / 1; box-sizing: border-box; }
+.stop:has(:global(button))::before { display: none; }
 .station { display: block; font-size: 0.78rem; line-height: 1.15; overflow-wrap: anywhere; }
 
 @media (max-width: 40rem) {

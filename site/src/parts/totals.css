@@ -1,6 +1,7 @@
 .balance { display: grid; gap: 0.6rem; align-content: space-between; }
 dl { display: flex; flex-wrap: wrap; justify-content: space-between; gap: 0.5rem 1.25rem; }
 dt { color: var(--muted-foreground); font-size: 0.8rem; white-space: nowrap; }
+dt a { color: inherit; }
 dd { font-size: 1.7rem; font-weight: 700; font-variant-numeric: tabular-nums; line-height: 1.2; }
 
 dl > div:not([data-part="all"]) dt::before {

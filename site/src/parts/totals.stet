@@ -1,13 +1,16 @@
+import extra/data_table { Query }
 import ../rules/incidents { Totals }
 
 // The three places where a minute can end up, written as the sum that they are.
 pub view Balance(totals: Totals) {
   <div class="balance">
     <dl>
-      <Figure label="Minutes lost" minutes={totals.all()} part="all"/>
-      <Figure label="To faults directly" minutes={totals.direct} part="direct"/>
-      <Figure label="To their knock-on" minutes={totals.knock_on} part="knock-on"/>
-      <Figure label="Unexplained" minutes={totals.unexplained} part="unexplained"/>
+      <Figure minutes={totals.all()} part="all">"Minutes lost"</Figure>
+      <Figure minutes={totals.direct} part="direct">"To faults directly"</Figure>
+      <Figure minutes={totals.knock_on} part="knock-on">"To their knock-on"</Figure>
+      <Figure minutes={totals.unexplained} part="unexplained">
+        <a href="/search?filter={unexplained_filter()}">"Unexplained"</a>
+      </Figure>
     </dl>
     <div class="split-bar" aria-hidden="true">
       <i data-part="direct" style.flex-grow="{totals.direct}"></i>
@@ -17,6 +20,8 @@ pub view Balance(totals: Totals) {
   </div>
 }
 
-view Figure(label: Str, minutes: Int, part: Str) {
-  <div data-part={part}><dt>{label}</dt><dd>{minutes.with_commas()}</dd></div>
+view Figure(minutes: Int, part: Str, children: view()) {
+  <div data-part={part}><dt>children()</dt><dd>{minutes.with_commas()}</dd></div>
 }
+
+fn unexplained_filter() -> Text { Query {}.with_filter_value("standing", "unexplained").filter }

@@ -5,8 +5,8 @@ import ../rules/hotspots { Hotspots, Spot }
 import ../rules/trend { percent_of }
 import ./spot_button { SpotButton }
 
-const widest_circle = 48.0
-const narrowest_with_figure = 22.0
+const widest_circle = 44.0
+const narrowest_with_figure = 20.0
 
 pub view HeatMap(spots: Hotspots, selected: Spot) {
   live largest = spots.largest_of(spots.places())
@@ -22,7 +22,7 @@ pub view HeatMap(spots: Hotspots, selected: Spot) {
           spot = Spot { place }
           amount = spots.at(spot) else return
           width = widest_circle * (percent_of(amount, @largest) / 100.0).sqrt()
-          <SpotButton spots={spots} spot={spot} selected={selected} class="plain station">
+          <SpotButton spots={spots} spot={spot} selected={selected} class="plain circle">
             <i style.width="{width}px" style.height="{width}px">
               if width >= narrowest_with_figure { "{amount}" }
             </i>

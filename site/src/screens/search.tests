@@ -1,0 +1,29 @@
+import test_tabs { css, role, wait }
+import ../testing { days_ago, open_with, six_weeks }
+
+with test_tabs
+
+test "the newest delay is first, and a search leads to its page of the daybook" {
+  tab = open_with(six_weeks(), address: "/search")
+  expect tab.texts(css("tbody td:nth-child(3)")) == ["5", "4", "3", "2", "1", "1", "8", "7"]
+  tab.type(css("input[type=search]"), "signal")
+  wait(1s)
+  tab.click(css("tbody a"))
+  expect tab.texts(css("#detail h2")) == ["Train 1 lost 16 minutes"]
+}
+
+test "the unexplained total leads to the delays that it came from" {
+  tab = open_with(six_weeks(), address: "/faults")
+  tab.click(role(:link, "Unexplained"))
+  expect tab.texts(css("tbody td:nth-child(3)")) == ["5"]
+}
+
+test "the export has the rows that match, with a line for each origin" {
+  tab = open_with(six_weeks(), address: "/search?search=08:05")
+  tab.click("Export these as CSV")
+  day = days_ago(1)
+  expect tab.downloads()[0].text().lines()[1..] == [
+    "{day},08:05,Quay,3,,,Sticking door,{day},08:00,Mill,1,3",
+    "{day},08:05,Quay,3,,,Passenger alarm,{day},08:01,Park,2,6",
+  ]
+}
