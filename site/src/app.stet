@@ -1,4 +1,5 @@
 import calls { CallError }
+import widgets/dialog
 import ./frame { Frame }
 import ./book
 import ./rules/log { Log }
@@ -10,6 +11,9 @@ import ./screens/search
 
 // No handler or task makes a link in any other way, so a suggestion can't come to count by itself.
 claim never uses Log.link except [book.accept]
+
+// A backup never replaces a daybook without a yes.
+claim before book.restore(_, _) { dialog.confirm returned true }
 
 view NotFound(error: CallError) at else in Frame {
   <title>"Not found · Subway Delay Daybook"</title>

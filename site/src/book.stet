@@ -35,15 +35,32 @@ pub live network = if @is_sample { @sample_network.value } else { @own_network.v
 pub live current =
   Log.of(if @is_sample { @sample_entries.all.values() } else { @own_entries.all.values() })
 
+pub live own_size = @own_entries.all.size
 pub live timeline = @current.timeline()
 pub live ledger = Ledger.of(@current)
 
 task write_sample_once {
   run while @is_sample and not @sample_entries.is_loading and not @shelf.value.is_sample_written
 
-  yesterday = now.today.plus_days(-1) else now.today
-  save(changes_between(@current, sample_log(yesterday)))
+  write_sample()
+}
+
+pub fn write_sample() {
+  if not @is_sample { return }
+  overwrite(sample_log(now.today.plus_days(-1) else now.today), city.subway)
   @shelf.change(it => it.is_sample_written = true)
+}
+
+// A backup is someone's real work, so it never goes into the sample.
+pub fn restore(log: Log, network: Network) {
+  open(is_sample: false)
+  overwrite(log, network)
+}
+
+fn overwrite(log: Log, network: Network) {
+  save(changes_between(@current, log))
+  if @is_sample { @sample_network.set(network) } else { @own_network.set(network) }
+  forget_steps()
 }
 
 pub fn open(is_sample: Bool) {

@@ -6,6 +6,7 @@ import widgets/shortcuts
 import widgets/toasts
 import widgets/tooltips
 import ./book
+import ./book_menu { BookMenu, switch_book }
 import ./now
 import ./screens/delay_form
 
@@ -38,7 +39,7 @@ pub view Frame(children: view()) {
         <NavLink to="search" label="Search"><Icon name={icons.search}/></NavLink>
         <NavLink to="lines" label="Lines"><Icon name={icons.route}/></NavLink>
       </nav>
-      <div class="row tools"><UndoButtons/></div>
+      <div class="row tools"><UndoButtons/><BookMenu/></div>
     </header>
     <main>
       if book.is_loading {
@@ -61,11 +62,6 @@ view NavLink(to: Str, label: Str, children: view()) {
   <a href="/{to}" aria-current={if is_here { "page" }}>
     children() {label}
   </a>
-}
-
-fn switch_book(is_sample: Bool) {
-  book.open(is_sample)
-  router.push("/")
 }
 
 view UndoButtons() {

@@ -45,8 +45,8 @@ pub fn Line.read(name: Str, color: Color, rows: Str, known_places: [Text]) -> Li
   if name.is_blank() { fail LineProblem.no_name }
   var stations = List<Text>()
   for row in rows.lines() {
-    station = spelled_as(row, stations + known_places)
-    if stations.has(station) { fail LineProblem.repeated_station }
+    station = spelled_as(row, known_places)
+    if stations.has(spelled_as(station, stations)) { fail LineProblem.repeated_station }
     if not station.is_empty() { stations.push(station) }
   }
 

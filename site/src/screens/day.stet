@@ -49,7 +49,7 @@ view Day(edit day: Date? = none, edit delay: Text = "") at "/" in Frame {
     </div>
   } else {
     <Spread
-      key={@shown}
+      key={(@shown, book.is_sample)}
       day={@shown}
       entries={@entries}
       chosen={@delay}

@@ -1,0 +1,108 @@
+// The menu that switches between the daybooks, and backs up the open one.
+import browser
+import icons { Icon }
+import router
+import uploads
+import widgets/dialog
+import widgets/menus
+import widgets/toasts
+import ./book
+import ./now
+import ./rules/backup { read_backup, write_backup }
+
+pub fn switch_book(is_sample: Bool) {
+  book.open(is_sample)
+  router.push("/")
+}
+
+pub view BookMenu() {
+  var is_backing_up = false
+
+  <menus.Menu class="ghost" aria-label="Daybook menu">
+    view label() {
+      if book.is_sample { "Sample" } else { "My daybook" }
+      <Icon name={icons.chevron_down}/>
+    }
+    <menus.RadioItem checked={not book.is_sample} on.click={switch_book(false)}>
+      "My own daybook"
+    </menus.RadioItem>
+    <menus.RadioItem checked={book.is_sample} on.click={switch_book(true)}>
+      "The sample subway"
+    </menus.RadioItem>
+    <hr/>
+    <menus.MenuItem on.click={@is_backing_up = true}>"Back up or restore…"</menus.MenuItem>
+    if book.is_sample {
+      <menus.MenuItem on.click={reset_sample()}>"Start the sample over…"</menus.MenuItem>
+    }
+  </menus.Menu>
+  if @is_backing_up { <BackupDialog on.close={@is_backing_up = false}/> }
+}
+
+action reset_sample() {
+  skip if running
+
+  if await dialog.confirm(
+    "Start the sample over?",
+    detail: "Your changes to it will go.",
+    accept: "Start over",
+  ) {
+    book.write_sample()
+    router.push("/")
+  }
+}
+
+view BackupDialog(on.close) {
+  <dialog.Dialog aria-label="Back up or restore" on.close={on.close()}>
+    <h2>"Back up or restore"</h2>
+    <p>
+      "A daybook is kept only in this browser, and clearing the browser's data erases it. A backup has all its delays, links and lines."
+    </p>
+    <footer>
+      <button on.click={on.close()}>"Close"</button>
+      <uploads.FileButton
+        accept=".json,application/json"
+        multiple={false}
+        on.files={
+          restore(value.first() else return)
+          on.close()
+        }
+      >
+        "Restore a backup"
+      </uploads.FileButton>
+      <button class="primary" on.click={download()}>"Download a backup"</button>
+    </footer>
+  </dialog.Dialog>
+}
+
+fn download() {
+  Files.download(File([write_backup(book.current, book.network)], "daybook-{now.today}.json"))
+}
+
+action restore(file: File) {
+  skip if running
+
+  found = read_backup(await Files.read_text(file) else "") else {
+    toasts.show("That file isn't a daybook's backup, so nothing was changed.", kind: :error)
+    return
+  }
+
+  var detail = "Its lines and {count_delays(book.own_size)} will be replaced by the backup's lines and {count_delays(found.log.entries.size)}. This can't be undone."
+  if found.broken_links > 0 {
+    detail.add(
+      " {found.broken_links.with_noun("link", "links")} with no earlier cause will be left out."
+    )
+  }
+
+  if await dialog.confirm(
+    "Replace your own daybook?",
+    detail: detail,
+    accept: "Replace",
+    is_destructive: true,
+  ) {
+    book.restore(found.log, found.network)
+    router.push("/")
+    toasts.show("Restored {count_delays(found.log.entries.size)}.", kind: :success)
+  }
+}
+
+fn count_delays(count: Int) -> Text { count.with_noun("delay", "delays") }

@@ -1,0 +1,73 @@
+import test_tabs { BrowserTab, css, open_tab, wait }
+import ./rules/log { Log }
+import ./rules/network { Network }
+import ./testing { balance, morning, open_with }
+
+with test_tabs
+
+fn choose(tab: BrowserTab, item: Str) {
+  tab.click("Daybook menu")
+  tab.click(item)
+}
+
+fn offer(tab: BrowserTab, contents: [u8]) {
+  choose(tab, "Back up or restore…")
+  tab.add_file("backup.json", "application/json", contents)
+  tab.type(css("input[type=file]"), "backup.json")
+  wait(1s)
+}
+
+test "a backup replaces the daybook only once that's been agreed to" {
+  tab = open_with(morning())
+  choose(tab, "Back up or restore…")
+  tab.click("Download a backup")
+  tab.click("Close")
+  backup = tab.downloads()[0].body
+  tab.click("Delete")
+
+  offer(tab, backup)
+  expect tab.has_text(
+    css("dialog"),
+    "Its lines and 4 delays will be replaced by the backup's lines and 5 delays.",
+  )
+  tab.click("Cancel")
+  expect balance(tab)[0] == "22"
+
+  offer(tab, backup)
+  tab.click("Replace")
+  expect tab.is_disabled("Undo")
+  tab.reload()
+  tab.click("Previous day")
+  expect balance(tab) == ["26", "6", "15", "5"]
+}
+
+test "on a new device, a backup goes into one's own daybook and not into the sample" {
+  tab = open_tab("/")
+  offer(tab, write_backup(Log.of(morning()), Network {}).bytes)
+  tab.click("Replace")
+  tab.click("Previous day")
+  expect balance(tab)[0] == "26" and not tab.is_visible("Open my daybook")
+  choose(tab, "The sample subway")
+  expect balance(tab)[0] == "78"
+}
+
+test "a file that isn't a backup changes nothing" {
+  tab = open_with(morning())
+  offer(tab, `{"name":"something else"}`.bytes)
+  expect tab.is_visible("That file isn't a daybook's backup, so nothing was changed.")
+  expect balance(tab)[0] == "26"
+}
+
+test "the sample keeps its changes until it's started over, and leaves one's own daybook alone" {
+  tab = open_with(morning())
+  choose(tab, "The sample subway")
+  tab.click("Delete")
+  tab.reload()
+  expect balance(tab)[0] == "75"
+  choose(tab, "Start the sample over…")
+  tab.click("Start over")
+  expect balance(tab)[0] == "78"
+  choose(tab, "My own daybook")
+  tab.click("Previous day")
+  expect balance(tab)[0] == "26"
+}
