@@ -32,13 +32,7 @@ pub view Frame(children: view()) {
   <div class="shell" on.keydown={if @listener.press(event, commands) is some(id) { run(id) }}>
     <header>
       <a class="brand" href="/"><Icon name={icons.train_front_tunnel}/>"Delay Daybook"</a>
-      <nav>
-        <NavLink to="" label="Daybook"><Icon name={icons.notebook_pen}/></NavLink>
-        <NavLink to="faults" label="Faults"><Icon name={icons.chart_bar_decreasing}/></NavLink>
-        <NavLink to="hotspots" label="Hotspots"><Icon name={icons.flame}/></NavLink>
-        <NavLink to="search" label="Search"><Icon name={icons.search}/></NavLink>
-        <NavLink to="lines" label="Lines"><Icon name={icons.route}/></NavLink>
-      </nav>
+      <Nav/>
       <div class="row tools"><UndoButtons/><BookMenu/></div>
     </header>
     <main>
@@ -56,12 +50,22 @@ pub view Frame(children: view()) {
   </div>
 }
 
-view NavLink(to: Str, label: Str, children: view()) {
-  is_here = (router.segments().first() else "") == to
+view Nav() {
+  <nav>
+    <a href="/" aria-current={mark_if_at("")}><Icon name={icons.notebook_pen}/>"Daybook"</a>
+    <a href="/faults" aria-current={mark_if_at("faults")}>
+      <Icon name={icons.chart_bar_decreasing}/>"Faults"
+    </a>
+    <a href="/hotspots" aria-current={mark_if_at("hotspots")}>
+      <Icon name={icons.flame}/>"Hotspots"
+    </a>
+    <a href="/search" aria-current={mark_if_at("search")}><Icon name={icons.search}/>"Search"</a>
+    <a href="/lines" aria-current={mark_if_at("lines")}><Icon name={icons.route}/>"Lines"</a>
+  </nav>
+}
 
-  <a href="/{to}" aria-current={if is_here { "page" }}>
-    children() {label}
-  </a>
+fn mark_if_at(segment: Str) -> Str? {
+  if (router.segments().first() else "") == segment { "page" } else { none }
 }
 
 view UndoButtons() {
