@@ -53,8 +53,6 @@ h3 { font-size: 0.9rem; }
 
 .panel.flush { padding: 0; overflow: clip; }
 .panel tr { --row-background: var(--sheet); }
-.panel :is(th, td):first-child { padding-left: 1rem; }
-.panel :is(th, td):last-child { padding-right: 1rem; }
 .panel tr:has([aria-current]) { --row-background: var(--picked); }
 
 .panel-bar { display: flex; flex-wrap: wrap; align-items: center; justify-content: space-between; gap: 0.5rem 1rem; padding: 0.85rem 1rem 0.5rem; }
@@ -72,6 +70,11 @@ h3 { font-size: 0.9rem; }
 
 .split-bar { display: flex; gap: 1px; height: 0.6rem; border-radius: 3px; overflow: hidden; }
 .split-bar > i { flex-basis: 0; background: var(--tone); }
+
+@media (min-width: 40.01rem) {
+  .flush :is(th, td):first-child { padding-left: 1rem; }
+  .flush :is(th, td):last-child { padding-right: 1rem; }
+}
 
 @media (max-width: 70rem) {
   .report { grid-template-columns: minmax(0, 1fr); }

@@ -36,6 +36,14 @@ pub live current =
   Log.of(if @is_sample { @sample_entries.all.values() } else { @own_entries.all.values() })
 
 pub live own_size = @own_entries.all.size
+pub live is_unavailable = @own_entries.is_unavailable
+
+pub live unreadable = if @is_sample {
+  @sample_entries.unreadable.size
+} else {
+  @own_entries.unreadable.size
+}
+
 pub live timeline = @current.timeline()
 pub live ledger = Ledger.of(@current)
 

@@ -73,3 +73,11 @@ test "a tab stays in its daybook when another tab opens the other" {
   wait(2s)
   expect balance(first)[0] == "78" and balance(second)[0] == "0"
 }
+
+test "a saved delay that's damaged is reported" {
+  tab = open_with(morning())
+  tab.store_file("delays/loose", `{"id":"loose"}`.bytes)
+  tab.reload()
+  expect tab.is_visible("1 saved delay couldn't be read, and every figure leaves that out.")
+  expect balance(tab)[0] == "21"
+}

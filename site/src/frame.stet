@@ -40,6 +40,7 @@ pub view Frame(children: view()) {
         <p class="empty" role="status">"Opening the daybook…"</p>
       } else {
         if book.is_sample { <SampleNotice/> }
+        <StorageTrouble/>
         children()
       }
     </main>
@@ -92,11 +93,24 @@ view UndoButtons() {
   </button>
 }
 
+view StorageTrouble() {
+  if book.is_unavailable {
+    <p class="alert danger">
+      "This browser won't open its storage, so saved delays are missing and new ones may be lost."
+    </p>
+  }
+  if book.unreadable > 0 {
+    <p class="alert warning">
+      "{book.unreadable.with_noun("saved delay", "saved delays")} couldn't be read, and every figure leaves that out."
+    </p>
+  }
+}
+
 view SampleNotice() {
   <p class="sample-notice">
     <span>
       <strong>"This is a made-up subway."</strong>
-      " Change anything. Your own daybook is kept apart."
+      " Pick a delay to see where its minutes began, or change anything. Your own daybook is kept apart."
     </span>
     <button class="link" on.click={switch_book(false)}>"Open my daybook"</button>
   </p>

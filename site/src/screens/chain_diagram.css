@@ -41,4 +41,5 @@ a[aria-current] { background: var(--picked); }
 @media (max-width: 40rem) {
   .chain { --names: 6.5rem; --end: 1.6rem; }
   .axis { font-size: 0.65rem; }
+  .blocks .bar::after { display: none; }
 }

@@ -1,4 +1,4 @@
-import test_tabs { css, open_tab }
+import test_tabs { css, open_tab, wait }
 import ../testing { balance, days_ago, morning, open_with, rows, six_weeks }
 
 with test_tabs
@@ -42,4 +42,13 @@ test "the strip has a bar as tall as each day's minutes, which opens that day" {
   expect bars.count(height => height > 1.0) == 2
   tab.click(css(".days button:nth-child(18)"))
   expect rows(tab) == ["14:00 1 Quay 16 Signal fault"]
+}
+
+test "a delay that's opened by a link is scrolled into view in the list" {
+  tab = open_tab("/")
+  tab.resize(1280, 720)
+  tab.visit("/?delay=mystery")
+  wait(1s)
+  row = tab.bounding_box(css("tbody [aria-current]"))
+  expect row.overlaps(tab.bounding_box(css(".day-table"))) and row.y < 720.0
 }

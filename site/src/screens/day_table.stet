@@ -3,7 +3,7 @@ import icons { Icon }
 import time { Date }
 import extra/data_table { Query }
 import ../book
-import ../parts/detail { reveal_detail }
+import ../parts/detail { is_detail_below, reveal_detail }
 import ../parts/marks { FaultIcon, Place, tone_of }
 import ../rules/blame { blame_label, portions_of, standing_of }
 import ../rules/clock
@@ -42,10 +42,18 @@ pub view DayTable(entries: [Entry], day: Date, selected: Str) {
     on.query: @query = value,
   )
 
+  task keep_selection_in_view {
+    restart on selected
+
+    await next_draw()
+    if not is_detail_below() { Window.scroll_into_view("selected-delay") }
+  }
+
   <data_table.Table table={@table} label="The day's delays" class="day-table" cards={false}>
     view cell(row, field) {
       match field {
         "start" => <a
+          id={if row.id == selected { "selected-delay" }}
           class="row-link time"
           href="/?day={day}&delay={row.id}"
           aria-label="{row.start}, train {row.train}"

@@ -35,7 +35,9 @@ pub view OpenForm() {
 view DelayForm(id: Id, first: Draft, on.close) {
   var draft = first
   var problem = ""
-  live known = KnownNames.of(book.timeline, book.network)
+
+  // The delay itself is left out, so that its own spelling can be corrected.
+  live known = KnownNames.of(book.timeline.filter(entry => entry.id != id), book.network)
   live places = @known.places.filter(place => text_search.contains(place, @draft.place.trim()))
   live title = if book.current.entries.has(id) { "Correct this delay" } else { "Log a delay" }
 

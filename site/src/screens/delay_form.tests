@@ -1,5 +1,5 @@
 import test_tabs { BrowserTab, css, role }
-import ../testing { balance, days_ago, morning, open_with, rows }
+import ../testing { balance, days_ago, logged, morning, open_with, rows }
 
 with test_tabs
 
@@ -52,4 +52,15 @@ test "a form that's half filled says what's missing, and saves nothing" {
   expect balance(tab) == ["0", "0", "0", "0"]
   tab.click("Log a delay")
   expect tab.value(role(:field, "Train")) == ""
+}
+
+test "a name's capitals can be corrected, and Escape abandons a correction" {
+  tab = open_with([logged("a", 1, 800, "depot", "1", 5)])
+  tab.click("Correct")
+  tab.type(role(:field, "Place"), "Depot")
+  tab.click("Save")
+  tab.click("Correct")
+  tab.type("Minutes", "50")
+  tab.press("escape")
+  expect rows(tab) == ["08:00 1 Depot 5 Unexplained"] and tab.count(css("dialog")) == 0
 }

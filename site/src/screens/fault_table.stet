@@ -59,7 +59,7 @@ pub view FaultTable(ranked: [Recurring], by: Grouping, selected: Str) {
   )
   live largest = ranked.first()?.total else 0
 
-  <data_table.Table table={@table} label="Faults">
+  <data_table.Table table={@table} label="Faults" class="faults">
     view cell(row, field) {
       match field {
         "name" => <NameCell row={row} by={by} is_selected={row.id == selected}/>

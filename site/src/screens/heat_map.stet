@@ -6,7 +6,7 @@ import ../rules/trend { percent_of }
 import ./spot_button { SpotButton }
 
 const widest_circle = 44.0
-const narrowest_with_figure = 20.0
+const narrowest_with_figure = 22.0
 
 pub view HeatMap(spots: Hotspots, selected: Spot) {
   live largest = spots.largest_of(spots.places())

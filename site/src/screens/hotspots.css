@@ -1,5 +1,4 @@
-.settings { color: var(--muted-foreground); }
-.settings .segmented { margin-right: 1rem; }
+.settings { gap: 0.5rem 1.5rem; color: var(--muted-foreground); }
 .charts { display: grid; grid-template-columns: minmax(0, 1fr); gap: 1rem; }
 .detail { position: sticky; top: 4.25rem; }
 .figures { display: flex; justify-content: space-between; gap: 0.75rem; }

@@ -24,22 +24,7 @@ view HotspotsScreen(edit longest: Int = 5, edit measure: Measure = :total) at "/
     </hgroup>
     <PeriodPicker/>
   </header>
-  <div class="row settings">
-    <span id="limit">"Troubles of up to"</span>
-    <div class="segmented" role="group" aria-labelledby="limit">
-      for limit in limits {
-        <button aria-pressed={@longest == limit} on.click={@longest = limit}>"{limit} min"</button>
-      }
-    </div>
-    <span id="measure">"Knock-on"</span>
-    <div class="segmented" role="group" aria-labelledby="measure">
-      for choice in Measure.all {
-        <button aria-pressed={@measure == choice} on.click={@measure = choice}>
-          {choice.label}
-        </button>
-      }
-    </div>
-  </div>
+  <Settings longest={edit @longest} measure={edit @measure}/>
   if @selected is some(spot) {
     <div class="report">
       <div class="charts">
@@ -51,6 +36,31 @@ view HotspotsScreen(edit longest: Int = 5, edit measure: Measure = :total) at "/
   } else {
     <NothingFound>"No trouble in this period began as small as that."</NothingFound>
   }
+}
+
+view Settings(edit longest: Int, edit measure: Measure) {
+  <div class="row settings">
+    <div class="row" role="group" aria-label="Troubles of up to">
+      "Troubles of up to"
+      <div class="segmented">
+        for limit in limits {
+          <button aria-pressed={@longest == limit} on.click={@longest = limit}>
+            "{limit} min"
+          </button>
+        }
+      </div>
+    </div>
+    <div class="row" role="group" aria-label="Knock-on">
+      "Knock-on"
+      <div class="segmented">
+        for choice in Measure.all {
+          <button aria-pressed={@measure == choice} on.click={@measure = choice}>
+            {choice.label}
+          </button>
+        }
+      </div>
+    </div>
+  </div>
 }
 
 view SpotDetail(spot: Spot, troubles: [Incident]) {
