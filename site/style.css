@@ -19,7 +19,14 @@ h1, h2, h3, p, dl, dd, figure { margin: 0; }
 h1 { font-size: 1.6rem; letter-spacing: -0.02em; }
 h2 { font-size: 1.1rem; }
 h3 { font-size: 0.9rem; }
-:is(h2, h3) small { margin-left: 0.25rem; font-size: 0.8rem; color: var(--muted-foreground); font-weight: 400; }
+
+:is(h2, h3) small {
+  margin-left: 0.25rem;
+  font-size: 0.8rem;
+  color: var(--muted-foreground);
+  font-weight: 400;
+}
+
 .time { font-variant-numeric: tabular-nums; font-weight: 600; }
 
 [data-tone="doors"] { --tone: light-dark(#e8590c, #ff8438); }
@@ -55,18 +62,49 @@ h3 { font-size: 0.9rem; }
 .panel tr { --row-background: var(--sheet); }
 .panel tr:has([aria-current]) { --row-background: var(--picked); }
 
-.panel-bar { display: flex; flex-wrap: wrap; align-items: center; justify-content: space-between; gap: 0.5rem 1rem; padding: 0.85rem 1rem 0.5rem; }
+.panel-bar {
+  display: flex;
+  flex-wrap: wrap;
+  align-items: center;
+  justify-content: space-between;
+  gap: 0.5rem 1rem;
+  padding: 0.85rem 1rem 0.5rem;
+}
+
 .panel-foot { padding: 0.6rem 1rem; }
 
-.report { display: grid; grid-template-columns: minmax(0, 1fr) clamp(22rem, 31%, 28rem); gap: 1rem; align-items: start; }
-.detail { display: grid; grid-template-columns: minmax(0, 1fr); gap: 1rem; scroll-margin-top: 4rem; }
+.report {
+  display: grid;
+  grid-template-columns: minmax(0, 1fr) clamp(22rem, 31%, 28rem);
+  gap: 1rem;
+  align-items: start;
+}
+
+.detail {
+  display: grid;
+  grid-template-columns: minmax(0, 1fr);
+  gap: 1rem;
+  scroll-margin-top: 4rem;
+}
 
 .finding { padding-left: 1rem; border-left: 3px solid var(--knock-on); }
 .finding small { color: var(--primary-text); font-weight: 600; }
 .finding p { color: var(--muted-foreground); }
 
-.overview { display: grid; grid-template-columns: repeat(auto-fit, minmax(min(29rem, 100%), 1fr)); gap: 1rem 3rem; }
-.chart-foot { display: flex; justify-content: space-between; gap: 1rem; margin-top: 0.2rem; color: var(--muted-foreground); font-size: 0.75rem; }
+.overview {
+  display: grid;
+  grid-template-columns: repeat(auto-fit, minmax(min(29rem, 100%), 1fr));
+  gap: 1rem 3rem;
+}
+
+.chart-foot {
+  display: flex;
+  justify-content: space-between;
+  gap: 1rem;
+  margin-top: 0.2rem;
+  color: var(--muted-foreground);
+  font-size: 0.75rem;
+}
 
 .split-bar { display: flex; gap: 1px; height: 0.6rem; border-radius: 3px; overflow: hidden; }
 .split-bar > i { flex-basis: 0; background: var(--tone); }

@@ -8,7 +8,7 @@ import widgets/menus
 import widgets/toasts
 import ./book
 import ./now
-import ./rules/backup { read_backup, write_backup }
+import ./rules/backup { Backup, read_backup, write_backup }
 
 pub fn switch_book(is_sample: Bool) {
   book.open(is_sample)
@@ -55,7 +55,8 @@ view BackupDialog(on.close) {
   <dialog.Dialog aria-label="Back up or restore" on.close={on.close()}>
     <h2>"Back up or restore"</h2>
     <p>
-      "A daybook is kept only in this browser, and clearing the browser's data erases it. A backup has all its delays, links and lines."
+      "A daybook is kept only in this browser, and clearing the browser's data erases it."
+      " A backup has all its delays, links and lines."
     </p>
     <footer>
       <button on.click={on.close()}>"Close"</button>
@@ -86,16 +87,9 @@ action restore(file: File) {
     return
   }
 
-  var detail = "Its lines and {count_delays(book.own_size)} will be replaced by the backup's lines and {count_delays(found.log.entries.size)}. This can't be undone."
-  if found.broken_links > 0 {
-    detail.add(
-      " {found.broken_links.with_noun("link", "links")} with no earlier cause will be left out."
-    )
-  }
-
   if await dialog.confirm(
     "Replace your own daybook?",
-    detail: detail,
+    detail: warning_for(found),
     accept: "Replace",
     is_destructive: true,
   ) {
@@ -103,6 +97,14 @@ action restore(file: File) {
     router.push("/")
     toasts.show("Restored {count_delays(found.log.entries.size)}.", kind: :success)
   }
+}
+
+fn warning_for(found: Backup) -> Text {
+  (ours, theirs) = (count_delays(book.own_size), count_delays(found.log.entries.size))
+  warning = "Its lines and {ours} will be replaced by the backup's lines and {theirs}, for good."
+  if found.broken_links == 0 { return warning }
+  links = found.broken_links.with_noun("link", "links")
+  "{warning} {links} with no earlier cause will be left out."
 }
 
 fn count_delays(count: Int) -> Text { count.with_noun("delay", "delays") }

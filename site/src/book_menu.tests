@@ -28,7 +28,7 @@ test "a backup replaces the daybook only once that's been agreed to" {
   offer(tab, backup)
   expect tab.has_text(
     css("dialog"),
-    "Its lines and 4 delays will be replaced by the backup's lines and 5 delays.",
+    "Its lines and 4 delays will be replaced by the backup's lines and 5 delays, for good.",
   )
   tab.click("Cancel")
   expect balance(tab)[0] == "22"

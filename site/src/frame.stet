@@ -110,7 +110,8 @@ view SampleNotice() {
   <p class="sample-notice">
     <span>
       <strong>"This is a made-up subway."</strong>
-      " Pick a delay to see where its minutes began, or change anything. Your own daybook is kept apart."
+      " Pick a delay to see where its minutes began, or change anything."
+      " Your own daybook is kept apart."
     </span>
     <button class="link" on.click={switch_book(false)}>"Open my daybook"</button>
   </p>

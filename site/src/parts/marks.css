@@ -12,7 +12,16 @@
 .fault-icon :global(svg) { width: 1.05em; height: 1.05em; }
 
 .place { white-space: nowrap; }
-.place i { display: inline-block; width: 0.5em; height: 0.5em; margin-left: 0.2em; border-radius: 50%; vertical-align: 0.08em; }
+
+.place i {
+  display: inline-block;
+  width: 0.5em;
+  height: 0.5em;
+  margin-left: 0.2em;
+  border-radius: 50%;
+  vertical-align: 0.08em;
+}
+
 .place i:first-of-type { margin-left: 0.45em; }
 
 .minute-bar { display: flex; height: 1rem; border-radius: 3px; overflow: hidden; }

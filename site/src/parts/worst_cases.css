@@ -1,5 +1,15 @@
 ul { margin: -0.5rem -0.5rem 0; padding: 0; list-style: none; }
-a { display: flex; align-items: center; gap: 0.75rem; padding: 0.3rem 0.5rem; border-radius: 6px; color: inherit; text-decoration: none; }
+
+a {
+  display: flex;
+  align-items: center;
+  gap: 0.75rem;
+  padding: 0.3rem 0.5rem;
+  border-radius: 6px;
+  color: inherit;
+  text-decoration: none;
+}
+
 a:hover { background: var(--picked); }
 div { flex: 1; min-width: 0; overflow-wrap: anywhere; }
 small { display: block; color: var(--muted-foreground); }

@@ -57,6 +57,13 @@ pub fn Log.new() -> Log { Log {} }
 // a link whose cause is gone or no longer earlier. Such a link is left out.
 pub fn Log.of(saved: [Entry]) -> Log {
   claim every entry in saved { result.entries.has(entry.id) }
+  claim every id, entry in result.entries {
+    any given in saved {
+      given.id == id
+        and given.delay == entry.delay
+        and every cause in entry.causes { given.causes.has(cause) }
+    }
+  }
 
   Log { entries: without_broken_links(Map.of(saved, entry => (entry.id, entry))) }
 }
@@ -106,10 +113,6 @@ pub fn Log.timeline(self) -> List<Entry> {
 
 pub fn Log.causes_of(self, entry: Entry) -> List<Entry> {
   in_order(entry.causes.map(cause => @entries[cause]))
-}
-
-pub fn Log.effects_of(self, id: Id) -> List<Entry> {
-  in_order(@entries.values().filter(other => other.causes.has(id)))
 }
 
 // The id settles a tie, so that the order doesn't depend on how the entries were loaded.

@@ -21,7 +21,11 @@ pub data Suggestion { cause: Entry, clues: List<Clue>, score: Int }
 // The likeliest comes first.
 pub fn suggest(effect: Entry, candidates: [Entry], network: Network) -> List<Suggestion> {
   claim every it in result {
-    can_be_offered(it.cause, effect) and candidates.has(it.cause)
+    it.cause.delay.start < effect.delay.start and candidates.has(it.cause)
+  }
+
+  claim every it in result {
+    not effect.causes.has(it.cause.id) and not effect.dismissed.has(it.cause.id)
   }
 
   var found = List<Suggestion>()
@@ -39,7 +43,7 @@ pub fn suggest(effect: Entry, candidates: [Entry], network: Network) -> List<Sug
   found
 }
 
-pub fn can_be_offered(cause: Entry, effect: Entry) -> Bool {
+fn can_be_offered(cause: Entry, effect: Entry) -> Bool {
   cause.delay.start < effect.delay.start
     and not effect.causes.has(cause.id)
     and not effect.dismissed.has(cause.id)

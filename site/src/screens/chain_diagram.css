@@ -1,10 +1,26 @@
 .chain { --names: 9.5rem; --end: 2rem; margin-inline: -0.5rem; }
 
-.axis { position: relative; height: 1.3rem; margin: 0 var(--end) 0 var(--names); color: var(--muted-foreground); font-size: 0.75rem; }
+.axis {
+  position: relative;
+  height: 1.3rem;
+  margin: 0 var(--end) 0 var(--names);
+  color: var(--muted-foreground);
+  font-size: 0.75rem;
+}
+
 .axis span { position: absolute; translate: -50%; white-space: nowrap; }
 
 .rows { position: relative; }
-svg { position: absolute; left: var(--names); width: calc(100% - var(--names) - var(--end)); height: 100%; overflow: visible; pointer-events: none; }
+
+svg {
+  position: absolute;
+  left: var(--names);
+  width: calc(100% - var(--names) - var(--end));
+  height: 100%;
+  overflow: visible;
+  pointer-events: none;
+}
+
 path { fill: none; vector-effect: non-scaling-stroke; }
 .tick { stroke: var(--rule); }
 .wire { stroke: var(--unexplained); stroke-width: 1.25; }
@@ -23,12 +39,28 @@ a {
 
 a:hover { background: var(--paper); }
 a[aria-current] { background: var(--picked); }
-.who { padding-inline: 0.5rem; overflow: hidden; color: var(--muted-foreground); font-size: 0.85rem; text-overflow: ellipsis; white-space: nowrap; }
+
+.who {
+  padding-inline: 0.5rem;
+  overflow: hidden;
+  color: var(--muted-foreground);
+  font-size: 0.85rem;
+  text-overflow: ellipsis;
+  white-space: nowrap;
+}
+
 .who strong { color: var(--direct); }
 
 .track { position: relative; height: 1rem; }
 .bar { position: absolute; min-width: 3px; }
-.bar b { position: absolute; top: 0; left: calc(100% + 0.3rem); font-size: 0.8rem; line-height: 1rem; }
+
+.bar b {
+  position: absolute;
+  top: 0;
+  left: calc(100% + 0.3rem);
+  font-size: 0.8rem;
+  line-height: 1rem;
+}
 
 .blocks .bar::after {
   content: "";

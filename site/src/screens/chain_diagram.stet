@@ -35,12 +35,13 @@ fn tick_label(chain: Chain, tick: Int) -> Text {
 
 view ChainRow(chain: Chain, entry: Entry, day: Date, is_selected: Bool) {
   delay = entry.delay
+  at = wording.time_seen_from(day, delay)
   left = chain.percent_at(delay.start)
   right = chain.percent_at(delay.end())
 
   <a
     href="/?day={day}&delay={entry.id}"
-    aria-label="{wording.time_seen_from(day, delay)} {wording.train_and_place(delay)}, {wording.minutes(delay.minutes)}"
+    aria-label="{at} {wording.train_and_place(delay)}, {wording.minutes(delay.minutes)}"
     aria-current={if is_selected { "true" }}
   >
     <span class="who"><strong>{delay.train}</strong>" {delay.place}"</span>
@@ -79,5 +80,5 @@ fn wire(chain: Chain, link: Link) -> Text {
   to = chain.percent_at(chain.entries[link.effect].delay.start)
   (top, level) = (F64(link.cause) + 0.5, F64(link.effect) + 0.5)
   bend = min(to, from + 2.0)
-  "M {from.to_fixed(2)} {top} V {level - 0.3} Q {from.to_fixed(2)} {level} {bend.to_fixed(2)} {level} H {to.to_fixed(2)}"
+  "M {from} {top} V {level - 0.3} Q {from} {level} {bend} {level} H {to}"
 }

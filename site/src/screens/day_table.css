@@ -1,4 +1,11 @@
-.traced-to { display: inline-flex; align-items: center; gap: 0.4rem; font-weight: 600; vertical-align: middle; }
+.traced-to {
+  display: inline-flex;
+  align-items: center;
+  gap: 0.4rem;
+  font-weight: 600;
+  vertical-align: middle;
+}
+
 .traced-to.passed { color: var(--muted-foreground); font-weight: 400; }
 .traced-to.passed > :global(svg) { margin-inline: 0.4rem 0.05rem; color: var(--tone); }
 .hint { display: inline-flex; color: var(--primary-text); }

@@ -20,14 +20,15 @@ pub fn name_of(row: Recurring, by: Grouping) -> Text {
 
 pub view FaultDetail(row: Recurring, by: Grouping, period: Period) {
   times = row.incidents.size.with_noun("time", "times")
-  later = row.incidents.sum(it => it.reached)
+  reach = F64(row.incidents.sum(it => it.reached)) / F64(row.incidents.size)
 
   <article id="detail" class="panel detail" aria-label="The selected fault">
     <h2><FaultIcon fault={row.culprit.fault}/>{name_of(row, by)}</h2>
     <p class="summary">
       "It happened {times}, for {row.typical().to_fixed(1)} minutes on average."
-      if later > 0 {
-        " Each spread to {(F64(later) / F64(row.incidents.size)).to_fixed(1)} later delays on average, which added {wording.minutes(row.knock_on())} in all."
+      if row.knock_on() > 0 {
+        " Each spread to {reach.to_fixed(1)} later delays on average,"
+        " which added {wording.minutes(row.knock_on())} in all."
       } else {
         " No later delay was traced to it."
       }

@@ -1,5 +1,14 @@
 section { display: grid; grid-template-columns: minmax(0, 1fr); gap: 0.4rem; }
-button.circle { display: grid; place-content: center; width: 3.25rem; height: 3.25rem; padding: 0; border-radius: 50%; }
+
+button.circle {
+  display: grid;
+  place-content: center;
+  width: 3.25rem;
+  height: 3.25rem;
+  padding: 0;
+  border-radius: 50%;
+}
+
 button.circle[aria-pressed="true"] { box-shadow: inset 0 0 0 2px var(--direct); }
 
 i {
