@@ -14,3 +14,10 @@ test "a chain that crosses midnight is counted on the days when its minutes were
     == [("late door", 3, 0, 7)]
   expect incidents_in(ledger, days(2, 9)).is_empty()
 }
+
+test "a delay that keeps some minutes is an origin of just that size" {
+  var log = two_days()
+  log.keep("held", 3)
+  found = incidents_in(Ledger.of(log), days(0, 0)).filter(it => it.id == "held")
+  expect found.map(it => (it.size, it.total)) == [(3, 3)]
+}

@@ -70,6 +70,10 @@ pub fn Log.of(saved: [Entry]) -> Log {
 
 fn without_broken_links(given: Map<Id, Entry>) -> Map<Id, Entry> {
   claim every id, _ in result { given.has(id) }
+  claim every _, entry in result {
+    every cause in entry.causes { begins_before(result, cause, entry.delay.start) }
+  }
+
   claim every id, entry in given {
     result.get(id) is some(mended) and is_mended(mended, entry, given)
   }

@@ -1,4 +1,5 @@
-import test_tabs { BrowserTab, css, role }
+import test_tabs { BrowserTab, css, open_blank_tab, role }
+import time
 import ../testing { balance, days_ago, logged, morning, open_with, rows }
 
 with test_tabs
@@ -63,4 +64,13 @@ test "a name's capitals can be corrected, and Escape abandons a correction" {
   tab.type("Minutes", "50")
   tab.press("escape")
   expect rows(tab) == ["08:00 1 Depot 5 Unexplained"] and tab.count(css("dialog")) == 0
+}
+
+test "a new delay begins at the time on the device's own clock" {
+  tab = open_blank_tab()
+  tab.set_time_zone("Asia/Tokyo")
+  tab.visit("/")
+  tab.press("n")
+  in_tokyo = time.time_of_day(Clock.now() + 9h)
+  expect tab.value("Began at") == "{in_tokyo.hour.zero_pad(2)}:{in_tokyo.minute.zero_pad(2)}"
 }

@@ -69,3 +69,33 @@ test "a small fault is singled out once it has happened three times" {
 test "an empty daybook says so" {
   expect open_with([], address: "/faults").is_visible("No delays are logged in this period.")
 }
+
+test "a fault that recurs but averages over five minutes isn't called small" {
+  third = logged("third", 5, 900, "Mill", "9", 11, fault: :doors)
+  expect open_with(six_weeks() + [third], address: "/faults").count(css(".finding")) == 0
+}
+
+test "the bars are divided as their figures are" {
+  tab = open_faults()
+  expect shares(tab, ".balance i", 53) == [25, 23, 5]
+  expect shares(tab, "tbody tr:has([aria-current]) .split-bar i", 18) == [5, 13]
+}
+
+// How many of `whole` each element's width stands for.
+fn shares(tab: BrowserTab, selector: Str, whole: Int) -> List<Int> {
+  widths = tab.bounding_boxes(css(selector)).map(box => box.width)
+  widths.map(width => (F64(whole) * width / widths.sum()).round().to_int_clamped(0, whole))
+}
+
+test "a fault from just before the period is charged with its knock-on inside it" {
+  tab = open_with(
+    [
+      logged("door", 30, 2358, "Mill", "1", 2, fault: :doors),
+      logged("held", 29, 3, "Mill", "2", 5, after: ["door"]),
+    ],
+    address: "/faults",
+  )
+  tab.click("30 days")
+  expect rows(tab) == ["1 Sticking door at Mill 1 0 5 5"]
+  expect tab.is_visible("Minutes each day, up to 5")
+}

@@ -1,5 +1,5 @@
 import test_tabs { BrowserTab, css }
-import ../testing { open_with, six_weeks }
+import ../testing { logged, open_with, six_weeks }
 
 with test_tabs
 
@@ -44,4 +44,17 @@ test "a station's circle has an area in proportion to its knock-on" {
   expect (13.0 * areas[1] / areas[0]).round() == 10.0
   tab.click(css(".strip li:last-child button"))
   expect detail(tab) == ["Park, all day", "1", "10", "2.0"]
+}
+
+test "each cell is under its own hour, whose bar is as tall as its minutes" {
+  later = [
+    logged("crowd", 3, 1059, "Park", "1", 1, fault: :crowding),
+    logged("behind", 3, 1102, "Quay", "2", 7, after: ["crowd"]),
+  ]
+  tab = open_with(six_weeks() + later, address: "/hotspots")
+  expect tab.texts(css(".grid .hour")) == ["08", "09", "10"]
+  expect tab.texts(css(".grid .name")) == ["Park 17", "Mill 13"]
+  expect tab.texts(css(".cell")) == ["10", "", "7", "13", "", ""]
+  heights = tab.bounding_boxes(css(".hour i")).map(bar => bar.height)
+  expect (23.0 * (heights.last() else 0.0) / heights[0]).round() == 7.0
 }

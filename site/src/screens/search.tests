@@ -1,5 +1,6 @@
 import test_tabs { css, role, wait }
-import ../testing { days_ago, open_with, six_weeks }
+import ../rules/log { Entry }
+import ../testing { days_ago, logged, open_with, six_weeks }
 
 with test_tabs
 
@@ -26,4 +27,11 @@ test "the export has the rows that match, with a line for each origin" {
     "{day},08:05,Quay,3,,,Sticking door,{day},08:00,Mill,1,3",
     "{day},08:05,Quay,3,,,Passenger alarm,{day},08:01,Park,2,6",
   ]
+}
+
+test "a linked delay that keeps minutes with no fault is listed as unexplained" {
+  partly = Entry { ..logged("partly", 1, 900, "Mill", "6", 5, after: ["door"]), kept: 2 }
+  tab = open_with(six_weeks() + [partly], address: "/search")
+  expect tab.texts(css("tbody .badge"))[..5]
+    == ["Unexplained", "Unexplained", "Knock-on", "Knock-on", "Original fault"]
 }
