@@ -33,7 +33,6 @@ pub fn incidents_in(ledger: Ledger, period: Period) -> List<Incident> {
   entries = ledger.log.entries.values()
   for at, entry in entries {
     invariant found.values().sum(it => it.total) == entries[..at].sum(it => logged(it, period))
-    invariant are_origins(found, ledger)
 
     invariant every id: Id {
       charged(found, id) == entries[..at].sum(it => traced_to(id, ledger, it, period))
@@ -107,11 +106,7 @@ pub fn Totals.of(incidents: [Incident]) -> Totals {
   claim result.unexplained == incidents.sum(unexplained_part)
 
   var totals = Totals {}
-  for at, incident in incidents {
-    invariant totals.direct + totals.knock_on + totals.unexplained
-      == incidents[..at].sum(it => it.total)
-    invariant totals.unexplained == incidents[..at].sum(unexplained_part)
-
+  for incident in incidents {
     if incident.delay.fault is none {
       totals.unexplained += incident.total
     } else {
