@@ -121,4 +121,6 @@ h3 { font-size: 0.9rem; }
 @media (max-width: 40rem) {
   h1 { font-size: 1.3rem; }
   .panel { padding: 0.85rem; }
+  .report .flush { padding-inline: 0.85rem; }
+  .panel-bar, .panel-foot { padding-inline: 0; }
 }

@@ -28,10 +28,10 @@ test "random use never panics" {
   open_with(six_weeks(), address: address).run_random_steps(25)
 }
 
-test "every screen fits a phone" {
+test "every screen fits a phone and a tablet" {
   set_time_limit(120s)
   tab = open_tab("/")
-  tab.resize(360, 740)
+  tab.resize(each(360, 780), 740)
   for screen in ["Daybook", "Faults", "Hotspots", "Search", "Lines"] {
     tab.click(css("nav a", text: screen))
     wait(1s)

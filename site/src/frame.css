@@ -9,6 +9,7 @@
 }
 
 .tools { --gap: 0.1rem; flex-wrap: nowrap; }
+.brand { white-space: nowrap; }
 .brand :global(svg) { background: #e8590c; color: #fff; }
 
 main {
@@ -29,6 +30,11 @@ main {
   gap: 0 0.75rem;
   color: var(--muted-foreground);
   font-size: 0.85rem;
+}
+
+/* On a tablet the nav is still in the bar, which has no room for its icons. */
+@media (48rem < width < 58rem) {
+  nav :global(svg) { display: none; }
 }
 
 @media (max-width: 40rem) {

@@ -55,6 +55,7 @@ view History(row: Recurring, period: Period) {
   each = if @days_each == 1 { "each day" } else { "every {@days_each} days" }
 
   <figure>
+    <h3>"History "<small>"Minutes {each}, up to {@largest}"</small></h3>
     <div class="history" role="img" aria-label="Minutes {each}, up to {@largest}">
       for bar in @bars {
         <span data-tip="From {locale.date(bar.first, :month_and_day)}: {wording.minutes(bar.minutes)}">
@@ -64,7 +65,6 @@ view History(row: Recurring, period: Period) {
     </div>
     <figcaption class="chart-foot">
       <span>{locale.date(period.first)}</span>
-      <span>"Minutes {each}, up to {@largest}"</span>
       <span>{locale.date(period.last)}</span>
     </figcaption>
   </figure>
