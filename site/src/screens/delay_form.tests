@@ -1,14 +1,27 @@
-import test_tabs { BrowserTab, css, open_blank_tab, role }
+import tasks
+import test_tabs { BrowserTab, css, open_blank_tab, role, wait }
 import time
 import ../testing { balance, days_ago, logged, morning, open_with, rows }
 
 with test_tabs
 
-fn fill_in(tab: BrowserTab, place: Str, train: Str, minutes: Str, at: Str) {
+fn fill_in(tab: BrowserTab, place: Str, train: Str, minutes: Str, at: Str? = none) {
   tab.type(role(:field, "Place"), place)
   tab.type(role(:field, "Train"), train)
   tab.type("Minutes", minutes)
-  tab.type("Began at", at)
+  if at is some(began) { tab.type("Began at", began) }
+}
+
+fn open_form(tab: BrowserTab, by_key: Bool) {
+  if by_key { tab.press("n") } else { tab.click("Log a delay") }
+}
+
+fn start_in_form(tab: BrowserTab) -> Text { "{tab.value("Began on")} {tab.value("Began at")}" }
+fn heading(tab: BrowserTab) -> Text { tab.texts(css("h1")).join("") }
+
+// Sets the time at which the first tab opens. Without this it's 2027-03-01, just after 09:00 UTC.
+fn begin_at(utc: Str) {
+  _ = tasks.sleep((time.parse(utc) else panic("not a time")) - Clock.now())
 }
 
 fn refusal(tab: BrowserTab) -> List<Text> {
@@ -19,7 +32,7 @@ fn refusal(tab: BrowserTab) -> List<Text> {
 test "a delay is logged on the day that's open, and is still there after a reload" {
   tab = open_with([])
   tab.click("Log a delay")
-  fill_in(tab, " quay ", "12", "7", "17:45")
+  fill_in(tab, " quay ", "12", "7", at: "17:45")
   tab.type("Fault", "brakes")
   tab.click("Save")
   tab.reload()
@@ -30,7 +43,7 @@ test "a delay is logged on the day that's open, and is still there after a reloa
 test "the page turns to the day on which a delay was logged" {
   tab = open_with(morning())
   tab.click("Log a delay")
-  fill_in(tab, "Depot", "12", "7", "06:00")
+  fill_in(tab, "Depot", "12", "7", at: "06:00")
   tab.type("Began on", "{days_ago(3)}")
   tab.click("Save")
   expect rows(tab) == ["06:00 12 Depot 7 Unexplained"]
@@ -73,4 +86,54 @@ test "a new delay begins at the time on the device's own clock" {
   tab.press("n")
   in_tokyo = time.time_of_day(Clock.now() + 9h)
   expect tab.value("Began at") == "{in_tokyo.hour.zero_pad(2)}:{in_tokyo.minute.zero_pad(2)}"
+}
+
+test "a delay that's logged after midnight is on the new day, and can follow one from before" {
+  begin_at("2027-03-01T23:55:00Z")
+  tab = open_with([], address: "/")
+  tab.click("Log a delay")
+  fill_in(tab, "Mill", "1", "4")
+  tab.type("Fault", "doors")
+  tab.click("Save")
+
+  wait(7m)
+  tab.click("Log a delay")
+  expect start_in_form(tab) == "2027-03-02 00:02"
+  fill_in(tab, "Mill", "2", "3")
+  tab.click("Save")
+  expect heading(tab) == "Tuesday, March 2, 2027"
+  expect rows(tab) == ["00:02 2 Mill 3 Unexplained A cause is suggested"]
+  expect tab.texts(css(".suggestions small")) == ["Same place, cleared 3 min before"]
+
+  tab.click(css(".suggestions .accept"))
+  expect balance(tab) == ["3", "0", "3", "0"]
+  tab.click("Previous day")
+  expect balance(tab) == ["4", "4", "0", "0"]
+  tab.click(css("nav a", text: "Faults"))
+  expect rows(tab) == ["1 Sticking door at Mill 1 4 3 7"]
+}
+
+test "two seconds after midnight, the form offers the new day" {
+  // Opening the page takes a second.
+  begin_at("2027-03-01T22:00:10Z")
+  tab = open_with([], address: "/")
+  wait(2h - 9s)
+  open_form(tab, each(false, true))
+  expect start_in_form(tab) == "2027-03-02 00:00"
+}
+
+test "on an earlier day's page, the form opens on the present, and Correct on the delay's own time" {
+  tab = open_with([], address: "/?day=2027-02-27")
+  tab.click("Log a delay")
+  expect start_in_form(tab) == "2027-03-01 09:00"
+  fill_in(tab, "Mill", "7", "5", at: "17:30")
+  tab.type("Began on", "2027-02-27")
+  tab.click("Save")
+  expect heading(tab) == "Saturday, February 27, 2027"
+  expect rows(tab) == ["17:30 7 Mill 5 Unexplained"]
+  tab.click("Correct")
+  expect start_in_form(tab) == "2027-02-27 17:30"
+  tab.click("Cancel")
+  tab.click("Today")
+  expect heading(tab) == "Monday, March 1, 2027" and rows(tab).is_empty()
 }
