@@ -45,8 +45,9 @@ pub fn six_weeks() -> List<Entry> {
   ]
 }
 
-pub fn open_with(entries: [Entry], address: Str? = none) -> BrowserTab {
+pub fn open_with(entries: [Entry], address: Str? = none, zone: Str? = none) -> BrowserTab {
   tab = open_blank_tab()
+  if zone is some(name) { tab.set_time_zone(name) }
   line = Line { name: "One", color: :red, stations: ["Mill", "Quay", "Park"] }
   tab.store(:local, "shelf", `{"is_sample_open":false}`)
   tab.store(:local, "lines", json.encode(Network { lines: [line] }))

@@ -1,5 +1,5 @@
 import tasks
-import test_tabs { BrowserTab, css, open_blank_tab, role, wait }
+import test_tabs { BrowserTab, css, open_blank_tab, open_tab, role, wait }
 import time
 import ../testing { balance, days_ago, logged, morning, open_with, rows }
 
@@ -20,8 +20,8 @@ fn start_in_form(tab: BrowserTab) -> Text { "{tab.value("Began on")} {tab.value(
 fn heading(tab: BrowserTab) -> Text { tab.texts(css("h1")).join("") }
 
 // Sets the time at which the first tab opens. Without this it's 2027-03-01, just after 09:00 UTC.
-fn begin_at(utc: Str) {
-  _ = tasks.sleep((time.parse(utc) else panic("not a time")) - Clock.now())
+fn begin_at(utc: Str, offset: Duration = 0s) {
+  _ = tasks.sleep((time.parse(utc) else panic("not a time")) + offset - Clock.now())
 }
 
 fn refusal(tab: BrowserTab) -> List<Text> {
@@ -136,4 +136,52 @@ test "on an earlier day's page, the form opens on the present, and Correct on th
   tab.click("Cancel")
   tab.click("Today")
   expect heading(tab) == "Monday, March 1, 2027" and rows(tab).is_empty()
+}
+
+// Moments at which a wall clock changes, with what it shows for the minute on each side.
+table Turn | zone: Str       | utc: Str               | before: Str        | after: Str {
+  noon     | "UTC"           | "2027-03-01T12:00:00Z" | "2027-03-01 11:59" | "2027-03-01 12:00"
+  midnight | "UTC"           | "2027-03-02T00:00:00Z" | "2027-03-01 23:59" | "2027-03-02 00:00"
+  utc_only | "Asia/Tokyo"    | "2027-03-02T00:00:00Z" | "2027-03-02 08:59" | "2027-03-02 09:00"
+  new_year | "Asia/Tokyo"    | "2027-12-31T15:00:00Z" | "2027-12-31 23:59" | "2028-01-01 00:00"
+  spring   | "Europe/London" | "2027-03-28T01:00:00Z" | "2027-03-28 00:59" | "2027-03-28 02:00"
+}
+
+type Seconds = Int where 0 <= it < 30
+
+// Opens an empty daybook, and waits until `offset` after the turn. The page's timers began `age`
+// before that, which has to be over a second.
+fn open_near(turn: Turn, offset: Duration, age: Duration, address: Str) -> BrowserTab {
+  begin_at(turn.utc, offset: offset - age)
+  tab = open_with([], address: address, zone: turn.zone)
+  wait(age - 1s)
+  tab
+}
+
+test "a new delay that's left alone is logged at the minute when its form opened" (
+  turn: Turn,
+  is_after: Bool,
+  apart: Seconds,
+  age: Seconds,
+  typing: Seconds,
+  by_key: Bool,
+  on_old_page: Bool,
+) {
+  set_time_limit(120s)
+  offset = if is_after { 1s * apart } else { -1s * (apart + 1) }
+  tab = open_near(turn, offset, 1s * (age + 2), if on_old_page { "/?day=2027-02-27" } else { "/" })
+  open_form(tab, by_key)
+  fill_in(tab, "Mill", "1", "4")
+  wait(10s * typing)
+  expect refusal(tab).is_empty()
+
+  expected = if is_after { turn.after } else { turn.before }
+  expect rows(tab).map(row => "{tab.value("Day")} {row}") == ["{expected} 1 Mill 4 Unexplained"]
+}
+
+test "the sample's form opens on the present too, though its last page is yesterday's" {
+  tab = open_tab("/")
+  expect heading(tab) == "Sunday, February 28, 2027"
+  open_form(tab, each(false, true))
+  expect start_in_form(tab) == "2027-03-01 09:00"
 }
