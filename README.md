@@ -17,6 +17,11 @@ saved apart from that.
 - **Daybook.** Press **Log a delay**, or N. Pick a delay to see its chain, where each block is a
   minute in its origin's color. Accept or dismiss the suggested causes, or link any earlier delay.
   Ctrl+Z undoes a change to the delays or their links.
+  - The form for a new delay always opens on the present day and time, whichever day's page is
+    showing, in the sample too. Left alone, the delay is logged at the minute when the form opened.
+    To write up an earlier one, change the day in the form.
+  - Saving turns to the page of the day on which the delay began. **Correct** opens on the delay's
+    own day and time.
 - **Faults** ranks the original faults by all their minutes, grouped by place, train or kind.
 - **Hotspots** shows the places and hours where small troubles spread furthest.
 - **Search** finds any delay, lists the unexplained ones, and exports CSV.

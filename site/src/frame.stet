@@ -7,7 +7,6 @@ import widgets/toasts
 import widgets/tooltips
 import ./book
 import ./book_menu { BookMenu, switch_book }
-import ./now
 import ./screens/delay_form
 
 type Command = new_delay | undo | redo
@@ -20,7 +19,7 @@ const commands: List<shortcuts.Command<Command>> = [
 
 fn run(command: Command) {
   match command {
-    :new_delay => delay_form.start_logging(now.today)
+    :new_delay => delay_form.start_logging()
     :undo => book.undo()
     :redo => book.redo()
   }

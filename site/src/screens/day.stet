@@ -33,7 +33,7 @@ view Day(edit day: Date? = none, edit delay: Text = "") at "/" in Frame {
       <p>"{@entries.size.with_noun("delay", "delays")} logged"</p>
     </hgroup>
     <DayPicker day={@shown} on.pick={turn_to(value)}/>
-    <button class="primary" on.click={start_logging(@shown)}>
+    <button class="primary" on.click={start_logging()}>
       <Icon name={icons.plus}/>"Log a delay"
     </button>
   </header>

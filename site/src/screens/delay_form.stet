@@ -2,7 +2,6 @@
 import page
 import router
 import text_search
-import time { Date }
 import widgets/combobox
 import widgets/dialog
 import ../book
@@ -17,8 +16,11 @@ data Editing { id: Id, draft: Draft }
 
 var editing: Editing? = none
 
-pub fn start_logging(day: Date) {
-  @editing = Editing { id: page.uuid(), draft: Draft { day, at: clock.time_of(now.read_clock()) } }
+// The day and the time come from one reading of the clock, so midnight can't fall between them.
+pub fn start_logging() {
+  opened = now.read_clock()
+  draft = Draft { day: clock.day_of(opened), at: clock.time_of(opened) }
+  @editing = Editing { id: page.uuid(), draft }
 }
 
 pub fn start_correcting(entry: Entry) {

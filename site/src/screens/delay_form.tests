@@ -29,10 +29,11 @@ fn refusal(tab: BrowserTab) -> List<Text> {
   tab.texts(css("dialog .alert"))
 }
 
-test "a delay is logged on the day that's open, and is still there after a reload" {
+test "a delay is logged on the day that's typed, and is still there after a reload" {
   tab = open_with([])
   tab.click("Log a delay")
   fill_in(tab, " quay ", "12", "7", at: "17:45")
+  tab.type("Began on", "{days_ago(1)}")
   tab.type("Fault", "brakes")
   tab.click("Save")
   tab.reload()
