@@ -146,6 +146,7 @@ table Turn | zone: Str       | utc: Str               | before: Str        | aft
   utc_only | "Asia/Tokyo"    | "2027-03-02T00:00:00Z" | "2027-03-02 08:59" | "2027-03-02 09:00"
   new_year | "Asia/Tokyo"    | "2027-12-31T15:00:00Z" | "2027-12-31 23:59" | "2028-01-01 00:00"
   spring   | "Europe/London" | "2027-03-28T01:00:00Z" | "2027-03-28 00:59" | "2027-03-28 02:00"
+  autumn   | "Europe/London" | "2027-10-31T01:00:00Z" | "2027-10-31 01:59" | "2027-10-31 01:00"
 }
 
 type Seconds = Int where 0 <= it < 30
@@ -185,4 +186,14 @@ test "the sample's form opens on the present too, though its last page is yester
   expect heading(tab) == "Sunday, February 28, 2027"
   open_form(tab, each(false, true))
   expect start_in_form(tab) == "2027-03-01 09:00"
+}
+
+test "a form that's open while the clocks go back saves its own minute, but no later one" {
+  tab = open_near(:autumn, -10s, 5s, "/")
+  tab.click("Log a delay")
+  fill_in(tab, "Mill", "1", "4", at: "02:00")
+  wait(30s)
+  expect refusal(tab) == ["That time hasn't come yet. Check the day and the time."]
+  tab.type("Began at", "01:59")
+  expect refusal(tab).is_empty() and rows(tab) == ["01:59 1 Mill 4 Unexplained"]
 }
