@@ -79,7 +79,8 @@ and compare them with answers that were worked out by hand. With 20,000 delays, 
 
 - Times are the wall clock's, to the minute, with no zone. Two delays that began in the same minute
   can't be linked, and the hour that repeats when the clocks go back isn't told apart.
-- A delay lasts from 1 to 1,440 minutes, and the form refuses one that begins in the future.
+- A delay lasts from 1 to 1,440 minutes, and the form refuses one that begins in the future. The
+  minute when the form opened never counts as that, even if the clocks have gone back since.
 - A linked delay's own fault isn't ranked unless the delay keeps some of its minutes.
 - A minute counts on the day that its own delay began, even if its origin was the day before.
 - A correction that would move a delay past one that it's linked to is refused. If two tabs at once,

@@ -6,13 +6,13 @@ import widgets/combobox
 import widgets/dialog
 import ../book
 import ../now
-import ../rules/clock
+import ../rules/clock { Minute }
 import ../rules/delay { Delay, Fault }
 import ../rules/draft { Draft, KnownNames, Problem }
 import ../rules/log { Entry, Id, Refusal }
 import ../wording
 
-data Editing { id: Id, draft: Draft }
+data Editing { id: Id, draft: Draft, opened: Minute }
 
 var editing: Editing? = none
 
@@ -20,21 +20,27 @@ var editing: Editing? = none
 pub fn start_logging() {
   opened = now.read_clock()
   draft = Draft { day: clock.day_of(opened), at: clock.time_of(opened) }
-  @editing = Editing { id: page.uuid(), draft }
+  @editing = Editing { id: page.uuid(), draft, opened }
 }
 
 pub fn start_correcting(entry: Entry) {
-  @editing = Editing { id: entry.id, draft: Draft.of(entry.delay) }
+  @editing = Editing { id: entry.id, draft: Draft.of(entry.delay), opened: now.read_clock() }
 }
 
 pub view OpenForm() {
   if @editing is some(open) {
-    <DelayForm key={open.id} id={open.id} first={open.draft} on.close={@editing = none}/>
+    <DelayForm
+      key={open.id}
+      id={open.id}
+      first={open.draft}
+      opened={open.opened}
+      on.close={@editing = none}
+    />
   }
 }
 
 // A click outside doesn't close it, since that would lose what's been typed.
-view DelayForm(id: Id, first: Draft, on.close) {
+view DelayForm(id: Id, first: Draft, opened: Minute, on.close) {
   var draft = first
   var problem = ""
 
@@ -44,7 +50,9 @@ view DelayForm(id: Id, first: Draft, on.close) {
   live title = if book.current.entries.has(id) { "Correct this delay" } else { "Log a delay" }
 
   fn save() {
-    book.record(id, @draft.to_delay(@known, now.read_clock())) catch e {
+    // The minute when the form opened has come, even if the clocks have gone back since.
+    latest = max(opened, now.read_clock())
+    book.record(id, @draft.to_delay(@known, latest)) catch e {
       @problem = match e {
         Problem(it) => it.message
         Refusal(it) => explain(it)
