@@ -197,3 +197,16 @@ test "a form that's open while the clocks go back saves its own minute, but no l
   tab.type("Began at", "01:59")
   expect refusal(tab).is_empty() and rows(tab) == ["01:59 1 Mill 4 Unexplained"]
 }
+
+test "a delay that's saved just after midnight lands on a page that knows it's today" {
+  tab = open_near(:midnight, 2s, 1s * each(3..23), "/")
+  tab.press("n")
+  fill_in(tab, "Mill", "1", "4")
+  tab.click("Save")
+  expect heading(tab) == "Tuesday, March 2, 2027" and tab.is_disabled("Today")
+  expect tab.texts(css(".day-strip .chart-foot span"))
+    == ["Feb 3", "Minutes lost each day", "Mar 2"]
+  tab.click(css("nav a", text: "Faults"))
+  tab.click("30 days")
+  expect balance(tab) == ["4", "0", "0", "4"]
+}
