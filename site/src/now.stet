@@ -11,9 +11,12 @@ pub fn read_clock() -> Minute {
   Minute.of(local.ms() / 60_000) else panic("the device's clock is set before 1970")
 }
 
+const tick_ms = 20_000
+
+// It keeps in step with the clock, so that a new day is seen as soon as it begins.
 task tick {
   loop {
-    await sleep(20s)
+    await sleep(Duration.from_ms(tick_ms - Clock.now().ms() % tick_ms))
     @minute = read_clock()
   }
 }
