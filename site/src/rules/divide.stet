@@ -12,6 +12,12 @@ pub fn divide(minutes: Int, weights: [Int]) -> List<Int> {
     (result[i] * weights.sum() - minutes * weights[i]).abs() < weights.sum()
   }
 
+  claim every i in 0..weights.size {
+    every j in 0..weights.size {
+      is_fair(minutes, weights.sum(), (weights[i], result[i]), (weights[j], result[j]), i < j)
+    }
+  }
+
   whole = weights.sum()
   var parts = List<Int>(), owed = List<Int>()
   for at, weight in weights {
@@ -35,6 +41,12 @@ pub fn divide(minutes: Int, weights: [Int]) -> List<Int> {
         and parts[i] * whole + owed[i] == minutes * weights[i]
     }
 
+    invariant every i in 0..weights.size {
+      every j in 0..weights.size {
+        owed[j] - owed[i] < whole or (owed[j] - owed[i] == whole and i < j)
+      }
+    }
+
     neediest = first_largest(owed)
     parts[neediest] += 1
     owed[neediest] -= whole
@@ -44,10 +56,25 @@ pub fn divide(minutes: Int, weights: [Int]) -> List<Int> {
   parts
 }
 
+// Whether one part has no minute that should have gone to another. Each is a weight and the minutes
+// that it got. Handing a minute over mustn't bring the two nearer to their exact shares, and if it
+// would leave them just as near, the one that has it must come first.
+pub spec fn is_fair(
+  minutes: Int,
+  whole: Int,
+  one: (Int, Int),
+  other: (Int, Int),
+  is_first: Bool,
+) -> Bool {
+  gap = (minutes * other.0 - other.1 * whole) - (minutes * one.0 - one.1 * whole)
+  gap < whole or (gap == whole and is_first)
+}
+
 fn first_largest(numbers: [Int]) -> Int {
   require not numbers.is_empty()
   claim 0 <= result < numbers.size
   claim every number in numbers { number <= numbers[result] }
+  claim every i in 0..result { numbers[i] < numbers[result] }
 
   var best = 0
   for at, number in numbers {

@@ -1,5 +1,5 @@
 // Passes each delay's minutes back through the accepted links, to the delays where they began.
-import ./divide { divide }
+import ./divide { divide, is_fair }
 import ./log { Entry, Id, Log }
 
 pub data Share { key id: Id, minutes: Int }
@@ -60,20 +60,26 @@ fn trace(log: Log, entry: Entry, earlier: Map<Id, Origins>) -> Origins {
     invariant (origins.get(entry.id) else 0) == entry.own_minutes()
     invariant every origin, minutes in origins { minutes > 0 and is_origin_of(log, origin, entry) }
 
-    spread(edit origins, passed.minutes, earlier[passed.id])
+    weights = earlier[passed.id]
+    prove every id, _ in weights {
+      log.entries.get(id) is some(it) and it.delay.start < entry.delay.start
+    }
+
+    spread(log, edit origins, passed.minutes, weights)
   }
 
   origins
 }
 
 // Adds minutes to the origins that are in `weights`, in those proportions.
-fn spread(edit origins: Origins, minutes: Int, weights: Origins) {
+fn spread(log: Log, edit origins: Origins, minutes: Int, weights: Origins) {
   proved require every _, had in origins { had > 0 }
+  proved require every id, _ in weights { log.entries.has(id) }
   claim origins.values().sum() == (old origins).values().sum() + minutes
   claim every id, has in origins { has > 0 and (weights.has(id) or (old origins).has(id)) }
   claim every id: Id { weights.has(id) or origins.get(id) == (old origins).get(id) }
 
-  for share in shared_among(weights.map((id, weight) => Share { id, minutes: weight }), minutes) {
+  for share in shared_among(log, weights, minutes) {
     if share.minutes > 0 { origins.get_or_insert(share.id, 0) += share.minutes }
   }
 }
@@ -85,14 +91,40 @@ pub fn passed_back(log: Log, entry: Entry) -> List<Share> {
   claim every share in result { share.minutes >= 0 and entry.causes.has(share.id) }
 
   if entry.causes.is_empty() { return [] }
-  causes = log.causes_of(entry).map(cause => Share { id: cause.id, minutes: cause.delay.minutes })
-  shared_among(causes, entry.delay.minutes - entry.own_minutes())
+  lengths = Map.of(log.causes_of(entry), cause => (cause.id, Int(cause.delay.minutes)))
+  shared_among(log, lengths, entry.delay.minutes - entry.own_minutes())
 }
 
-fn shared_among(weights: [Share], minutes: Int) -> List<Share> {
+// Every step back along a chain divides its minutes here.
+fn shared_among(log: Log, weights: Map<Id, Int>, minutes: Int) -> List<Share> {
+  proved require every id, _ in weights { log.entries.has(id) }
   claim result.size == weights.size and result.sum(share => share.minutes) == minutes
-  claim every i in 0..result.size { result[i].id == weights[i].id and result[i].minutes >= 0 }
+  claim every share in result { weights.has(share.id) and share.minutes >= 0 }
+  claim every id, _ in weights {
+    any share in result { share.id == id }
+  }
 
-  parts = divide(minutes, weights.map(weight => weight.minutes))
-  List.filled_by(parts.size, i => Share { id: weights[i].id, minutes: parts[i] })
+  // A spare minute goes to the share that rounding cost most, or in a tie to the one that began
+  // first.
+  claim every one in result {
+    every other in result {
+      is_fair(
+        minutes,
+        weights.values().sum(),
+        (weights[one.id], one.minutes),
+        (weights[other.id], other.minutes),
+        began_first(log.entries[one.id], log.entries[other.id]),
+      )
+    }
+  }
+
+  ordered = weights.map((id, weight) => Share { id, minutes: weight })
+  parts = divide(minutes, ordered.map(weight => weight.minutes))
+  List.filled_by(parts.size, i => Share { id: ordered[i].id, minutes: parts[i] })
+}
+
+// Within one minute, delays are listed by their ids.
+spec fn began_first(one: Entry, other: Entry) -> Bool {
+  one.delay.start < other.delay.start
+    or (one.delay.start == other.delay.start and one.id < other.id)
 }

@@ -1,3 +1,4 @@
+import ./blame { portions_of }
 import ./examples { delay_at, log_of }
 
 fn origins_of(log: Log, id: Str) -> List<(Text, Int)> {
@@ -76,4 +77,61 @@ test "any log can be traced, and gives the same answer after a reload" (steps: L
 
   reloaded = Log.of(log.entries.values().reversed())
   expect Ledger.of(reloaded).origins == Ledger.of(log).origins
+}
+
+// With so few lengths and times, shares often tie and delays often begin in the same minute.
+type Few = Int where 0 <= it <= 3
+data Drawn { start: Slot, extra_minutes: Few, kept: Few, is_caused_by: [Bool; 6] }
+
+test "every minute goes where README.md's rules send it" (drawn: [Drawn; 6]) {
+  var log = Log()
+  for id, it in drawn { log.record("{id}", delay_at(it.start, 1 + it.extra_minutes)) }
+  for id, it in drawn {
+    log.keep("{id}", it.kept)
+    for cause, other in drawn {
+      if it.is_caused_by[cause] and other.start < it.start { log.link("{cause}", "{id}") }
+    }
+  }
+
+  ledger = Ledger.of(log)
+  for id, entry in log.entries {
+    listed = portions_of(ledger, entry).flat_map(it => List.filled(it.minutes, it.origin.id))
+    expect listed == modeled_origins(log, id)
+  }
+}
+
+// The model names a delay's origins once for each minute, earliest first.
+fn modeled_origins(log: Log, id: Id) -> List<Id> {
+  entry = log.entries[id]
+  kept: Int = if entry.causes.is_empty() {
+    entry.delay.minutes
+  } else {
+    min(entry.kept, entry.delay.minutes)
+  }
+
+  lengths =
+    entry.causes.keys().flat_map(cause => List.filled(log.entries[cause].delay.minutes, cause))
+  passed = modeled_shares(log, entry.delay.minutes - kept, lengths)
+  var origins = List.filled(kept, id)
+  for cause in entry.causes {
+    origins += modeled_shares(log, passed.count(it => it == cause), modeled_origins(log, cause))
+  }
+
+  origins.sorted_by(origin => (log.entries[origin].delay.start, origin))
+}
+
+// Hands out one minute at a time, to whichever delay is furthest below its exact share, or in a tie
+// to the one that began first. A delay's weight is how often it's named.
+fn modeled_shares(log: Log, minutes: Int, named: [Id]) -> List<Id> {
+  var given = List<Id>()
+  for _ in 0..minutes {
+    next = named.min_by(id => {
+      excess = given.count(it => it == id) * named.size - minutes * named.count(it => it == id)
+      (excess, log.entries[id].delay.start, id)
+    })
+
+    given.push(next else panic("there's nobody to take a minute"))
+  }
+
+  given
 }
