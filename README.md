@@ -35,8 +35,11 @@ A daybook is kept only in this browser. The menu at the top right downloads and 
    that a controller says it would have lost anyway.
 2. Where causes meet, they divide the minutes in proportion to their own lengths. What a cause gets
    goes on to its origins, in the proportions that its own minutes did.
-3. Minutes stay whole. A spare one goes to the share that rounding cost most, or in a tie, to the
-   earlier cause.
+3. Minutes stay whole. At every step back, a spare one goes to the share that rounding cost most, or
+   in a tie, to the one that began first. That holds among a delay's linked causes, and among a
+   cause's origins, which include the cause itself if it keeps some minutes. If they began in the
+   same minute, it goes to the one that's listed first under "Its minutes end up with", or for
+   linked causes, under "Caused by".
 4. Minutes that end at a delay with a fault belong to that fault. The rest are unexplained.
 
 So if a 2-minute door and a 4-minute alarm both hold a train for 9 minutes, the door takes 3 and the
@@ -55,7 +58,10 @@ alarm 6.
 - The ranking is in order of total minutes, and with the unexplained total it holds every minute
   (rules/ranking.stet).
 - Dividing minutes loses none, and leaves each part less than a minute from its exact share
-  (rules/divide.stet). That the shares are weighted as described above is only tested.
+  (rules/divide.stet). In each division, a spare minute goes to the share that rounding cost most,
+  or in a tie to the delay that began first (rules/trace.stet). It's only tested, against a slow
+  model, that the shares are weighted and added up as described above, and that origins from the
+  same minute are listed in the order that settles their tie.
 
 **A cause always begins before its effect, and links never form a loop.** That holds for every log,
 including one that's loaded from storage or a backup. A link between two logged delays is refused

@@ -115,14 +115,11 @@ pub fn Log.timeline(self) -> List<Entry> {
   in_order(@entries.values())
 }
 
-pub fn Log.causes_of(self, entry: Entry) -> List<Entry> {
-  in_order(entry.causes.map(cause => @entries[cause]))
-}
+pub fn in_order(entries: [Entry]) -> List<Entry> { entries.sorted_by(entry => entry.sort_key()) }
 
-// The id settles a tie, so that the order doesn't depend on how the entries were loaded.
-pub fn in_order(entries: [Entry]) -> List<Entry> {
-  entries.sorted_by(entry => (entry.delay.start, entry.id))
-}
+// What entries are sorted by. The id settles a tie, so that the order doesn't depend on how they
+// were loaded.
+pub fn Entry.sort_key(self) -> (Int, Id) { (@delay.start, @id) }
 
 // Adds a delay, or corrects the one that has this id. A correction is refused if it would move the
 // delay past one that it's linked to.

@@ -91,11 +91,11 @@ pub fn passed_back(log: Log, entry: Entry) -> List<Share> {
   claim every share in result { share.minutes >= 0 and entry.causes.has(share.id) }
 
   if entry.causes.is_empty() { return [] }
-  lengths = Map.of(log.causes_of(entry), cause => (cause.id, Int(cause.delay.minutes)))
+  lengths = Map.of(entry.causes.keys(), id => (id, Int(log.entries[id].delay.minutes)))
   shared_among(log, lengths, entry.delay.minutes - entry.own_minutes())
 }
 
-// Every step back along a chain divides its minutes here.
+// Every step back along a chain divides its minutes here. The shares come earliest first.
 fn shared_among(log: Log, weights: Map<Id, Int>, minutes: Int) -> List<Share> {
   proved require every id, _ in weights { log.entries.has(id) }
   claim result.size == weights.size and result.sum(share => share.minutes) == minutes
@@ -118,7 +118,18 @@ fn shared_among(log: Log, weights: Map<Id, Int>, minutes: Int) -> List<Share> {
     }
   }
 
-  ordered = weights.map((id, weight) => Share { id, minutes: weight })
+  ordered = weights
+    .map((id, weight) => Share { id, minutes: weight })
+    .sorted_by(weight => log.entries[weight.id].sort_key())
+  prove ordered.sum(it => it.minutes) == weights.values().sum()
+  prove every it in ordered { weights.get(it.id) == it.minutes }
+  prove ordered.all_distinct(it => it.id)
+  prove every j in 0..ordered.size {
+    every i in 0..j {
+      began_first(log.entries[ordered[i].id], log.entries[ordered[j].id])
+    }
+  }
+
   parts = divide(minutes, ordered.map(weight => weight.minutes))
   List.filled_by(parts.size, i => Share { id: ordered[i].id, minutes: parts[i] })
 }
