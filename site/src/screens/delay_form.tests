@@ -210,3 +210,18 @@ test "a delay that's saved just after midnight lands on a page that knows it's t
   tab.click("30 days")
   expect balance(tab) == ["4", "0", "0", "4"]
 }
+
+const wrong_minutes = "Enter whole minutes, from 1 to 1440."
+
+test "wrong minutes are explained, and stay in the form to be mended" {
+  tab = open_with([], address: "/")
+  tab.click("Log a delay")
+  for typed in ["0", "1441", "2.5", "-3", "abc"] {
+    fill_in(tab, "Mill", "7", typed)
+    expect refusal(tab) == [wrong_minutes]
+    expect tab.value("Minutes") == typed and rows(tab).is_empty()
+  }
+
+  tab.type("Minutes", "1440")
+  expect refusal(tab).is_empty() and rows(tab) == ["09:00 7 Mill 1440 Unexplained"]
+}
