@@ -225,3 +225,72 @@ test "wrong minutes are explained, and stay in the form to be mended" {
   tab.type("Minutes", "1440")
   expect refusal(tab).is_empty() and rows(tab) == ["09:00 7 Mill 1440 Unexplained"]
 }
+
+// What might be typed for the minutes. It's a number that's written well or badly.
+type Typed =
+  | plain(Nearby)
+  | padded(Nearby)
+  | signed(Nearby)
+  | grouped(Nearby)
+  | wide(Nearby)
+  | decimal(Nearby, Digit)
+  | comma(Nearby, Digit)
+  | with_unit(Nearby)
+  | huge(Nearby)
+
+type Nearby = Int where -3 <= it <= 1443
+type Digit = Int where 0 <= it <= 9
+
+// The text, and the whole number that it means, if it means one of a likely size.
+fn Typed.written(self) -> (Text, Int?) {
+  match self {
+    :plain(n) => ("{n}", n)
+    :padded(n) => (" {n.zero_pad(3)}\u{a0}", n)
+    :signed(n) => ("+{n}", n)
+    :grouped(n) => (n.with_commas(), n)
+    :wide(n) =>
+      ("{n.abs()}".bytes.map(digit => "{Char.of(0xfee0 + u32(digit)) else '?'}").join(""), n.abs())
+    :decimal(n, digit) => ("{n}.{digit}", none)
+    :comma(n, digit) => ("{n},{digit}", none)
+    :with_unit(n) => ("{n} min", none)
+    :huge(n) => ("{n}99999999999999999999", none)
+  }
+}
+
+test "whatever the minutes are, Save logs just that number or says what's wanted" (
+  typed: Typed,
+  is_correction: Bool,
+) {
+  set_time_limit(120s)
+  tab = open_with([logged("first", 0, 900, "Mill", "7", 5)], address: "/")
+  tab.click(if is_correction { "Correct" } else { "Log a delay" })
+  (text, meant) = typed.written()
+  fill_in(tab, "Mill", "7", text)
+  if meant is some(minutes) and 1 <= minutes <= 1440 {
+    expect refusal(tab).is_empty()
+    expect tab.texts(css("#detail h2")) == ["Train 7 lost {minutes.with_noun("minute", "minutes")}"]
+  } else {
+    expect refusal(tab) == [wrong_minutes]
+    expect tab.value("Minutes") == text and rows(tab) == ["09:00 7 Mill 5 Unexplained"]
+  }
+}
+
+test "minutes that are only spaces count as none" {
+  tab = open_with([])
+  tab.click("Log a delay")
+  fill_in(tab, "Mill", "7", "  ")
+  expect refusal(tab) == ["Say how many minutes were lost."]
+}
+
+test "a slip in the year is explained by the form too" {
+  tab = open_with([])
+  tab.click("Log a delay")
+  fill_in(tab, "Mill", "7", "5")
+  (day, message) = each(
+    ("20271-03-01", "That time hasn't come yet. Check the day and the time."),
+    ("1927-03-01", "That's too long ago. Check the year."),
+    ("", "Give the day and the time that it began."),
+  )
+  tab.type("Began on", day)
+  expect refusal(tab) == [message] and tab.value("Began on") == day
+}
