@@ -75,11 +75,12 @@ bring back just the links that were there. The sample and a restored backup come
 It's also proved that a backup is never restored without a yes to a question. The claims about the
 page's handlers rest on Stet's experimental model of pages.
 
-**Only tested:** that nothing panics, which delays are suggested, the hotspots' figures, the split
-between direct and knock-on minutes, which days a period covers, how faults are grouped, saving,
-two tabs, backups, CSV, and all that's drawn. The page tests read figures, lists and charts back,
-and compare them with answers that were worked out by hand. With 20,000 delays, a change took about
-0.3 seconds when it was measured by hand.
+**Only tested:** that nothing panics, the day and time that the form opens on, how it reads what's
+typed, which delays are suggested, the hotspots' figures, the split between direct and knock-on
+minutes, which days a period covers, how faults are grouped, saving, two tabs, backups, CSV, and all
+that's drawn. The page tests read figures, lists and charts back, and compare them with answers that
+were worked out by hand. With 20,000 delays, a change took about 0.3 seconds when it was measured by
+hand.
 
 ## Decisions where the brief is silent
 
@@ -87,6 +88,9 @@ and compare them with answers that were worked out by hand. With 20,000 delays, 
   can't be linked, and the hour that repeats when the clocks go back isn't told apart.
 - A delay lasts from 1 to 1,440 minutes, and the form refuses one that begins in the future. The
   minute when the form opened never counts as that, even if the clocks have gone back since.
+- Minutes that aren't a whole number in that range get "Enter whole minutes, from 1 to 1440.", and
+  a blank field gets "Say how many minutes were lost." The form shows its first problem, saves
+  nothing, and keeps what was typed. Digits may be in any script, and 1,440 may have its comma.
 - A linked delay's own fault isn't ranked unless the delay keeps some of its minutes.
 - A minute counts on the day that its own delay began, even if its origin was the day before.
 - A correction that would move a delay past one that it's linked to is refused. If two tabs at once,

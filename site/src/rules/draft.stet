@@ -1,34 +1,32 @@
 // A delay while it's being typed.
 import time { Date, TimeOfDay }
+import unicode
 import ./clock { Minute }
 import ./delay { Delay, Fault, Minutes }
 import ./log { Entry }
 import ./names { spelled_as }
 import ./network { Network }
 
+// The day and the minutes are kept as they were typed. A field that's tied to a date or a number
+// would refuse a wrong one by itself, and say no more than "This isn't valid."
 pub data Draft {
-  day: Date?,
+  day: Text,
   at: TimeOfDay?,
   place: Text = "",
   train: Text = "",
-  minutes: Minutes? = none,
+  minutes: Text = "",
   fault: Fault? = none,
   driver: Text = "",
   note: Text = "",
 }
 
+pub fn Draft.starting(start: Minute) -> Draft {
+  Draft { day: "{clock.day_of(start)}", at: clock.time_of(start) }
+}
+
 pub fn Draft.of(delay: Delay) -> Draft {
   Delay { start, place, train, minutes, fault, driver, note } = delay
-  Draft {
-    day: clock.day_of(start),
-    at: clock.time_of(start),
-    place,
-    train,
-    minutes,
-    fault,
-    driver,
-    note,
-  }
+  Draft { ..Draft.starting(start), place, train, minutes: "{minutes}", fault, driver, note }
 }
 
 pub table Problem | message: Str {
@@ -38,6 +36,7 @@ pub table Problem | message: Str {
   no_place        | "Say where it happened."
   no_train        | "Say which train was delayed."
   no_minutes      | "Say how many minutes were lost."
+  wrong_minutes   | "Enter whole minutes, from 1 to 1440."
 }
 
 pub data KnownNames { places: List<Text>, trains: List<Text>, drivers: List<Text> }
@@ -51,17 +50,43 @@ pub fn KnownNames.of(entries: [Entry], network: Network) -> KnownNames {
 }
 
 pub fn Draft.to_delay(self, known: KnownNames, now: Minute) -> Delay {
-  claim if succeeds { result.start <= now and result.minutes == @minutes }
+  claim if succeeds {
+    result.start <= now and result.minutes == read_minutes(@minutes)
+  }
 
-  day = @day else fail Problem.no_start
+  if @day.is_empty() { fail Problem.no_start }
   at = @at else fail Problem.no_start
+
+  // A date field gives a real day or nothing, so this only fails for a year after 9999.
+  day = Date.parse(@day) else fail Problem.in_future
   start = clock.minute_at(day, at) else fail Problem.too_early
   if start > now { fail Problem.in_future }
   place = spelled_as(@place, known.places)
   if place.is_empty() { fail Problem.no_place }
   train = spelled_as(@train, known.trains)
   if train.is_empty() { fail Problem.no_train }
-  minutes = @minutes else fail Problem.no_minutes
+  if unicode.trim(@minutes).is_empty() { fail Problem.no_minutes }
+  minutes = read_minutes(@minutes) else fail Problem.wrong_minutes
   driver = spelled_as(@driver, known.drivers)
   Delay { start, place, train, minutes, fault: @fault, driver, note: @note.trim() }
+}
+
+// The digits may be any script's, and a comma may mark the thousands.
+fn read_minutes(typed: Str) -> Minutes? {
+  var plain = ""
+  for char in unicode.trim(typed).chars {
+    plain.add(if unicode.digit_value(char) is some(digit) { "{digit}" } else { "{char}" })
+  }
+
+  number = try plain.replace(",", "").to_int()
+  if plain.has(',') and plain != number.with_commas() { return none }
+  Minutes.of(number)
+}
+
+expect ["1", "1440", "1,440", "٥"].map(read_minutes) == [1, 1440, 1440, 5]
+expect ["0", "1441", "1,44", "1 2", "1e2", "-"].all(typed => read_minutes(typed) is none)
+
+test "a delay's draft gives back its start and its minutes" (start: Minute, minutes: Minutes) {
+  delay = Delay { start, minutes, place: "Mill", train: "1" }
+  expect Draft.of(delay).to_delay(KnownNames.of([], Network {}), start) == delay
 }

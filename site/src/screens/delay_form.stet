@@ -19,8 +19,7 @@ var editing: Editing? = none
 // The day and the time come from one reading of the clock, so midnight can't fall between them.
 pub fn start_logging() {
   opened = now.read_clock()
-  draft = Draft { day: clock.day_of(opened), at: clock.time_of(opened) }
-  @editing = Editing { id: page.uuid(), draft, opened }
+  @editing = Editing { id: page.uuid(), draft: Draft.starting(opened), opened }
 }
 
 pub fn start_correcting(entry: Entry) {

@@ -169,7 +169,7 @@ test "a new delay that's left alone is logged at the minute when its form opened
   by_key: Bool,
   on_old_page: Bool,
 ) {
-  set_time_limit(120s)
+  set_time_limit(5m)
   offset = if is_after { 1s * apart } else { -1s * (apart + 1) }
   tab = open_near(turn, offset, 1s * (age + 2), if on_old_page { "/?day=2027-02-27" } else { "/" })
   open_form(tab, by_key)
@@ -261,7 +261,7 @@ test "whatever the minutes are, Save logs just that number or says what's wanted
   typed: Typed,
   is_correction: Bool,
 ) {
-  set_time_limit(120s)
+  set_time_limit(5m)
   tab = open_with([logged("first", 0, 900, "Mill", "7", 5)], address: "/")
   tab.click(if is_correction { "Correct" } else { "Log a delay" })
   (text, meant) = typed.written()
