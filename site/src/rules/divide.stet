@@ -12,6 +12,7 @@ pub fn divide(minutes: Int, weights: [Int]) -> List<Int> {
     (result[i] * weights.sum() - minutes * weights[i]).abs() < weights.sum()
   }
 
+  // No spare minute should have gone to another part.
   claim every i in 0..weights.size {
     every j in 0..weights.size {
       is_fair(minutes, weights.sum(), (weights[i], result[i]), (weights[j], result[j]), i < j)
