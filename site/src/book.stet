@@ -3,7 +3,7 @@ import json { Json }
 import storage
 import widgets/toasts
 import ./now
-import ./rules/changes { Change, History, Step, changes_between }
+import ./rules/changes { History, Step, changes_between, writes_for }
 import ./rules/delay { Delay }
 import ./rules/log { Entry, Id, KeptMinutes, Log }
 import ./rules/network { Network }
@@ -66,7 +66,7 @@ pub fn restore(log: Log, network: Network) {
 }
 
 fn overwrite(log: Log, network: Network) {
-  save(changes_between(@current, log))
+  save(log)
   if @is_sample { @sample_network.set(network) } else { @own_network.set(network) }
   forget_steps()
 }
@@ -108,7 +108,7 @@ fn revise<E>(label: Str, make_change: fn(edit Log) fails E) fails E {
   var revised = copy @current
   make_change(edit revised)
   step = Step { label, changes: changes_between(@current, revised) }
-  save(step.changes)
+  save(revised)
   @history.add(step)
 }
 
@@ -118,16 +118,18 @@ pub fn change_network<E>(make_change: pure fn(edit Network) fails E) fails E {
 
 pub fn undo() {
   toasts.show("Undid {@history.next_undo() else return}.")
-  save(@history.undo())
+  save(@history.undo(@current))
 }
 
 pub fn redo() {
   toasts.show("Redid {@history.next_redo() else return}.")
-  save(@history.redo())
+  save(@history.redo(@current))
 }
 
-fn save(changes: [Change]) {
-  for change in changes {
+// It compares the log with the records and not with `current`, which has no trace of a link that
+// was left out.
+fn save(log: Log) {
+  for change in writes_for(if @is_sample { @sample_entries.all } else { @own_entries.all }, log) {
     match change.after {
       some(entry) => if @is_sample {
         @sample_entries.set(change.id, entry)

@@ -1,5 +1,6 @@
-import test_tabs { css, open_tab, role, wait }
-import ./testing { balance, days_ago, morning, open_with, rows }
+import json
+import test_tabs { BrowserTab, css, open_tab, role, wait }
+import ./testing { balance, days_ago, morning, open_with, rows, store, with_broken_link }
 
 with test_tabs
 
@@ -80,4 +81,61 @@ test "a saved delay that's damaged is reported" {
   tab.reload()
   expect tab.is_visible("1 saved delay couldn't be read, and every figure leaves that out.")
   expect balance(tab)[0] == "21"
+}
+
+fn correct_start(tab: BrowserTab, row: Str, at: Str) {
+  tab.click(role(:link, row))
+  tab.click("Correct")
+  tab.type("Began at", at)
+  tab.click("Save")
+}
+
+test "a link that was left out doesn't count when its cause is corrected, until it's accepted" {
+  tab = open_with(with_broken_link()[..1])
+  store(tab, with_broken_link()[1])
+  wait(2s)
+  expect balance(tab) == ["6", "2", "0", "4"]
+  correct_start(tab, "08:00, train 1", "07:50")
+  expect balance(tab) == ["6", "2", "0", "4"]
+  for button in ["Undo", "Redo"] {
+    tab.click(button)
+    expect balance(tab) == ["6", "2", "0", "4"]
+  }
+
+  tab.reload()
+  expect balance(tab) == ["6", "2", "0", "4"]
+  tab.click(role(:link, "07:55, train 2"))
+  tab.click("Accept 07:50 Train 1 at Mill")
+  expect balance(tab) == ["6", "2", "4", "0"]
+}
+
+test "saving a delay that another tab has just deleted doesn't bring its links back" {
+  tab = open_with(morning())
+  tab.click(role(:link, "08:05, train 3"))
+  tab.click("Correct")
+  tab.store_file("delays/meeting", none)
+  wait(2s)
+  tab.click("Save")
+  expect balance(tab) == ["26", "6", "0", "20"]
+}
+
+test "a change elsewhere spares the links to a delay that can't be read just now" {
+  tab = open_with(morning())
+  tab.store_file("delays/meeting", `{"id":"meeting"}`.bytes)
+  wait(2s)
+  correct_start(tab, "08:30, train 5", "08:31")
+  wait(2s)
+  store(tab, morning()[2])
+  wait(2s)
+  expect balance(tab) == ["26", "6", "15", "5"]
+}
+
+test "a delay that was saved under the wrong key can be deleted" {
+  tab = open_with(morning()[..4])
+  tab.store_file("delays/misfiled", json.encode(morning()[4]).bytes)
+  wait(2s)
+  tab.click(role(:link, "08:30, train 5"))
+  tab.click("Delete")
+  tab.reload()
+  expect balance(tab) == ["21", "6", "15", "0"]
 }

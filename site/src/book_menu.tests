@@ -1,7 +1,7 @@
 import test_tabs { BrowserTab, css, open_tab, wait }
 import ./rules/log { Log }
 import ./rules/network { Network }
-import ./testing { balance, morning, open_with }
+import ./testing { balance, logged, morning, open_with, with_broken_link }
 
 with test_tabs
 
@@ -49,6 +49,18 @@ test "on a new device, a backup goes into one's own daybook and not into the sam
   expect balance(tab)[0] == "26" and not tab.is_visible("Open my daybook")
   choose(tab, "The sample subway")
   expect balance(tab)[0] == "78"
+}
+
+test "a restored daybook has no link but the backup's, even if one had been left out before" {
+  tab = open_with(with_broken_link())
+  unlinked = [
+    logged("door", 1, 750, "Mill", "1", 2, fault: :doors),
+    logged("early", 1, 755, "Mill", "2", 4),
+  ]
+  offer(tab, write_backup(Log.of(unlinked), Network {}).bytes)
+  tab.click("Replace")
+  tab.click("Previous day")
+  expect balance(tab) == ["6", "2", "0", "4"]
 }
 
 test "a file that isn't a backup changes nothing" {

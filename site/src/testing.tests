@@ -52,13 +52,23 @@ pub fn open_with(entries: [Entry], address: Str? = none, zone: Str? = none) -> B
   tab.store(:local, "shelf", `{"is_sample_open":false}`)
   tab.store(:local, "lines", json.encode(Network { lines: [line] }))
   tab.visit(address else "/?day={days_ago(1)}")
-  for entry in entries {
-    tab.store_file("delays/{entry.id}", json.encode(entry).bytes)
-  }
-
+  for entry in entries { store(tab, entry) }
   tab.reload()
   wait(1s)
   tab
+}
+
+// Saves an entry as another tab would.
+pub fn store(tab: BrowserTab, entry: Entry) {
+  tab.store_file("delays/{entry.id}", json.encode(entry).bytes)
+}
+
+// The door began after the delay that names it as a cause, so that link is left out.
+pub fn with_broken_link() -> List<Entry> {
+  [
+    logged("door", 1, 800, "Mill", "1", 2, fault: :doors),
+    logged("early", 1, 755, "Mill", "2", 4, after: ["door"]),
+  ]
 }
 
 // All the minutes, and then the direct, the knock-on and the unexplained.

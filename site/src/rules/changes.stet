@@ -19,6 +19,39 @@ pub fn changes_between(before: Log, after: Log) -> List<Change> {
   changes
 }
 
+// What to write over the saved records so that they load as this log. A record can hold a link that
+// loading left out, so it's written again if that link would now count. Any other is left alone,
+// since its cause may only be unreadable for now, and another tab may be saving it.
+pub fn writes_for(saved: Map<Id, Entry>, log: Log) -> List<Change> {
+  var writes = List<Change>()
+  for id, entry in log.entries {
+    if saved.get(id) is some(record)
+        and (record == entry or record.mended_for(log.entries) == entry) {
+      continue
+    }
+
+    writes.push(Change { id, before: saved.get(id), after: entry })
+  }
+
+  for id, record in saved {
+    if not log.entries.has(id) { writes.push(Change { id, before: record, after: none }) }
+  }
+
+  writes
+}
+
+fn applied(entries: Map<Id, Entry>, changes: [Change]) -> Map<Id, Entry> {
+  var changed = copy entries
+  for change in changes {
+    match change.after {
+      some(entry) => changed[change.id] = entry
+      none => changed.swap_remove(change.id)
+    }
+  }
+
+  changed
+}
+
 // One thing that a controller did, such as "accepting a link".
 pub data Step { label: Text, changes: List<Change> }
 
@@ -39,15 +72,16 @@ pub fn History.add(edit self, step: Step) {
   @undone.clear()
 }
 
-// Returns the changes that take the last step back.
-pub fn History.undo(edit self) -> List<Change> {
-  step = @done.pop() else return []
+// Returns the log with the last step taken back.
+pub fn History.undo(edit self, log: Log) -> Log {
+  step = @done.pop() else return log
   @undone.push(step)
-  step.changes.map(it => Change { id: it.id, before: it.after, after: it.before })
+  back = step.changes.map(it => Change { id: it.id, before: it.after, after: it.before })
+  Log.of(applied(log.entries, back).values())
 }
 
-pub fn History.redo(edit self) -> List<Change> {
-  step = @undone.pop() else return []
+pub fn History.redo(edit self, log: Log) -> Log {
+  step = @undone.pop() else return log
   @done.push(step)
-  step.changes
+  Log.of(applied(log.entries, step.changes).values())
 }

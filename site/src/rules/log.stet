@@ -85,11 +85,15 @@ fn without_broken_links(given: Map<Id, Entry>) -> Map<Id, Entry> {
       _rest.has(done) or (entries.get(done) is some(mended) and is_mended(mended, was, given))
     }
 
-    causes = entry.causes.filter(cause => begins_before(given, cause, entry.delay.start))
-    entries[id] = Entry { ..entry, causes }
+    entries[id] = entry.mended_for(given)
   }
 
   entries
+}
+
+// The entry as it would be loaded beside these others.
+pub fn Entry.mended_for(self, others: Map<Id, Entry>) -> Entry {
+  Entry { ..self, causes: @causes.filter(cause => begins_before(others, cause, @delay.start)) }
 }
 
 // Whether `mended` is `entry` with just those causes that exist and begin earlier.
