@@ -22,6 +22,9 @@ pub Entry is Json
 pub fn Entry.own_minutes(self) -> Int {
   claim 0 <= result <= @delay.minutes
   claim if @causes.is_empty() { result == @delay.minutes }
+  claim if not @causes.is_empty() {
+    result <= @kept and (result == @kept or result == @delay.minutes)
+  }
 
   if @causes.is_empty() { @delay.minutes } else { min(@kept, @delay.minutes) }
 }
@@ -57,12 +60,8 @@ pub fn Log.new() -> Log { Log {} }
 // a link whose cause is gone or no longer earlier. Such a link is left out.
 pub fn Log.of(saved: [Entry]) -> Log {
   claim every entry in saved { result.entries.has(entry.id) }
-  claim every id, entry in result.entries {
-    any given in saved {
-      given.id == id
-        and given.delay == entry.delay
-        and every cause in entry.causes { given.causes.has(cause) }
-    }
+  claim every _, entry in result.entries {
+    any given in saved { is_mended(entry, given, result.entries) }
   }
 
   Log { entries: without_broken_links(Map.of(saved, entry => (entry.id, entry))) }
@@ -75,7 +74,7 @@ fn without_broken_links(given: Map<Id, Entry>) -> Map<Id, Entry> {
   }
 
   claim every id, entry in given {
-    result.get(id) is some(mended) and is_mended(mended, entry, given)
+    result.get(id) is some(mended) and is_mended(mended, entry, result)
   }
 
   var entries = Map<Id, Entry>()
@@ -93,14 +92,17 @@ fn without_broken_links(given: Map<Id, Entry>) -> Map<Id, Entry> {
 
 // The entry as it would be loaded beside these others.
 pub fn Entry.mended_for(self, others: Map<Id, Entry>) -> Entry {
+  claim is_mended(result, self, others)
+
   Entry { ..self, causes: @causes.filter(cause => begins_before(others, cause, @delay.start)) }
 }
 
 // Whether `mended` is `entry` with just those causes that exist and begin earlier.
-spec fn is_mended(mended: Entry, entry: Entry, entries: Map<Id, Entry>) -> Bool {
+pub spec fn is_mended(mended: Entry, entry: Entry, entries: Map<Id, Entry>) -> Bool {
   mended.id == entry.id
     and mended.delay == entry.delay
     and mended.kept == entry.kept
+    and mended.dismissed == entry.dismissed
     and every cause: Id {
       mended.causes.has(cause)
         == (entry.causes.has(cause) and begins_before(entries, cause, entry.delay.start))
@@ -130,6 +132,16 @@ pub fn Entry.sort_key(self) -> (Int, Id) { (@delay.start, @id) }
 pub fn Log.record(edit self, id: Id, delay: Delay) {
   claim if fails { identical(self, old self) } else { @entries.get(id)?.delay == delay }
   claim if not (old @entries).has(id) { succeeds }
+  claim fails == any other, it in old @entries {
+    ((old self).has_link(other, id) and it.delay.start >= delay.start)
+      or ((old self).has_link(id, other) and it.delay.start <= delay.start)
+  }
+
+  claim differs_only_at(old self, self, id)
+  claim if succeeds and (old @entries).get(id) is some(was) {
+    @entries.get(id) == Entry { ..was, delay }
+  }
+
   claim every a: Id {
     every b: Id { @has_link(a, b) == (old self).has_link(a, b) }
   }
@@ -157,8 +169,10 @@ pub fn Log.record(edit self, id: Id, delay: Delay) {
 pub fn Log.remove(edit self, id: Id) {
   claim not @entries.has(id)
   claim every other, entry in old @entries {
-    other == id or @entries.get(other)?.delay == entry.delay
+    other == id or (@entries.get(other) is some(left) and is_mended(left, entry, @entries))
   }
+
+  claim every other, _ in @entries { (old @entries).has(other) }
 
   claim every a: Id {
     every b: Id {
@@ -176,6 +190,7 @@ pub fn Log.link(edit self, cause: Id, effect: Id) {
     == (old @entries.get(effect) is some(later)
       and begins_before(old @entries, cause, later.delay.start))
   claim if fails { identical(self, old self) }
+  claim has_same_minutes(old self, self)
   claim if succeeds {
     every a: Id {
       every b: Id {
@@ -190,6 +205,7 @@ pub fn Log.link(edit self, cause: Id, effect: Id) {
 }
 
 pub fn Log.unlink(edit self, cause: Id, effect: Id) {
+  claim has_same_minutes(old self, self)
   claim every a: Id {
     every b: Id {
       @has_link(a, b) == ((old self).has_link(a, b) and (a, b) != (cause, effect))
@@ -201,6 +217,8 @@ pub fn Log.unlink(edit self, cause: Id, effect: Id) {
 
 // Stops a delay from being suggested as a cause of another.
 pub fn Log.dismiss(edit self, cause: Id, effect: Id) {
+  claim has_same_minutes(old self, self)
+  claim if @entries.get(effect) is some(entry) { entry.dismissed.has(cause) }
   claim every a: Id {
     every b: Id { @has_link(a, b) == (old self).has_link(a, b) }
   }
@@ -209,9 +227,25 @@ pub fn Log.dismiss(edit self, cause: Id, effect: Id) {
 }
 
 pub fn Log.keep(edit self, id: Id, minutes: KeptMinutes) {
+  claim differs_only_at(old self, self, id)
+  claim @entries.get(id) == (old @entries).get(id).map(was => Entry { ..was, kept: minutes })
   claim every a: Id {
     every b: Id { @has_link(a, b) == (old self).has_link(a, b) }
   }
 
   if edit @entries.get(id) is some(entry) { entry.kept = minutes }
+}
+
+spec fn differs_only_at(was: Log, now: Log, id: Id) -> Bool {
+  every other: Id {
+    other == id or now.entries.get(other) == was.entries.get(other)
+  }
+}
+
+// Whether two logs have the same delays, which keep the same minutes.
+spec fn has_same_minutes(was: Log, now: Log) -> Bool {
+  every id: Id {
+    now.entries.get(id)?.delay == was.entries.get(id)?.delay
+      and now.entries.get(id)?.kept == was.entries.get(id)?.kept
+  }
 }
