@@ -1,5 +1,5 @@
 // The difference between two versions of the log, which is all that has to be saved or undone.
-import ./log { Entry, Id, Log }
+import ./log { Entry, Id, Log, is_mended }
 
 // An entry that doesn't exist on one side is none there.
 pub data Change { id: Id, before: Entry?, after: Entry? }
@@ -23,8 +23,16 @@ pub fn changes_between(before: Log, after: Log) -> List<Change> {
 // loading left out, so it's written again if that link would now count. Any other is left alone,
 // since its cause may only be unreadable for now, and another tab may be saving it.
 pub fn writes_for(saved: Map<Id, Entry>, log: Log) -> List<Change> {
+  claim Log.of(applied(saved, result).values()) == log
+  claim every it in result { not loads_as(saved, log, it.id) }
+
   var writes = List<Change>()
   for id, entry in log.entries {
+    invariant every it in writes { it.after == log.entries.get(it.id) }
+    invariant every done, _ in log.entries {
+      _rest.has(done) or is_changed(writes, done) or loads_as(saved, log, done)
+    }
+
     if saved.get(id) is some(record)
         and (record == entry or record.mended_for(log.entries) == entry) {
       continue
@@ -34,15 +42,62 @@ pub fn writes_for(saved: Map<Id, Entry>, log: Log) -> List<Change> {
   }
 
   for id, record in saved {
+    invariant every it in writes { it.after == log.entries.get(it.id) }
+    invariant every done: Id {
+      (_rest.has(done) and not log.entries.has(done))
+        or is_changed(writes, done)
+        or loads_as(saved, log, done)
+    }
+
     if not log.entries.has(id) { writes.push(Change { id, before: record, after: none }) }
   }
 
+  proof loads_back(applied(saved, writes), log)
   writes
 }
 
+spec fn is_changed(changes: [Change], id: Id) -> Bool {
+  any it in changes { it.id == id }
+}
+
+// Whether the record under this id, or the lack of one, is what the log has there once it's loaded.
+spec fn loads_as(saved: Map<Id, Entry>, log: Log, id: Id) -> Bool {
+  record = saved.get(id) else return not log.entries.has(id)
+  log.entries.get(id) is some(entry) and is_mended(entry, record, log.entries)
+}
+
+proof fn loads_back(saved: Map<Id, Entry>, log: Log) {
+  require every id: Id { loads_as(saved, log, id) }
+  claim Log.of(saved.values()) == log
+
+  spec loaded = Log.of(saved.values())
+  prove every id, record in saved { record.id == id }
+  prove every id: Id { loaded.entries.has(id) == saved.has(id) }
+  prove every id, entry in loaded.entries { is_mended(entry, saved[id], loaded.entries) }
+  prove every id: Id { loaded.entries.get(id)?.delay == log.entries.get(id)?.delay }
+  prove every id, entry in loaded.entries { entry.causes == log.entries[id].causes }
+  prove every id: Id { loaded.entries.get(id) == log.entries.get(id) }
+}
+
 fn applied(entries: Map<Id, Entry>, changes: [Change]) -> Map<Id, Entry> {
+  claim every id: Id {
+    if is_changed(changes, id) {
+      any it in changes { it.id == id and result.get(id) == it.after }
+    } else {
+      result.get(id) == entries.get(id)
+    }
+  }
+
   var changed = copy entries
-  for change in changes {
+  for at, change in changes {
+    invariant every id: Id {
+      if is_changed(changes[..at], id) {
+        any it in changes[..at] { it.id == id and changed.get(id) == it.after }
+      } else {
+        changed.get(id) == entries.get(id)
+      }
+    }
+
     match change.after {
       some(entry) => changed[change.id] = entry
       none => changed.swap_remove(change.id)
