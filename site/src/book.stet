@@ -3,7 +3,7 @@ import json { Json }
 import storage
 import widgets/toasts
 import ./now
-import ./rules/changes { History, Step, changes_between, writes_for }
+import ./rules/changes { History, writes_for }
 import ./rules/delay { Delay }
 import ./rules/log { Entry, Id, KeptMinutes, Log }
 import ./rules/network { Network }
@@ -107,9 +107,8 @@ pub fn keep(id: Id, minutes: KeptMinutes) {
 fn revise<E>(label: Str, make_change: fn(edit Log) fails E) fails E {
   var revised = copy @current
   make_change(edit revised)
-  step = Step { label, changes: changes_between(@current, revised) }
+  @history.add(label, @current, revised)
   save(revised)
-  @history.add(step)
 }
 
 pub fn change_network<E>(make_change: pure fn(edit Network) fails E) fails E {

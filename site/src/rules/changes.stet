@@ -5,18 +5,45 @@ import ./log { Entry, Id, Log, is_mended }
 pub data Change { id: Id, before: Entry?, after: Entry? }
 
 pub fn changes_between(before: Log, after: Log) -> List<Change> {
+  claim are_changes(result, before, after)
+
   var changes = List<Change>()
   for id, entry in after.entries {
+    invariant every it in changes { is_between(it, before, after) }
+    invariant every done, it in after.entries {
+      _rest.has(done) or is_changed(changes, done) or before.entries.get(done) == it
+    }
+
     if before.entries.get(id) != entry {
       changes.push(Change { id, before: before.entries.get(id), after: entry })
     }
   }
 
   for id, entry in before.entries {
+    invariant every it in changes { is_between(it, before, after) }
+    invariant every done: Id {
+      (_rest.has(done) and not after.entries.has(done))
+        or is_changed(changes, done)
+        or before.entries.get(done) == after.entries.get(done)
+    }
+
     if not after.entries.has(id) { changes.push(Change { id, before: entry, after: none }) }
   }
 
   changes
+}
+
+// Whether these are all the differences between two logs.
+spec fn are_changes(changes: [Change], before: Log, after: Log) -> Bool {
+  (every it in changes { is_between(it, before, after) }) and every id: Id {
+    is_changed(changes, id) or before.entries.get(id) == after.entries.get(id)
+  }
+}
+
+spec fn is_between(change: Change, before: Log, after: Log) -> Bool {
+  identical(change.before, before.entries.get(change.id))
+    and identical(change.after, after.entries.get(change.id))
+    and change.before != change.after
 }
 
 // What to write over the saved records so that they load as this log. A record can hold a link that
@@ -82,9 +109,9 @@ proof fn loads_back(saved: Map<Id, Entry>, log: Log) {
 fn applied(entries: Map<Id, Entry>, changes: [Change]) -> Map<Id, Entry> {
   claim every id: Id {
     if is_changed(changes, id) {
-      any it in changes { it.id == id and result.get(id) == it.after }
+      any it in changes { it.id == id and identical(result.get(id), it.after) }
     } else {
-      result.get(id) == entries.get(id)
+      identical(result.get(id), entries.get(id))
     }
   }
 
@@ -92,9 +119,9 @@ fn applied(entries: Map<Id, Entry>, changes: [Change]) -> Map<Id, Entry> {
   for at, change in changes {
     invariant every id: Id {
       if is_changed(changes[..at], id) {
-        any it in changes[..at] { it.id == id and changed.get(id) == it.after }
+        any it in changes[..at] { it.id == id and identical(changed.get(id), it.after) }
       } else {
-        changed.get(id) == entries.get(id)
+        identical(changed.get(id), entries.get(id))
       }
     }
 
@@ -107,8 +134,61 @@ fn applied(entries: Map<Id, Entry>, changes: [Change]) -> Map<Id, Entry> {
   changed
 }
 
-// One thing that a controller did, such as "accepting a link".
-pub data Step { label: Text, changes: List<Change> }
+// One thing that a controller did, such as "accepting a link". The two logs are only for the
+// claims.
+type Step { label: Text, changes: List<Change>, before: ProofOnly<Log>, after: ProofOnly<Log> }
+  claim are_changes(@changes, @before, @after)
+
+fn Step.undone(self, log: Log) -> Log {
+  claim goes_to(log, result, @after, @before)
+
+  back = @changes.map(it => Change { id: it.id, before: it.after, after: it.before })
+  prove every id: Id { is_changed(back, id) == is_changed(@changes, id) }
+  replayed(log, back, @after, @before)
+}
+
+fn replayed(log: Log, changes: [Change], from: ProofOnly<Log>, to: ProofOnly<Log>) -> Log {
+  proved require are_changes(changes, from, to)
+  claim goes_to(log, result, from, to)
+
+  entries = applied(log.entries, changes)
+  prove every id: Id {
+    identical(
+      entries.get(id),
+      if is_changed(changes, id) { to.entries.get(id) } else { log.entries.get(id) },
+    )
+  }
+
+  prove every id, entry in entries { entry.id == id }
+  loaded = Log.of(entries.values())
+  prove every id, entry in loaded.entries {
+    entries.get(id) is some(it) and is_mended(entry, it, loaded.entries)
+  }
+
+  prove if log == from { loaded == to } by {
+    prove every id: Id { log.entries.get(id) == from.entries.get(id) }
+    prove every id: Id { entries.get(id) == to.entries.get(id) }
+    same_entries_load(entries, to)
+    loads_back(entries, to)
+  }
+
+  loaded
+}
+
+proof fn same_entries_load(saved: Map<Id, Entry>, log: Log) {
+  require every id: Id { saved.get(id) == log.entries.get(id) }
+  claim every id: Id { loads_as(saved, log, id) }
+}
+
+// A step's changes lead from one of its logs to just the other. Even if they're made to some other
+// log, they add no link but those of the log that they lead to.
+spec fn goes_to(log: Log, result: Log, from: Log, to: Log) -> Bool {
+  (log != from or result == to) and every a: Id {
+    every b: Id {
+      not result.has_link(a, b) or log.has_link(a, b) or to.has_link(a, b)
+    }
+  }
+}
 
 const most_steps = 100
 
@@ -120,23 +200,48 @@ pub fn History.new() -> History { History {} }
 pub fn History.next_undo(self) -> Str? { @done.last()?.label }
 pub fn History.next_redo(self) -> Str? { @undone.last()?.label }
 
-pub fn History.add(edit self, step: Step) {
-  if step.changes.is_empty() { return }
+pub fn History.add(edit self, label: Str, before: Log, after: Log) {
+  claim if before == after {
+    identical(self, old self)
+  } else {
+    @undone.is_empty()
+      and @done.last() is some(step)
+      and step.before == before
+      and step.after == after
+  }
+
+  changes = changes_between(before, after)
+  prove if changes.first() is some(it) { before.entries.get(it.id) != after.entries.get(it.id) }
+  prove changes.is_empty() == (before == after)
+  if changes.is_empty() { return }
   if @done.size == most_steps { _ = @done.remove(0) }
-  @done.push(step)
+  @done.push(Step { label, changes, before: proof_only(before), after: proof_only(after) })
   @undone.clear()
 }
 
 // Returns the log with the last step taken back.
 pub fn History.undo(edit self, log: Log) -> Log {
+  claim match (old @done).last() {
+    some(step) => goes_to(log, result, step.after, step.before)
+      and identical(@done + [step], old @done)
+      and identical(@undone, old @undone + [step])
+    none => result == log and identical(self, old self)
+  }
+
   step = @done.pop() else return log
   @undone.push(step)
-  back = step.changes.map(it => Change { id: it.id, before: it.after, after: it.before })
-  Log.of(applied(log.entries, back).values())
+  step.undone(log)
 }
 
 pub fn History.redo(edit self, log: Log) -> Log {
+  claim match (old @undone).last() {
+    some(step) => goes_to(log, result, step.before, step.after)
+      and identical(@undone + [step], old @undone)
+      and identical(@done, old @done + [step])
+    none => result == log and identical(self, old self)
+  }
+
   step = @undone.pop() else return log
   @done.push(step)
-  Log.of(applied(log.entries, step.changes).values())
+  replayed(log, step.changes, step.before, step.after)
 }
