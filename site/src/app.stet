@@ -2,7 +2,12 @@ import calls { CallError }
 import widgets/dialog
 import ./frame { Frame }
 import ./book
-import ./rules/log { Log }
+import ./records
+import ./rules/backup { read_backup }
+import ./rules/changes { History }
+import ./rules/log { Id, Log }
+import ./sample/sample { sample_log }
+import ./screens/causes
 import ./screens/day
 import ./screens/faults
 import ./screens/hotspots
@@ -11,6 +16,40 @@ import ./screens/search
 
 // No handler or task makes a link in any other way, so a suggestion can't come to count by itself.
 claim never uses Log.link except [book.accept]
+claim never uses book.accept except [causes.Suggested, causes.CausePicker]
+
+// Undo and Redo only know of steps that were really taken.
+claim never uses History.add except [book.revise]
+
+// Whatever is saved is the same daybook's log after one more step, an Undo or a Redo, or else the
+// sample or an agreed backup as it came. Only the sample's own daybook gets the sample.
+claim before records.save(log, is_sample) {
+  (any History.add(_, _, was, now) returned _ {
+    is_loaded(was, is_sample) and identical(now, log) and adds_only_accepted(was, now)
+  })
+    or (any History.undo(_, was) returned now { is_loaded(was, is_sample) and identical(now, log) })
+    or (any History.redo(_, was) returned now { is_loaded(was, is_sample) and identical(now, log) })
+    or (is_sample and any sample_log(_) returned sample { identical(sample, log) })
+    or (not is_sample
+      and dialog.confirm returned true
+      and any read_backup(_) returned some(found) { identical(found.log, log) })
+}
+
+spec fn is_loaded(log: Log, is_sample: Bool) -> Bool {
+  any records.load(from_sample) returned loaded {
+    from_sample == is_sample and identical(loaded, log)
+  }
+}
+
+spec fn adds_only_accepted(was: Log, now: Log) -> Bool {
+  every cause: Id {
+    every effect: Id {
+      not now.has_link(cause, effect)
+        or was.has_link(cause, effect)
+        or Log.link(_, cause, effect) returned _
+    }
+  }
+}
 
 // A backup never replaces a daybook without a yes.
 claim before book.restore(_, _) { dialog.confirm returned true }

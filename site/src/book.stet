@@ -3,9 +3,10 @@ import json { Json }
 import storage
 import widgets/toasts
 import ./now
-import ./rules/changes { History, writes_for }
+import ./records
+import ./rules/changes { History }
 import ./rules/delay { Delay }
-import ./rules/log { Entry, Id, KeptMinutes, Log }
+import ./rules/log { Id, KeptMinutes, Log }
 import ./rules/network { Network }
 import ./rules/trace { Ledger }
 import ./sample/city
@@ -16,9 +17,7 @@ Shelf is Json
 
 // The sample is saved apart from a controller's own daybook, so trying things in it does no harm.
 live shelf = storage.slot("shelf", Shelf {})
-live own_entries = storage.records<Entry>("delays", on.outside_change: forget_steps())
 live own_network = storage.slot("lines", Network {})
-live sample_entries = storage.records<Entry>("sample-delays", on.outside_change: forget_steps())
 live sample_network = storage.slot("sample-lines", city.subway)
 
 pub var history = History()
@@ -26,48 +25,35 @@ pub var history = History()
 // Each tab keeps to the daybook that it opened, so another tab can't send its entries astray.
 pub var is_sample = @shelf.value.is_sample_open
 
-pub live is_loading = @own_entries.is_loading
-  or @sample_entries.is_loading
-  or (@is_sample and not @shelf.value.is_sample_written)
+pub live is_loading = records.is_loading or (@is_sample and not @shelf.value.is_sample_written)
 
 pub live network = if @is_sample { @sample_network.value } else { @own_network.value }
 
-pub live current =
-  Log.of(if @is_sample { @sample_entries.all.values() } else { @own_entries.all.values() })
-
-pub live own_size = @own_entries.all.size
-pub live is_unavailable = @own_entries.is_unavailable
-
-pub live unreadable = if @is_sample {
-  @sample_entries.unreadable.size
-} else {
-  @own_entries.unreadable.size
-}
-
+pub live current = records.load(@is_sample)
 pub live timeline = @current.timeline()
 pub live ledger = Ledger.of(@current)
 
 task write_sample_once {
-  run while @is_sample and not @sample_entries.is_loading and not @shelf.value.is_sample_written
+  run while @is_sample and not records.is_loading and not @shelf.value.is_sample_written
 
   write_sample()
 }
 
 pub fn write_sample() {
   if not @is_sample { return }
-  overwrite(sample_log(now.today.plus_days(-1) else now.today), city.subway)
+  overwrite(sample_log(now.today.plus_days(-1) else now.today), city.subway, is_sample: true)
   @shelf.change(it => it.is_sample_written = true)
 }
 
 // A backup is someone's real work, so it never goes into the sample.
 pub fn restore(log: Log, network: Network) {
   open(is_sample: false)
-  overwrite(log, network)
+  overwrite(log, network, is_sample: false)
 }
 
-fn overwrite(log: Log, network: Network) {
-  save(log)
-  if @is_sample { @sample_network.set(network) } else { @own_network.set(network) }
+fn overwrite(log: Log, network: Network, is_sample: Bool) {
+  records.save(log, is_sample)
+  if is_sample { @sample_network.set(network) } else { @own_network.set(network) }
   forget_steps()
 }
 
@@ -78,7 +64,7 @@ pub fn open(is_sample: Bool) {
 }
 
 // Undo mustn't reach into the other daybook, or erase what another tab has done.
-fn forget_steps() { @history = History() }
+pub fn forget_steps() { @history = History() }
 
 pub fn record(id: Id, delay: Delay) {
   label = if @current.entries.has(id) { "correcting a delay" } else { "logging a delay" }
@@ -105,10 +91,11 @@ pub fn keep(id: Id, minutes: KeptMinutes) {
 
 // A change that's refused saves nothing.
 fn revise<E>(label: Str, make_change: fn(edit Log) fails E) fails E {
-  var revised = copy @current
+  was = records.load(@is_sample)
+  var revised = copy was
   make_change(edit revised)
-  @history.add(label, @current, revised)
-  save(revised)
+  @history.add(label, was, revised)
+  records.save(revised, @is_sample)
 }
 
 pub fn change_network<E>(make_change: pure fn(edit Network) fails E) fails E {
@@ -117,29 +104,10 @@ pub fn change_network<E>(make_change: pure fn(edit Network) fails E) fails E {
 
 pub fn undo() {
   toasts.show("Undid {@history.next_undo() else return}.")
-  save(@history.undo(@current))
+  records.save(@history.undo(records.load(@is_sample)), @is_sample)
 }
 
 pub fn redo() {
   toasts.show("Redid {@history.next_redo() else return}.")
-  save(@history.redo(@current))
-}
-
-// It compares the log with the records and not with `current`, which has no trace of a link that
-// was left out.
-fn save(log: Log) {
-  for change in writes_for(if @is_sample { @sample_entries.all } else { @own_entries.all }, log) {
-    match change.after {
-      some(entry) => if @is_sample {
-        @sample_entries.set(change.id, entry)
-      } else {
-        @own_entries.set(change.id, entry)
-      }
-      none => if @is_sample {
-        @sample_entries.remove(change.id)
-      } else {
-        @own_entries.remove(change.id)
-      }
-    }
-  }
+  records.save(@history.redo(records.load(@is_sample)), @is_sample)
 }

@@ -8,6 +8,7 @@ import widgets/menus
 import widgets/toasts
 import ./book
 import ./now
+import ./records
 import ./rules/backup { Backup, read_backup, write_backup }
 
 pub fn switch_book(is_sample: Bool) {
@@ -100,7 +101,7 @@ action restore(file: File) {
 }
 
 fn warning_for(found: Backup) -> Text {
-  (ours, theirs) = (count_delays(book.own_size), count_delays(found.log.entries.size))
+  (ours, theirs) = (count_delays(records.own_size), count_delays(found.log.entries.size))
   warning = "Its lines and {ours} will be replaced by the backup's lines and {theirs}, for good."
   if found.broken_links == 0 { return warning }
   links = found.broken_links.with_noun("link", "links")

@@ -7,6 +7,7 @@ import widgets/toasts
 import widgets/tooltips
 import ./book
 import ./book_menu { BookMenu, switch_book }
+import ./records
 import ./screens/delay_form
 
 type Command = new_delay | undo | redo
@@ -93,14 +94,16 @@ view UndoButtons() {
 }
 
 view StorageTrouble() {
-  if book.is_unavailable {
+  unreadable = records.count_unreadable(book.is_sample)
+
+  if records.is_unavailable {
     <p class="alert danger">
       "This browser won't open its storage, so saved delays are missing and new ones may be lost."
     </p>
   }
-  if book.unreadable > 0 {
+  if unreadable > 0 {
     <p class="alert warning">
-      "{book.unreadable.with_noun("saved delay", "saved delays")} couldn't be read, and every figure leaves that out."
+      "{unreadable.with_noun("saved delay", "saved delays")} couldn't be read, and every figure leaves that out."
     </p>
   }
 }
