@@ -94,6 +94,8 @@ fn without_broken_links(given: Map<Id, Entry>) -> Map<Id, Entry> {
 pub fn Entry.mended_for(self, others: Map<Id, Entry>) -> Entry {
   claim is_mended(result, self, others)
 
+  // Nearly every entry is sound, and needs no new set.
+  if @causes.all(cause => begins_before(others, cause, @delay.start)) { return self }
   Entry { ..self, causes: @causes.filter(cause => begins_before(others, cause, @delay.start)) }
 }
 
