@@ -1,6 +1,7 @@
 import json
 import test_tabs { BrowserTab, css, open_tab, role, wait }
-import ./testing { balance, days_ago, morning, open_with, rows, store, with_broken_link }
+import ./rules/log { Entry }
+import ./testing { balance, days_ago, logged, morning, open_with, rows, store, with_broken_link }
 
 with test_tabs
 
@@ -138,4 +139,119 @@ test "a delay that was saved under the wrong key can be deleted" {
   tab.click("Delete")
   tab.reload()
   expect balance(tab) == ["21", "6", "15", "0"]
+}
+
+test "a link that a third tab saves just after its cause has moved stays out, in every tab" {
+  first = open_with([
+    logged("door", 1, 750, "Mill", "1", 2, fault: :doors),
+    logged("early", 1, 755, "Mill", "2", 4),
+  ])
+  second = open_tab("/?day={days_ago(1)}")
+  correct_start(first, "07:50, train 1", "08:00")
+  store(first, with_broken_link()[1])
+  wait(2s)
+  expect balance(first) == ["6", "2", "0", "4"] and balance(second) == balance(first)
+  correct_start(second, "08:00, train 1", "07:50")
+  wait(2s)
+  expect balance(first) == ["6", "2", "0", "4"] and balance(second) == balance(first)
+}
+
+// Three trains' delays begin at 08:00 to 08:03, and are saved with any links at all, even in a
+// loop.
+type Train = Int where 0 <= it <= 2
+type Start = Int where 0 <= it <= 3
+type Action = correct(Train, Start) | delete(Train) | undo | redo | reload
+data Model { starts: Map<Int, Int> = Map(), links: List<(Int, Int)> = [] }
+
+fn Model.is_valid(self, link: (Int, Int)) -> Bool {
+  @starts.get(link.0) is some(cause) and @starts.get(link.1) is some(effect) and cause < effect
+}
+
+fn Model.row(self, train: Int) -> Text { "08:0{@starts[train]}, train {train}" }
+
+test "whatever was saved, the links that count are those of a plain list of versions" (
+  starts: [Start; 3],
+  is_unlinked: [[Bool; 3]; 3],
+  actions: [Action; 4],
+) {
+  set_time_limit(5m)
+  var model = Model {}, saved = List<Entry>()
+  for effect, start in starts {
+    causes = [0, 1, 2].filter(cause => not is_unlinked[effect][cause])
+    saved.push(
+      logged(
+        "{effect}",
+        1,
+        800 + start,
+        "Mill",
+        "{effect}",
+        1 << effect,
+        fault: :doors,
+        after: causes.map(it => "{it}"),
+      )
+    )
+    model.starts[effect] = start
+    model.links += causes.filter(cause => starts[cause] < start).map(cause => (cause, effect))
+  }
+
+  tab = open_with(saved)
+  var past = List<Model>(), future = List<Model>()
+  for action in actions {
+    var next = copy model
+    match action {
+      :correct(train, start) => {
+        if not model.starts.has(train) { continue }
+        correct_start(tab, model.row(train), "08:0{start}")
+        next.starts[train] = start
+        if not next.links.all(link => next.is_valid(link)) {
+          tab.click("Cancel")
+          next = model
+        }
+      }
+      :delete(train) => {
+        if not model.starts.has(train) { continue }
+        tab.click(role(:link, model.row(train)))
+        tab.click("Delete")
+        next.starts.swap_remove(train)
+        next.links = model.links.filter(link => next.is_valid(link))
+      }
+      :undo => {
+        next = past.pop() else continue
+        tab.click("Undo")
+        future.push(model)
+      }
+      :redo => {
+        next = future.pop() else continue
+        tab.click("Redo")
+        past.push(model)
+      }
+      :reload => {
+        tab.reload()
+        (past, future) = ([], [])
+      }
+    }
+
+    if action is :correct(_, _) | :delete(_) and next != model {
+      past.push(model)
+      future.clear()
+    }
+
+    model = next
+    wait(1s)
+    expect (tab.is_disabled("Undo"), tab.is_disabled("Redo"))
+      == (past.is_empty(), future.is_empty())
+
+    // The delays last 1, 2 and 4 minutes, so a total says just which of them are in it.
+    trains = model.starts.keys()
+    linked = trains.filter(train => model.links.any(link => link.1 == train))
+    expect balance(tab)[0] == "{trains.sum(train => 1 << train)}"
+    expect balance(tab)[2] == "{linked.sum(train => 1 << train)}"
+  }
+
+  for train, _ in model.starts {
+    tab.click(role(:link, model.row(train)))
+    causes = model.links.filter(link => link.1 == train).map(link => link.0)
+    expect tab.texts(css(".links li > div")).map(text => copy text[..13]).sorted()
+      == causes.map(cause => "08:0{model.starts[cause]} Train {cause}").sorted()
+  }
 }
