@@ -1,12 +1,28 @@
 // One delay's minutes, origin by origin, as the page shows them.
 import ./delay { Fault }
 import ./log { Entry, in_order }
+import ./shares { began_first }
 import ./trace { Ledger }
 
 pub data Portion { origin: Entry, minutes: Int, is_own: Bool }
 
 // The earliest origin comes first, so any minutes of the delay's own come last.
 pub fn portions_of(ledger: Ledger, entry: Entry) -> List<Portion> {
+  claim if ledger.origins.get(entry.id) is some(found) {
+    result.size == found.size and every it in result {
+      found.get(it.origin.id) == it.minutes
+        and ledger.log.entries.get(it.origin.id) == it.origin
+        and it.is_own == (it.origin.id == entry.id)
+    }
+  }
+
+  // They're listed in the order that settles a tie, and so none is listed twice.
+  claim every j in 0..result.size {
+    every i in 0..j {
+      began_first(ledger.log, result[i].origin.id, result[j].origin.id)
+    }
+  }
+
   origins = ledger.origins.get(entry.id) else return []
   in_order(origins.map((id, _) => ledger.log.entries[id])).map(origin => {
     Portion { origin, minutes: origins[origin.id], is_own: origin.id == entry.id }
