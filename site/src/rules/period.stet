@@ -19,6 +19,8 @@ pub fn Period.nearest(self, minute: Minute) -> Minute {
 }
 
 pub fn Period.has(self, minute: Int) -> Bool {
+  claim result == (@first.day_number() <= minute.floor_div(24 * 60) <= @last.day_number())
+
   @first.day_number() * minutes_per_day <= minute < (@last.day_number() + 1) * minutes_per_day
 }
 

@@ -14,6 +14,12 @@ pub data Culprit { fault: Fault, site: Text }
 
 pub fn culprit_of(incident: Incident, grouping: Grouping) -> Culprit? {
   claim (result is none) == (incident.delay.fault is none)
+  claim if result is some(culprit) {
+    culprit.fault == incident.delay.fault
+      and (grouping != :place or culprit.site == incident.delay.place)
+      and (grouping != :train or culprit.site == incident.delay.train)
+      and (grouping != :kind or culprit.site.is_empty())
+  }
 
   site = match grouping {
     :place => incident.delay.place[..]
@@ -41,6 +47,9 @@ pub fn rank(incidents: [Incident], grouping: Grouping) -> List<Recurring> {
     row.incidents == incidents.filter(it => culprit_of(it, grouping) == row.culprit)
   }
 
+  claim result.all_distinct(row => row.culprit)
+    and every row in result { not row.incidents.is_empty() }
+
   // The ranking and the unexplained total hold every minute between them.
   claim result.sum(row => row.total) + incidents.sum(unexplained_part)
     == incidents.sum(it => it.total)
@@ -48,7 +57,9 @@ pub fn rank(incidents: [Incident], grouping: Grouping) -> List<Recurring> {
   var rows = Map<Culprit, Recurring>()
   for at, incident in incidents {
     invariant every culprit, row in rows {
-      row.culprit == culprit and row.total == row.incidents.sum(it => it.total)
+      row.culprit == culprit
+        and not row.incidents.is_empty()
+        and row.total == row.incidents.sum(it => it.total)
     }
 
     invariant every culprit: Culprit {
