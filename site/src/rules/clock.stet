@@ -14,7 +14,11 @@ pub fn minute_at(day: Date, of_day: TimeOfDay) -> Minute? {
 
 pub fn day_of(minute: Minute) -> Date { Date.from_day_number(minute / minutes_per_day) }
 
-pub fn hour_of(minute: Minute) -> Int { minute % minutes_per_day / 60 }
+pub fn hour_of(minute: Minute) -> Int {
+  claim result == minute / 60 % 24
+
+  minute % minutes_per_day / 60
+}
 
 pub fn time_of(minute: Minute) -> TimeOfDay {
   TimeOfDay.from_ms_since_midnight(minute % minutes_per_day * 60_000)

@@ -42,3 +42,26 @@ pub fn two_days() -> Log {
 pub fn days(first: DayNumber, last: DayNumber) -> Period {
   Period { first: Date.from_day_number(first), last: Date.from_day_number(last) }
 }
+
+// With so few lengths and times, shares often tie and delays often begin in the same minute.
+pub type Slot = Int where 0 <= it <= 5
+pub type Few = Int where 0 <= it <= 3
+pub data Drawn { start: Slot, extra_minutes: Few, kept: Few, is_caused_by: [Bool; 6] }
+
+// The delays are at two places, on both sides of the first midnight.
+pub fn drawn_log(drawn: [Drawn]) -> Log {
+  var log = Log()
+  for id, it in drawn {
+    place = if id % 2 == 0 { "Mill" } else { "Quay" }
+    log.record("{id}", delay_at(1437 + it.start, 1 + it.extra_minutes, place: place))
+  }
+
+  for id, it in drawn {
+    log.keep("{id}", it.kept)
+    for cause, other in drawn {
+      if it.is_caused_by[cause] and other.start < it.start { log.link("{cause}", "{id}") }
+    }
+  }
+
+  log
+}

@@ -5,6 +5,8 @@ import ./incidents { Incident }
 
 // A trouble counts whether or not its fault is known, since its place and its hour are.
 pub fn small_troubles(incidents: [Incident], longest: Int) -> List<Incident> {
+  claim result == incidents.filter(it => it.size <= longest)
+
   incidents.filter(incident => incident.size <= longest)
 }
 
@@ -16,6 +18,8 @@ pub table Measure | label: Str    | unit: Str {
 pub data Spread { troubles: Int = 0, knock_on: Int = 0, reached: Int = 0 }
 
 pub fn Spread.of(troubles: [Incident]) -> Spread {
+  claim is_spread_of(result, troubles)
+
   Spread {
     troubles: troubles.size,
     knock_on: troubles.sum(it => it.knock_on()),
@@ -23,8 +27,19 @@ pub fn Spread.of(troubles: [Incident]) -> Spread {
   }
 }
 
-// An average is rounded to whole minutes.
+spec fn is_spread_of(spread: Spread, troubles: [Incident]) -> Bool {
+  spread.troubles == troubles.size
+    and spread.knock_on == troubles.sum(it => it.total - it.own)
+    and spread.reached == troubles.sum(it => it.reached)
+}
+
+// An average is rounded to whole minutes, and a half goes up.
 pub fn Spread.by(self, measure: Measure) -> Int {
+  claim if measure == :total { result == @knock_on }
+  claim if measure == :average and @troubles > 0 and @knock_on >= 0 {
+    -@troubles < 2 * (result * @troubles - @knock_on) <= @troubles
+  }
+
   match measure {
     :total => @knock_on
     :average => if @troubles == 0 { 0 } else { (2 * @knock_on + @troubles) / (2 * @troubles) }
@@ -35,15 +50,40 @@ pub fn Spread.by(self, measure: Measure) -> Int {
 pub data Spot { place: Text? = none, hour: Int? = none }
 
 pub fn Spot.has(self, trouble: Incident) -> Bool {
+  claim result == began_at(self, trouble)
+
   (@place is none or @place == trouble.delay.place)
     and (@hour is none or @hour == clock.hour_of(trouble.delay.start))
+}
+
+spec fn began_at(spot: Spot, trouble: Incident) -> Bool {
+  (spot.place else trouble.delay.place) == trouble.delay.place
+    and (spot.hour else (trouble.delay.start / 60 % 24)) == trouble.delay.start / 60 % 24
 }
 
 pub type Hotspots { pub readonly measure: Measure, spreads: Map<Spot, Spread> }
 
 pub fn Hotspots.of(troubles: [Incident], measure: Measure) -> Hotspots {
+  claim result.measure == measure and not result.spreads.has(Spot {})
+
+  // Each place, each hour and each pair of them has the figures of just the troubles that began
+  // there.
+  claim every spot: Spot {
+    here = troubles.filter(it => began_at(spot, it))
+    spot == Spot {} or match result.spreads.get(spot) {
+      some(spread) => not here.is_empty() and is_spread_of(spread, here)
+      none => here.is_empty()
+    }
+  }
+
   var groups = Map<Spot, List<Incident>>()
-  for trouble in troubles {
+  for at, trouble in troubles {
+    invariant every spot, group in groups { spot != Spot {} and not group.is_empty() }
+    invariant every spot: Spot {
+      spot == Spot {}
+        or (groups.get(spot) else []) == troubles[..at].filter(it => began_at(spot, it))
+    }
+
     (place, hour) = (trouble.delay.place, clock.hour_of(trouble.delay.start))
     for spot in [Spot { place }, Spot { hour }, Spot { place, hour }] {
       groups.get_or_insert(spot, []).push(trouble)
@@ -54,7 +94,14 @@ pub fn Hotspots.of(troubles: [Incident], measure: Measure) -> Hotspots {
 }
 
 // It's none if no small trouble began there.
-pub fn Hotspots.at(self, spot: Spot) -> Int? { @spreads.get(spot)?.by(@measure) }
+pub fn Hotspots.at(self, spot: Spot) -> Int? {
+  claim match @spreads.get(spot) {
+    some(spread) => result == spread.by(@measure)
+    none => result is none
+  }
+
+  @spreads.get(spot)?.by(@measure)
+}
 
 fn Hotspots.worst_first(self, is_wanted: fn(Spot) -> Bool) -> List<Spot> {
   @spreads.keys().filter(is_wanted).sorted_by(spot => {
@@ -62,10 +109,31 @@ fn Hotspots.worst_first(self, is_wanted: fn(Spot) -> Bool) -> List<Spot> {
   })
 }
 
-pub fn Hotspots.places(self) -> List<Spot> { @worst_first(spot => spot.hour is none) }
-pub fn Hotspots.hours(self) -> List<Spot> { @worst_first(spot => spot.place is none) }
+spec fn Hotspots.is_worst_first(self, spots: [Spot]) -> Bool {
+  every i in 1..spots.size { (@at(spots[i - 1]) else 0) >= (@at(spots[i]) else 0) }
+}
+
+pub fn Hotspots.places(self) -> List<Spot> {
+  claim @is_worst_first(result)
+  claim is_permutation(result, @spreads.keys().filter(spot => spot.hour is none))
+
+  @worst_first(spot => spot.hour is none)
+}
+
+pub fn Hotspots.hours(self) -> List<Spot> {
+  claim @is_worst_first(result)
+  claim is_permutation(result, @spreads.keys().filter(spot => spot.place is none))
+
+  @worst_first(spot => spot.place is none)
+}
 
 pub fn Hotspots.cells(self) -> List<Spot> {
+  claim @is_worst_first(result)
+  claim is_permutation(
+    result,
+    @spreads.keys().filter(spot => spot.place is not none and spot.hour is not none),
+  )
+
   @worst_first(spot => spot.place is not none and spot.hour is not none)
 }
 

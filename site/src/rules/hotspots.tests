@@ -1,4 +1,4 @@
-import ./examples { days, two_days }
+import ./examples { Drawn, days, drawn_log, two_days }
 import ./incidents { incidents_in }
 import ./trace { Ledger }
 
@@ -22,4 +22,13 @@ test "the worst place in all needn't be the worst per trouble" {
 
 test "a trouble that's longer than the limit is left out" {
   expect spots(3, :total).places() == [Spot { place: "Mill" }]
+}
+
+test "places, hours and cells each count every passed-back minute once" (drawn: [Drawn; 6]) {
+  log = drawn_log(drawn)
+  found = Hotspots.of(incidents_in(Ledger.of(log), days(0, 1)), :total)
+  passed = log.entries.values().sum(entry => entry.delay.minutes - entry.own_minutes())
+  for listed in [found.places(), found.hours(), found.cells()] {
+    expect listed.sum(spot => found.at(spot) else 0) == passed
+  }
 }

@@ -1,5 +1,5 @@
 import ./blame { portions_of }
-import ./examples { delay_at, log_of }
+import ./examples { Drawn, Slot, delay_at, drawn_log, log_of }
 
 fn origins_of(log: Log, id: Str) -> List<(Text, Int)> {
   Ledger.of(log).origins[id].into_list().sorted()
@@ -49,8 +49,6 @@ test "a tie goes to the earlier cause, whichever was accepted first" {
   expect origins_of(log_of(delays, [("b", "c"), ("z", "c")]), "c") == [("z", 1)]
 }
 
-type Slot = Int where 0 <= it <= 5
-
 type Step =
   | record(Slot, Slot, Slot)
   | link(Slot, Slot)
@@ -79,20 +77,8 @@ test "any log can be traced, and gives the same answer after a reload" (steps: L
   expect Ledger.of(reloaded).origins == Ledger.of(log).origins
 }
 
-// With so few lengths and times, shares often tie and delays often begin in the same minute.
-type Few = Int where 0 <= it <= 3
-data Drawn { start: Slot, extra_minutes: Few, kept: Few, is_caused_by: [Bool; 6] }
-
 test "every minute goes where README.md's rules send it" (drawn: [Drawn; 6]) {
-  var log = Log()
-  for id, it in drawn { log.record("{id}", delay_at(it.start, 1 + it.extra_minutes)) }
-  for id, it in drawn {
-    log.keep("{id}", it.kept)
-    for cause, other in drawn {
-      if it.is_caused_by[cause] and other.start < it.start { log.link("{cause}", "{id}") }
-    }
-  }
-
+  log = drawn_log(drawn)
   ledger = Ledger.of(log)
   for id, entry in log.entries {
     listed = portions_of(ledger, entry).flat_map(it => List.filled(it.minutes, it.origin.id))
