@@ -1,7 +1,8 @@
+import json
 import test_tabs { BrowserTab, css, open_tab, wait }
 import ./rules/log { Log }
 import ./rules/network { Network }
-import ./testing { balance, logged, morning, open_with, with_broken_link }
+import ./testing { balance, logged, morning, open_with, store, with_broken_link }
 
 with test_tabs
 
@@ -59,6 +60,19 @@ test "a restored daybook has no link but the backup's, even if one had been left
   ]
   offer(tab, write_backup(Log.of(unlinked), Network {}).bytes)
   tab.click("Replace")
+  tab.click("Previous day")
+  expect balance(tab) == ["6", "2", "0", "4"]
+}
+
+test "a backup's link with no earlier cause is announced, and isn't saved" {
+  tab = open_with([])
+  entries = json.encode(with_broken_link())
+  offer(tab, (`{"network":{},"entries":` + entries + "}").bytes)
+  expect tab.has_text(css("dialog"), "1 link with no earlier cause will be left out.")
+  tab.click("Replace")
+  wait(2s)
+  store(tab, logged("door", 1, 750, "Mill", "1", 2, fault: :doors))
+  tab.reload()
   tab.click("Previous day")
   expect balance(tab) == ["6", "2", "0", "4"]
 }

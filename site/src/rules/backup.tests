@@ -1,4 +1,4 @@
-import ./examples { two_days }
+import ./examples { Drawn, drawn_log, two_days }
 import ./network { Line }
 
 test "a backup reads back as it was written" {
@@ -7,6 +7,12 @@ test "a backup reads back as it was written" {
   log.dismiss("door", "signal")
   lines = Network { lines: [Line { name: "One", color: :teal, stations: ["Mill", "Quay"] }] }
   expect read_backup(write_backup(log, lines)) == Backup { log, network: lines, broken_links: 0 }
+}
+
+test "any log's backup has just its delays and links" (drawn: [Drawn; 6]) {
+  log = drawn_log(drawn)
+  expect read_backup(write_backup(log, Network {}))
+    == Backup { log, network: Network {}, broken_links: 0 }
 }
 
 test "a file that's been edited to have a loop loses the link that points forward" {
