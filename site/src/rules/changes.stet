@@ -20,7 +20,6 @@ pub fn changes_between(before: Log, after: Log) -> List<Change> {
   }
 
   for id, entry in before.entries {
-    invariant every it in changes { is_between(it, before, after) }
     invariant every done: Id {
       (_rest.has(done) and not after.entries.has(done))
         or is_changed(changes, done)
@@ -55,7 +54,6 @@ pub fn writes_for(saved: Map<Id, Entry>, log: Log) -> List<Change> {
 
   var writes = List<Change>()
   for id, entry in log.entries {
-    invariant every it in writes { it.after == log.entries.get(it.id) }
     invariant every done, _ in log.entries {
       _rest.has(done) or is_changed(writes, done) or loads_as(saved, log, done)
     }
@@ -116,15 +114,7 @@ fn applied(entries: Map<Id, Entry>, changes: [Change]) -> Map<Id, Entry> {
   }
 
   var changed = copy entries
-  for at, change in changes {
-    invariant every id: Id {
-      if is_changed(changes[..at], id) {
-        any it in changes[..at] { it.id == id and identical(changed.get(id), it.after) }
-      } else {
-        identical(changed.get(id), entries.get(id))
-      }
-    }
-
+  for change in changes {
     match change.after {
       some(entry) => changed[change.id] = entry
       none => changed.swap_remove(change.id)
@@ -143,7 +133,6 @@ fn Step.undone(self, log: Log) -> Log {
   claim goes_to(log, result, @after, @before)
 
   back = @changes.map(it => Change { id: it.id, before: it.after, after: it.before })
-  prove every id: Id { is_changed(back, id) == is_changed(@changes, id) }
   replayed(log, back, @after, @before)
 }
 
@@ -212,7 +201,6 @@ pub fn History.add(edit self, label: Str, before: Log, after: Log) {
 
   changes = changes_between(before, after)
   prove if changes.first() is some(it) { before.entries.get(it.id) != after.entries.get(it.id) }
-  prove changes.is_empty() == (before == after)
   if changes.is_empty() { return }
   if @done.size == most_steps { _ = @done.remove(0) }
   @done.push(Step { label, changes, before: proof_only(before), after: proof_only(after) })

@@ -53,11 +53,6 @@ pub fn shared_among(log: Log, weights: [Share], minutes: Int) -> List<Share> {
   }
 
   ordered = weights.sorted_by(weight => log.entries[weight.id].sort_key())
-  prove ordered.all_distinct(it => it.id)
-  prove every j in 0..ordered.size {
-    every i in 0..j { began_first(log, ordered[i].id, ordered[j].id) }
-  }
-
   parts = divide(minutes, ordered.map(weight => weight.minutes))
   shares = List.filled_by(parts.size, i => Share { id: ordered[i].id, minutes: parts[i] })
   proof fair_parts_are_shares(log, minutes, ordered, parts)
@@ -68,19 +63,12 @@ pub fn shared_among(log: Log, weights: [Share], minutes: Int) -> List<Share> {
   }
 
   prove shares.map(it => it.id) == ordered.map(it => it.id)
-  proof permutation_map(ordered, weights, it => it.id)
   shares
 }
 
 proof fn order_is_ignored(log: Log, minutes: Int, a: [Share], b: [Share], one: Share) {
   require is_permutation(a, b)
   claim share_of(log, minutes, a, one) == share_of(log, minutes, b, one)
-
-  spec whole = a.sum(it => it.minutes)
-  permutation_sum(a, b, it => it.minutes)
-  permutation_sum(a, b, it => rounded_down(minutes, whole, it))
-  prove a.count(other => comes_first(log, minutes, whole, other, one))
-    == b.count(other => comes_first(log, minutes, whole, other, one))
 }
 
 // Only one division is fair.
@@ -105,21 +93,9 @@ proof fn fair_parts_are_shares(log: Log, minutes: Int, weights: [Share], parts: 
 
   claim every i in 0..weights.size { parts[i] == share_of(log, minutes, weights, weights[i]) }
 
+  // Each part is its exact share rounded down, with at most one spare minute.
   prove every i in 0..weights.size {
     0 <= parts[i] - rounded_down(minutes, whole, weights[i]) <= 1
-  } by {
-    is_rounded(minutes, whole, weights[i], parts[i])
-  }
-
-  prove every i in 0..weights.size {
-    every j in 0..weights.size {
-      if has_spare(minutes, whole, weights[i], parts[i])
-          and not has_spare(minutes, whole, weights[j], parts[j]) {
-        comes_first(log, minutes, whole, weights[i], weights[j])
-      }
-    }
-  } by {
-    fair_pair(log, minutes, whole, weights[i], parts[i], weights[j], parts[j], i < j)
   }
 
   prove every i in 0..weights.size { parts[i] == share_of(log, minutes, weights, weights[i]) } by {
@@ -129,29 +105,6 @@ proof fn fair_parts_are_shares(log: Log, minutes: Int, weights: [Share], parts: 
 
 spec fn has_spare(minutes: Int, whole: Int, weight: Share, part: Int) -> Bool {
   part > rounded_down(minutes, whole, weight)
-}
-
-proof fn is_rounded(minutes: Int, whole: Int, weight: Share, part: Int) {
-  require minutes >= 0 and whole > 0 and weight.minutes > 0
-  require (part * whole - minutes * weight.minutes).abs() < whole
-  claim 0 <= part - rounded_down(minutes, whole, weight) <= 1
-}
-
-proof fn fair_pair(
-  log: Log,
-  minutes: Int,
-  whole: Int,
-  one: Share,
-  ours: Int,
-  other: Share,
-  theirs: Int,
-  is_first: Bool,
-) {
-  require ours == rounded_down(minutes, whole, one) + 1
-    and theirs == rounded_down(minutes, whole, other)
-  require is_fair(minutes, whole, (one.minutes, ours), (other.minutes, theirs), is_first)
-  require if is_first { began_first(log, one.id, other.id) }
-  claim comes_first(log, minutes, whole, one, other)
 }
 
 // Among the first `size` shares, all that come before one with a spare minute have one too, and all

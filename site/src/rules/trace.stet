@@ -117,17 +117,6 @@ proof fn stays_shared(
   require is_shared(log, earlier, entry, origins)
   require every cause in entry.causes { identical(later.get(cause), earlier.get(cause)) }
   claim is_shared(log, later, entry, origins)
-
-  prove every origin: Id {
-    entry.causes.keys().sum(cause => by_way_of(log, earlier, entry, cause, origin))
-      == entry.causes.keys().sum(cause => by_way_of(log, later, entry, cause, origin))
-  } by {
-    sum_same(
-      entry.causes.keys(),
-      cause => by_way_of(log, earlier, entry, cause, origin),
-      cause => by_way_of(log, later, entry, cause, origin),
-    )
-  }
 }
 
 fn trace(log: Log, entry: Entry, earlier: Map<Id, Origins>) -> Origins {
@@ -155,10 +144,7 @@ fn trace(log: Log, entry: Entry, earlier: Map<Id, Origins>) -> Origins {
     }
 
     weights = earlier[passed.id]
-    prove every id, _ in weights {
-      log.entries.get(id) is some(it) and it.delay.start < entry.delay.start
-    }
-
+    proof origins_carry_over(log, entry, passed.id, weights)
     spread(log, edit origins, passed.minutes, weights)
   }
 
@@ -176,6 +162,14 @@ fn trace(log: Log, entry: Entry, earlier: Map<Id, Origins>) -> Origins {
   origins
 }
 
+// A cause's origins are its effect's too, and none of them is the effect itself.
+proof fn origins_carry_over(log: Log, effect: Entry, cause: Id, origins: Origins) {
+  require log.entries.get(effect.id) == effect and effect.causes.has(cause)
+  require log.entries.get(cause) is some(it) and is_traced(log, it, origins)
+  claim not origins.has(effect.id)
+  claim every id, _ in origins { log.entries.has(id) and is_origin_of(log, id, effect) }
+}
+
 // Adds minutes to the origins that are in `weights`, in those proportions.
 fn spread(log: Log, edit origins: Origins, minutes: Int, weights: Origins) {
   proved require every _, had in origins { had > 0 }
@@ -189,7 +183,6 @@ fn spread(log: Log, edit origins: Origins, minutes: Int, weights: Origins) {
   }
 
   listed = weights.map((id, weight) => Share { id, minutes: weight })
-  prove listed == weights.entry_list().map(it => Share { id: it.key, minutes: it.value })
   shares = shared_among(log, listed, minutes)
   prove shares.all_distinct(it => it.id)
   prove every it in shares {
