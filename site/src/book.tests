@@ -47,6 +47,16 @@ test "two tabs see each other's work, and Undo can't erase the other's" {
   expect first.is_disabled("Undo")
 }
 
+test "in the sample too, Undo works until another tab makes a change" {
+  first = open_tab("/")
+  first.click("Delete")
+  first.click("Undo")
+  expect balance(first)[0] == "78" and not first.is_disabled("Redo")
+  open_tab("/").click("Delete")
+  wait(2s)
+  expect balance(first)[0] == "75" and first.is_disabled("Redo")
+}
+
 test "a link to a delay that another tab has just removed is dropped, and no minute is lost" {
   tab = open_with(morning())
   tab.store_file("delays/meeting", none)
