@@ -47,40 +47,63 @@ alarm 6.
 
 ## The rules, and what's proved
 
-`stet prove` proves these for every input, for calls that return.
+`stet prove` proves these for every input, for calls that return. The claims about the page's
+handlers rest on Stet's experimental model of pages. No claim says what a screen draws, or which
+period and settings it passes to these rules.
 
 **Every delayed minute ends up with exactly one original cause, or in the unexplained total.**
 
 - A delay's minutes, origin by origin, add up to just what was logged for it. Each origin is the
   delay itself, or one from which accepted links lead to it (rules/trace.stet).
-- In any period, each origin is charged with just the minutes that were traced to it, and the
-  direct, knock-on and unexplained totals add up to the minutes logged (rules/incidents.stet).
-- The ranking is in order of total minutes, and with the unexplained total it holds every minute
-  (rules/ranking.stet).
+- Each origin gets just the minutes that steps 1 to 3 above give it, with those weights and those
+  ties (rules/trace.stet, rules/shares.stet). Causes and origins are listed in the order that
+  settles a tie (rules/trace.stet, rules/blame.stet).
 - Dividing minutes loses none, and leaves each part less than a minute from its exact share
-  (rules/divide.stet). In each division, a spare minute goes to the share that rounding cost most,
-  or in a tie to the delay that began first (rules/trace.stet). It's only tested, against a slow
-  model, that the shares are weighted and added up as described above, and that origins from the
-  same minute are listed in the order that settles their tie.
+  (rules/divide.stet).
+- In any period, each origin is charged once, with just the minutes that were traced to it. The
+  direct minutes are those that the period's delays with a fault kept for themselves, and the
+  unexplained are those whose origin has no fault. The knock-on minutes are all the rest of those
+  that were logged (rules/incidents.stet).
+- The ranking has one row for each fault at each place, on each train or of each kind. It's in order
+  of total minutes, and with the unexplained total it holds every minute (rules/ranking.stet).
+- The hotspots count just the troubles that are within the limit. Each place, hour and pair of them
+  has the number, the knock-on minutes and the later delays of the troubles that began there. An
+  average is the nearest whole minute, and the worst spot comes first (rules/hotspots.stet).
 
 **A cause always begins before its effect, and links never form a loop.** That holds for every log,
-including one that's loaded from storage or a backup. A link between two logged delays is refused
-only if the cause isn't earlier, and a refused link or correction changes nothing (rules/log.stet).
+including one that's loaded from storage or a backup. A link between two logged delays, or a
+correction, is refused only if a cause wouldn't be earlier, and then nothing changes. Loading keeps
+every link whose cause is earlier (rules/log.stet).
 
-**Suggested links count only after a controller accepts them.** Logging, correcting, dismissing,
-deleting and loading never add a link, and the page only calls the method that does from
-`book.accept` (app.stet). It's only tested that the right buttons call that, and that Undo and Redo
-bring back just the links that were there. The sample and a restored backup come with their links.
+**Suggested links count only after a controller accepts them.**
 
-It's also proved that a backup is never restored without a yes to a question. The claims about the
-page's handlers rest on Stet's experimental model of pages.
+- Logging, correcting, dismissing, deleting and loading never add a link to the log
+  (rules/log.stet).
+- Every log that the page saves is one of four things (app.stet). It's that daybook's log after one
+  change, whose only new links were made by `book.accept`. Or it's what Undo or Redo made of that
+  log. Or it's the made-up sample, in the sample's daybook. Or it's a backup, in your own, after a
+  yes to a question. Those last two come with their links.
+- Only the list of suggestions and the field that links an earlier delay can call `book.accept`.
+  It's only tested that they do so when they're pressed, and for the right two delays.
+- Undo and Redo add no link but those that the log had just before or after that step. If the log is
+  as the step left it, Undo brings back exactly the one before, and Redo likewise
+  (rules/changes.stet). It's only tested that the history ends when another tab changes the log, or
+  the daybook is switched.
+- Whatever is in storage, the writes that a save works out make it load as exactly the log that was
+  meant. So a link that was left out can't come to count through a save (rules/changes.stet). The
+  compiler lets only records.stet write the saved delays. It's only tested that this short file
+  loads them, and makes those writes and no others.
+
+These proofs are about one tab's saves. The page can't tell who wrote a valid link that it finds in
+storage or a backup, and counts it.
 
 **Only tested:** that nothing panics, the day and time that the form opens on, how it reads what's
-typed, which delays are suggested, the hotspots' figures, the split between direct and knock-on
-minutes, which days a period covers, how faults are grouped, saving, two tabs, backups, CSV, and all
-that's drawn. The page tests read figures, lists and charts back, and compare them with answers that
-were worked out by hand. With 20,000 delays, a change took about 0.3 seconds when it was measured by
-hand.
+typed, which delays are suggested, which days "30 days" and the like cover, which faults are small
+and recurring, a fault's places in the ranking and its history, a chain's summary, two tabs, the
+format of backups, CSV, and all that's drawn. The page tests read figures, lists and charts back,
+and compare them with answers that were worked out by hand. The tracing is also compared with a slow
+model, and corrections, Undo and Redo with a plain list of versions. With 20,000 delays, a change
+took about 0.3 seconds when it was measured by hand.
 
 ## Decisions where the brief is silent
 
@@ -94,7 +117,9 @@ hand.
 - A linked delay's own fault isn't ranked unless the delay keeps some of its minutes.
 - A minute counts on the day that its own delay began, even if its origin was the day before.
 - A correction that would move a delay past one that it's linked to is refused. If two tabs at once,
-  or an edited backup, leave a link with no earlier cause, it's left out.
+  or an edited backup, leave a link with no earlier cause, it's left out. No later correction, Undo
+  or restore makes it count, so it has to be accepted again. A link to a saved delay that can't be
+  read does come back if that delay is mended, unless its effect has been changed meanwhile.
 - Suggestions are for the same train within 45 minutes of the earlier delay's end, the same driver
   within four hours, or a place up to three stops away within 10 minutes.
 - The Faults screen calls a fault small and recurring if it happened at least three times and
@@ -105,8 +130,9 @@ hand.
 
 ## The code
 
-In site/src, rules/ has the plain functions and their claims, book.stet has the saved state,
-screens/ and parts/ have the views, and sample/ makes up the sample.
+In site/src, rules/ has the plain functions and their claims, book.stet has the open daybook and
+each way to change it, records.stet loads and saves its delays, screens/ and parts/ have the views,
+and sample/ makes up the sample.
 
 The page uses Stet's look, icons, data table, dialogs, toasts, menus, tooltips, combobox, shortcuts
 and uploads. These parts might have fitted, but were left:
