@@ -39,6 +39,13 @@ test "a driver carries a delay to another train, but two blank drivers aren't th
   expect offered(log_of([("a", earlier), ("it", delay_at(500, 4))])).is_empty()
 }
 
+test "a driver who stays with the same train carries a delay just as far" {
+  earlier = Delay { ..delay_at(400, 5, place: "End"), driver: "Ada" }
+  expect offered_for(earlier) == ["a: Same driver, cleared 95 min before"]
+  expect offered_for(Delay { ..earlier, start: 450 })
+    == ["a: Same train, same driver, cleared 45 min before"]
+}
+
 test "the likeliest is first, and none is offered once it's been answered" {
   var log = log_of([
     ("near", delay_at(499, 5, place: "Quay", train: "2")),
