@@ -28,6 +28,15 @@ pub fn suggest(effect: Entry, candidates: [Entry], network: Network) -> List<Sug
     not effect.causes.has(it.cause.id) and not effect.dismissed.has(it.cause.id)
   }
 
+  // Just the related delays are offered, as many of them as there's room for.
+  claim every it in result { is_related(it.cause.delay, effect.delay, network) }
+  claim result.size == min(
+    most_suggestions,
+    candidates.count(
+      it => can_be_offered(it, effect) and is_related(it.delay, effect.delay, network)
+    ),
+  )
+
   var found = List<Suggestion>()
   for cause in candidates {
     if not can_be_offered(cause, effect) { continue }
@@ -41,6 +50,17 @@ pub fn suggest(effect: Entry, candidates: [Entry], network: Network) -> List<Sug
   found.sort_by(it => (-it.score, -it.cause.delay.start))
   found.truncate(most_suggestions)
   found
+}
+
+// README.md's rule. Any one of the three is enough, whatever else the two delays share.
+spec fn is_related(cause: Delay, effect: Delay, network: Network) -> Bool {
+  gap = effect.start - (cause.start + cause.minutes)
+  is_near = cause.place == effect.place
+    or (network.stops_between(cause.place, effect.place) is some(stops) and stops <= 3)
+
+  (cause.train == effect.train and gap <= 45)
+    or (cause.driver == effect.driver and not cause.driver.is_empty() and gap <= 4 * 60)
+    or (is_near and gap <= 10)
 }
 
 fn can_be_offered(cause: Entry, effect: Entry) -> Bool {
