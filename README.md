@@ -93,12 +93,15 @@ every link whose cause is earlier (rules/log.stet).
   meant. So a link that was left out can't come to count through a save (rules/changes.stet). The
   compiler lets only records.stet write the saved delays. It's only tested that this short file
   loads them, and makes those writes and no others.
+- The suggestions are earlier delays that haven't been accepted or dismissed, and that meet the rule
+  below. All such delays are offered, up to four (rules/suggestions.stet). Which four come first,
+  and the count of stops between two places, are only tested.
 
 These proofs are about one tab's saves. The page can't tell who wrote a valid link that it finds in
 storage or a backup, and counts it.
 
 **Only tested:** that nothing panics, the day and time that the form opens on, how it reads what's
-typed, which delays are suggested, which days "30 days" and the like cover, which faults are small
+typed, which days "30 days" and the like cover, which faults are small
 and recurring, a fault's places in the ranking and its history, a chain's summary, two tabs, the
 format of backups, CSV, and all that's drawn. The page tests read figures, lists and charts back,
 and compare them with answers that were worked out by hand. The tracing is also compared with a slow
@@ -121,7 +124,8 @@ took about 0.3 seconds when it was measured by hand.
   or restore makes it count, so it has to be accepted again. A link to a saved delay that can't be
   read does come back if that delay is mended, unless its effect has been changed meanwhile.
 - Suggestions are for the same train within 45 minutes of the earlier delay's end, the same driver
-  within four hours, or a place up to three stops away within 10 minutes.
+  within four hours, or a place up to three stops away along one line within 10 minutes. The four
+  likeliest are shown.
 - The Faults screen calls a fault small and recurring if it happened at least three times and
   averaged five minutes or less. Hotspots count small delays whether or not they're explained.
 - Names that differ only in capitals or spaces take the spelling that's already in use.

@@ -38,7 +38,11 @@ pub fn suggest(effect: Entry, candidates: [Entry], network: Network) -> List<Sug
   )
 
   var found = List<Suggestion>()
-  for cause in candidates {
+  for at, cause in candidates {
+    invariant found.size == candidates[..at].count(
+      it => can_be_offered(it, effect) and is_related(it.delay, effect.delay, network)
+    )
+
     if not can_be_offered(cause, effect) { continue }
     gap = max(0, effect.delay.start - cause.delay.end())
     clues = shared_by(cause.delay, effect.delay, network).filter(clue => gap <= clue.reach)
@@ -71,12 +75,8 @@ fn can_be_offered(cause: Entry, effect: Entry) -> Bool {
 
 fn shared_by(cause: Delay, effect: Delay, network: Network) -> List<Clue> {
   var clues = List<Clue>()
-  if cause.train == effect.train {
-    clues.push(:same_train)
-  } else if cause.driver == effect.driver and not cause.driver.is_empty() {
-    clues.push(:same_driver)
-  }
-
+  if cause.train == effect.train { clues.push(:same_train) }
+  if cause.driver == effect.driver and not cause.driver.is_empty() { clues.push(:same_driver) }
   if cause.place == effect.place {
     clues.push(:same_place)
   } else if network.stops_between(cause.place, effect.place) is some(stops)
