@@ -294,3 +294,21 @@ test "a slip in the year is explained by the form too" {
   tab.type("Began on", day)
   expect refusal(tab) == [message] and tab.value("Began on") == day
 }
+
+fn open_correction(address: Str) -> BrowserTab {
+  tab = open_tab(address)
+  tab.click("Correct")
+  tab
+}
+
+test "saving a note doesn't put back the minutes that another tab has corrected meanwhile" {
+  first = open_with([logged("a", 1, 800, "Mill", "1", 5)])
+  first.click("Correct")
+  second = open_correction(first.address())
+  second.type("Minutes", "50")
+  second.click("Save")
+  wait(2s)
+  first.type("Note (optional)", "Second car.")
+  first.click("Save")
+  expect rows(first) == ["08:00 1 Mill 50 Unexplained"] and first.is_visible("Second car.")
+}

@@ -1,4 +1,4 @@
-import test_tabs { BrowserTab, css, role }
+import test_tabs { BrowserTab, css, open_tab, role, wait }
 import ../testing { balance, days_ago, logged, morning, open_with }
 
 with test_tabs
@@ -43,4 +43,16 @@ test "a line can be renamed and removed, and its delays stay" {
   expect tab.is_visible("There are no lines yet")
   tab.click(role(:link, "Faults"))
   expect balance(tab)[0] == "26"
+}
+
+test "changing a line's color doesn't drop the station that another tab has added meanwhile" {
+  first = open_with([], address: "/lines")
+  first.click("Edit One")
+  second = open_tab("/lines")
+  second.click("Edit One")
+  expect submit(second, "One", "Mill\nQuay\nPark\nZoo").is_empty()
+  wait(2s)
+  first.type("Color", "teal")
+  first.click("Save")
+  expect first.texts(css(".station")) == ["Mill", "Quay", "Park", "Zoo"]
 }
