@@ -312,3 +312,31 @@ test "saving a note doesn't put back the minutes that another tab has corrected 
   first.click("Save")
   expect rows(first) == ["08:00 1 Mill 50 Unexplained"] and first.is_visible("Second car.")
 }
+
+// What two tabs type in each field. Neither is what it held before.
+table Field | label: Str        | ours: Str    | theirs: Str {
+  place     | "Place"           | "Quay"       | "Park"
+  train     | "Train"           | "2"          | "3"
+  minutes   | "Minutes"         | "6"          | "7"
+  day       | "Began on"        | "2027-02-20" | "2027-02-21"
+  at        | "Began at"        | "07:00"      | "07:30"
+  fault     | "Fault"           | "doors"      | "alarm"
+  driver    | "Driver (optional)" | "Ada"      | "Bo"
+  note      | "Note (optional)" | "Ours."      | "Theirs."
+}
+
+test "a correction changes just the fields that were changed in its own form" {
+  set_time_limit(120s)
+  changed = Field.all[each(0..8)]
+  first = open_with([logged("a", 1, 800, "Mill", "1", 5)])
+  first.click("Correct")
+  second = open_correction(first.address())
+  for field in Field.all { second.type(role(:field, field.label), field.theirs) }
+  second.click("Save")
+  wait(2s)
+  first.type(role(:field, changed.label), changed.ours)
+  first.click("Save")
+  first.click("Correct")
+  expect Field.all.map(field => first.value(role(:field, field.label)))
+    == Field.all.map(field => if field == changed { "{field.ours}" } else { "{field.theirs}" })
+}

@@ -56,3 +56,22 @@ test "changing a line's color doesn't drop the station that another tab has adde
   first.click("Save")
   expect first.texts(css(".station")) == ["Mill", "Quay", "Park", "Zoo"]
 }
+
+test "editing a line changes just the fields that were changed in its own form" {
+  (field, typed, expected) = each(
+    ("Name", "Uno", ("Uno", "pink", "C\nD")),
+    ("Color", "teal", ("One", "teal", "C\nD")),
+    ("Stations", "A\nB", ("One", "pink", "A\nB")),
+  )
+  first = open_with([], address: "/lines")
+  first.click("Edit One")
+  second = open_tab("/lines")
+  second.click("Edit One")
+  second.type("Color", "pink")
+  expect submit(second, "One", "C\nD").is_empty()
+  wait(2s)
+  first.type(field, typed)
+  first.click("Save")
+  first.click("Edit {expected.0}")
+  expect (first.value("Name"), first.value("Color"), first.value("Stations")) == expected
+}
