@@ -3,6 +3,7 @@ import time { Date, TimeOfDay }
 import unicode
 import ./clock { Minute }
 import ./delay { Delay, Fault, Minutes }
+import ./edits { newest }
 import ./log { Entry }
 import ./names { spelled_as }
 import ./network { Network }
@@ -27,6 +28,20 @@ pub fn Draft.starting(start: Minute) -> Draft {
 pub fn Draft.of(delay: Delay) -> Draft {
   Delay { start, place, train, minutes, fault, driver, note } = delay
   Draft { ..Draft.starting(start), place, train, minutes: "{minutes}", fault, driver, note }
+}
+
+// The saved draft, with just the changes that this one has made to `first`.
+pub fn Draft.over(self, first: Draft, saved: Draft) -> Draft {
+  Draft {
+    day: newest(first.day, @day, saved.day),
+    at: newest(first.at, @at, saved.at),
+    place: newest(first.place, @place, saved.place),
+    train: newest(first.train, @train, saved.train),
+    minutes: newest(first.minutes, @minutes, saved.minutes),
+    fault: newest(first.fault, @fault, saved.fault),
+    driver: newest(first.driver, @driver, saved.driver),
+    note: newest(first.note, @note, saved.note),
+  }
 }
 
 pub table Problem | message: Str {

@@ -40,6 +40,8 @@ pub table LineProblem | message: Str {
   repeated_station    | "A station is listed twice."
 }
 
+pub fn Line.rows(self) -> Text { @stations.join("\n") }
+
 // Reads a line as it was typed, with a station on each row.
 pub fn Line.read(name: Str, color: Color, rows: Str, known_places: [Text]) -> Line {
   if name.is_blank() { fail LineProblem.no_name }

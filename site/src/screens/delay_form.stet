@@ -51,7 +51,8 @@ view DelayForm(id: Id, first: Draft, opened: Minute, on.close) {
   fn save() {
     // The minute when the form opened has come, even if the clocks have gone back since.
     latest = max(opened, now.read_clock())
-    book.record(id, @draft.to_delay(@known, latest)) catch e {
+    saved = book.current.entries.get(id).map(entry => Draft.of(entry.delay)) else first
+    book.record(id, @draft.over(first, saved).to_delay(@known, latest)) catch e {
       @problem = match e {
         Problem(it) => it.message
         Refusal(it) => explain(it)

@@ -314,15 +314,15 @@ test "saving a note doesn't put back the minutes that another tab has corrected 
 }
 
 // What two tabs type in each field. Neither is what it held before.
-table Field | label: Str        | ours: Str    | theirs: Str {
-  place     | "Place"           | "Quay"       | "Park"
-  train     | "Train"           | "2"          | "3"
-  minutes   | "Minutes"         | "6"          | "7"
-  day       | "Began on"        | "2027-02-20" | "2027-02-21"
-  at        | "Began at"        | "07:00"      | "07:30"
-  fault     | "Fault"           | "doors"      | "alarm"
-  driver    | "Driver (optional)" | "Ada"      | "Bo"
-  note      | "Note (optional)" | "Ours."      | "Theirs."
+table Field | label: Str          | ours: Str    | theirs: Str {
+  place     | "Place"             | "Quay"       | "Park"
+  train     | "Train"             | "2"          | "3"
+  minutes   | "Minutes"           | "6"          | "7"
+  day       | "Began on"          | "2027-02-20" | "2027-02-21"
+  at        | "Began at"          | "07:00"      | "07:30"
+  fault     | "Fault"             | "doors"      | "alarm"
+  driver    | "Driver (optional)" | "Ada"        | "Bo"
+  note      | "Note (optional)"   | "Ours."      | "Theirs."
 }
 
 test "a correction changes just the fields that were changed in its own form" {

@@ -5,6 +5,7 @@ import ../book
 import ../frame { Frame }
 import ../parts/strip_map { StripMap }
 import ../rules/draft { KnownNames }
+import ../rules/edits { newest }
 import ../rules/network { Color, Line }
 
 view Lines() at "/lines" in Frame {
@@ -65,7 +66,7 @@ action remove(name: Text) {
 view LineForm(line: Line, on.close) {
   var name = line.name
   var color = line.color
-  var rows = line.stations.join("\n")
+  var rows = line.rows()
   var problem = ""
   live title = if line.name.is_empty() { "Add a line" } else { "Edit the {line.name} line" }
 
@@ -73,8 +74,11 @@ view LineForm(line: Line, on.close) {
     replacing = line.name
     var others = copy book.network
     others.remove(replacing)
+    saved = copy (book.network.lines.first_where(it => it.name == replacing) else line)
+    new_color = newest(line.color, @color, saved.color)
+    new_rows = newest(line.rows(), @rows, saved.rows())
     {
-      typed = Line.read(@name, @color, @rows, KnownNames.of(book.timeline, others).places)
+      typed = Line.read(@name, new_color, new_rows, KnownNames.of(book.timeline, others).places)
       book.change_network(network => network.put(typed, replacing))
     } catch e {
       @problem = e.message
