@@ -340,3 +340,20 @@ test "a correction changes just the fields that were changed in its own form" {
   expect Field.all.map(field => first.value(role(:field, field.label)))
     == Field.all.map(field => if field == changed { "{field.ours}" } else { "{field.theirs}" })
 }
+
+test "the browser asks before a reload loses what's been typed, and at no other time" {
+  tab = open_with(morning())
+  form = each("Log a delay", "Correct")
+  tab.click(form)
+  tab.reload()
+  tab.click(form)
+  fill_in(tab, "Mill", "7", "5")
+  tab.click("Save")
+  wait(2s)
+  tab.reload()
+  expect tab.browser_messages().is_empty()
+  tab.click(form)
+  tab.type("Note (optional)", "A long account.")
+  tab.reload()
+  expect tab.browser_messages() == ["Leave site?"]
+}

@@ -75,3 +75,17 @@ test "editing a line changes just the fields that were changed in its own form" 
   first.click("Edit {expected.0}")
   expect (first.value("Name"), first.value("Color"), first.value("Stations")) == expected
 }
+
+test "the browser asks before Back loses a line that's being typed, and not if none is" {
+  tab = open_with([])
+  tab.click(role(:link, "Lines"))
+  tab.click("Add a line")
+  tab.back()
+  expect tab.browser_messages().is_empty()
+  tab.forward()
+  tab.click("Add a line")
+  (field, typed) = each(("Name", "Two"), ("Color", "teal"), ("Stations", "Hill\nZoo"))
+  tab.type(field, typed)
+  tab.back()
+  expect tab.browser_messages() == ["Leave without saving this line?"]
+}
