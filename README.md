@@ -117,6 +117,8 @@ took about 0.3 seconds when it was measured by hand.
 - Minutes that aren't a whole number in that range get "Enter whole minutes, from 1 to 1440.", and
   a blank field gets "Say how many minutes were lost." The form shows its first problem, saves
   nothing, and keeps what was typed. Digits may be in any script, and 1,440 may have its comma.
+- The browser asks before leaving a page whose form has unsaved changes. Cancel and Escape drop
+  them without a question.
 - If another tab saves a delay or a line while its form is open, Save changes just the fields that
   were changed in that form. Where both changed one field, the later save wins. A delay or a line
   that has been deleted meanwhile, or a line that has been renamed, is added again.

@@ -48,6 +48,12 @@ view DelayForm(id: Id, first: Draft, opened: Minute, on.close) {
   live places = @known.places.filter(place => text_search.contains(place, @draft.place.trim()))
   live title = if book.current.entries.has(id) { "Correct this delay" } else { "Log a delay" }
 
+  task guard_typing {
+    run while @draft != first
+
+    await router.ask_before_leaving("Leave without saving this delay?")
+  }
+
   fn save() {
     // The minute when the form opened has come, even if the clocks have gone back since.
     latest = max(opened, now.read_clock())

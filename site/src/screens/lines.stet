@@ -1,5 +1,6 @@
 // Where a control room describes its own subway.
 import icons { Icon }
+import router
 import widgets/dialog
 import ../book
 import ../frame { Frame }
@@ -69,6 +70,12 @@ view LineForm(line: Line, on.close) {
   var rows = line.rows()
   var problem = ""
   live title = if line.name.is_empty() { "Add a line" } else { "Edit the {line.name} line" }
+
+  task guard_typing {
+    run while @name != line.name or @color != line.color or @rows != line.rows()
+
+    await router.ask_before_leaving("Leave without saving this line?")
+  }
 
   fn save() {
     replacing = line.name
