@@ -198,6 +198,17 @@ test "a form that's open while the clocks go back saves its own minute, but no l
   expect refusal(tab).is_empty() and rows(tab) == ["01:59 1 Mill 4 Unexplained"]
 }
 
+test "a delay from just before the clocks went back can be corrected just after" {
+  tab = open_near(:autumn, -10s, 5s, "/")
+  tab.click("Log a delay")
+  fill_in(tab, "Mill", "1", "4")
+  tab.click("Save")
+  wait(10m)
+  tab.click("Correct")
+  tab.type("Minutes", "10")
+  expect refusal(tab).is_empty() and rows(tab) == ["01:59 1 Mill 10 Unexplained"]
+}
+
 test "a delay that's saved just after midnight lands on a page that knows it's today" {
   tab = open_near(:midnight, 2s, 1s * each(3..23), "/")
   tab.press("n")
