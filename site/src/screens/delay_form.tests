@@ -209,6 +209,20 @@ test "a delay from just before the clocks went back can be corrected just after"
   expect refusal(tab).is_empty() and rows(tab) == ["01:59 1 Mill 10 Unexplained"]
 }
 
+// A backup from a clock in another zone, or a clock that's been put right, has the same effect.
+test "wherever the clock stands, a correction may keep its delay's time, but not move on past both" {
+  (days, at) = each((1, 2359), (0, 900), (0, 901), (0, 1800), (-1, 0), (-400, 900))
+  tab = open_with([logged("a", days, at, "Mill", "1", 4)], address: "/?day={days_ago(days)}")
+  tab.click("Correct")
+  start = start_in_form(tab)
+  tab.type("Minutes", "10")
+  expect refusal(tab).is_empty()
+  tab.click("Correct")
+  expect start_in_form(tab) == start and tab.value("Minutes") == "10"
+  tab.type("Began on", "{days_ago(days - 1)}")
+  expect refusal(tab) == ["That time hasn't come yet. Check the day and the time."]
+}
+
 test "a delay that's saved just after midnight lands on a page that knows it's today" {
   tab = open_near(:midnight, 2s, 1s * each(3..23), "/")
   tab.press("n")
