@@ -113,7 +113,8 @@ took about 0.3 seconds when it was measured by hand.
 - Times are the wall clock's, to the minute, with no zone. Two delays that began in the same minute
   can't be linked, and the hour that repeats when the clocks go back isn't told apart.
 - A delay lasts from 1 to 1,440 minutes, and the form refuses one that begins in the future. The
-  minute when the form opened never counts as that, even if the clocks have gone back since.
+  minute when the form opened never counts as that, even if the clocks have gone back since. Nor,
+  in a correction, does the minute at which the delay is already logged.
 - Minutes that aren't a whole number in that range get "Enter whole minutes, from 1 to 1440.", and
   a blank field gets "Say how many minutes were lost." The form shows its first problem, saves
   nothing, and keeps what was typed. Digits may be in any script, and 1,440 may have its comma.

@@ -55,10 +55,13 @@ view DelayForm(id: Id, first: Draft, opened: Minute, on.close) {
   }
 
   fn save() {
-    // The minute when the form opened has come, even if the clocks have gone back since.
-    latest = max(opened, now.read_clock())
-    saved = book.current.entries.get(id).map(entry => Draft.of(entry.delay)) else first
-    book.record(id, @draft.over(first, saved).to_delay(@known, latest)) catch e {
+    saved = book.current.entries.get(id)?.delay
+    merged = @draft.over(first, saved.map(Draft.of) else first)
+
+    // The delay's own minute and the form's have both come, even if the clocks have gone back
+    // since.
+    latest = max(max(saved?.start else 0, opened), now.read_clock())
+    book.record(id, merged.to_delay(@known, latest)) catch e {
       @problem = match e {
         Problem(it) => it.message
         Refusal(it) => explain(it)
