@@ -1,7 +1,9 @@
 import json
 import test_tabs { BrowserTab, css, open_tab, role, wait }
 import ./rules/log { Entry }
-import ./testing { balance, days_ago, logged, morning, open_with, rows, store, with_broken_link }
+import ./testing {
+  balance, choose, days_ago, logged, morning, open_with, rows, store, with_broken_link,
+}
 
 with test_tabs
 
@@ -55,6 +57,16 @@ test "in the sample too, Undo works until another tab makes a change" {
   open_tab("/").click("Delete")
   wait(2s)
   expect balance(first)[0] == "75" and first.is_disabled("Redo")
+}
+
+test "a deleted delay can still be brought back after another tab has looked at the sample" {
+  tab = open_with(morning())
+  tab.click("Delete")
+  choose(open_tab("/"), "The sample subway")
+  wait(2s)
+  expect not tab.is_disabled("Undo")
+  tab.click("Undo")
+  expect balance(tab) == ["26", "6", "15", "5"]
 }
 
 test "a link to a delay that another tab has just removed is dropped, and no minute is lost" {

@@ -2,14 +2,9 @@ import json
 import test_tabs { BrowserTab, css, open_tab, wait }
 import ./rules/log { Log }
 import ./rules/network { Network }
-import ./testing { balance, logged, morning, open_with, store, with_broken_link }
+import ./testing { balance, choose, logged, morning, open_with, store, with_broken_link }
 
 with test_tabs
-
-fn choose(tab: BrowserTab, item: Str) {
-  tab.click("Daybook menu")
-  tab.click(item)
-}
 
 fn offer(tab: BrowserTab, contents: [u8]) {
   choose(tab, "Back up or restore…")

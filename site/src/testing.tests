@@ -71,6 +71,11 @@ pub fn with_broken_link() -> List<Entry> {
   ]
 }
 
+pub fn choose(tab: BrowserTab, item: Str) {
+  tab.click("Daybook menu")
+  tab.click(item)
+}
+
 // All the minutes, and then the direct, the knock-on and the unexplained.
 pub fn balance(tab: BrowserTab) -> List<Text> { tab.texts(css(".balance dd")) }
 
