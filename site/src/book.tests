@@ -69,6 +69,30 @@ test "a deleted delay can still be brought back after another tab has looked at 
   expect balance(tab) == ["26", "6", "15", "5"]
 }
 
+fn open_book(tab: BrowserTab, in_sample: Bool) {
+  choose(tab, if in_sample { "The sample subway" } else { "My own daybook" })
+  if not in_sample { tab.click("Previous day") }
+}
+
+test "Undo lasts until its own daybook is left, or is changed by another tab" {
+  set_time_limit(120s)
+  (in_sample, is_same_book, is_same_tab) = (each(false, true), each(false, true), each(false, true))
+  tab = open_with(morning())
+  open_book(tab, in_sample)
+  whole = balance(tab)
+  tab.click("Delete")
+  actor = if is_same_tab { tab } else { open_tab("/") }
+  open_book(actor, in_sample == is_same_book)
+  if not is_same_tab { actor.click("Delete") }
+  wait(2s)
+  lasts = is_same_book == is_same_tab
+  expect tab.is_disabled("Undo") == not lasts
+  if lasts {
+    tab.click("Undo")
+    expect balance(tab) == whole
+  }
+}
+
 test "a link to a delay that another tab has just removed is dropped, and no minute is lost" {
   tab = open_with(morning())
   tab.store_file("delays/meeting", none)
