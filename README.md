@@ -135,8 +135,9 @@ took about 0.3 seconds when it was measured by hand.
 - The Faults screen calls a fault small and recurring if it happened at least three times and
   averaged five minutes or less. Hotspots count small delays whether or not they're explained.
 - Names that differ only in capitals or spaces take the spelling that's already in use.
-- Restoring replaces your own daybook, and never the sample. Undo doesn't cover that or the lines,
-  and its history ends at a reload, a switch of daybook, or a change in another tab.
+- Restoring replaces your own daybook, and never the sample. Undo doesn't cover that or the lines.
+  It goes back 100 steps, and its history ends at a reload, a switch of daybook, or another tab's
+  change to the same daybook's delays.
 
 ## The code
 

@@ -54,17 +54,20 @@ pub fn restore(log: Log, network: Network) {
 fn overwrite(log: Log, network: Network, is_sample: Bool) {
   records.save(log, is_sample)
   if is_sample { @sample_network.set(network) } else { @own_network.set(network) }
-  forget_steps()
+  forget_steps(is_sample)
 }
 
 pub fn open(is_sample: Bool) {
+  if is_sample != @is_sample { forget_steps(@is_sample) }
   @is_sample = is_sample
   @shelf.change(it => it.is_sample_open = is_sample)
-  forget_steps()
 }
 
-// Undo mustn't reach into the other daybook, or erase what another tab has done.
-pub fn forget_steps() { @history = History() }
+// Undo mustn't reach into the other daybook, or erase what another tab has done. Only the open
+// daybook has steps to forget.
+pub fn forget_steps(is_sample: Bool) {
+  if is_sample == @is_sample { @history = History() }
+}
 
 pub fn record(id: Id, delay: Delay) {
   label = if @current.entries.has(id) { "correcting a delay" } else { "logging a delay" }

@@ -5,8 +5,11 @@ import ./book
 import ./rules/changes { writes_for }
 import ./rules/log { Entry, Log }
 
-live own = storage.records<Entry>("delays", on.outside_change: book.forget_steps())
-live sample = storage.records<Entry>("sample-delays", on.outside_change: book.forget_steps())
+live own = storage.records<Entry>("delays", on.outside_change: book.forget_steps(is_sample: false))
+
+live sample =
+  storage.records<Entry>("sample-delays", on.outside_change: book.forget_steps(is_sample: true))
+
 live own_log = Log.of(@own.all.values())
 live sample_log = Log.of(@sample.all.values())
 
