@@ -122,6 +122,13 @@ test "a tab stays in its daybook when another tab opens the other" {
   expect balance(first)[0] == "78" and balance(second)[0] == "0"
 }
 
+test "a reload doesn't move a tab into the sample because another tab has opened that" {
+  tab = open_with(morning())
+  choose(open_tab("/"), "The sample subway")
+  tab.reload()
+  expect balance(tab)[0] == "26"
+}
+
 test "a saved delay that's damaged is reported" {
   tab = open_with(morning())
   tab.store_file("delays/loose", `{"id":"loose"}`.bytes)
