@@ -129,6 +129,32 @@ test "a reload doesn't move a tab into the sample because another tab has opened
   expect balance(tab)[0] == "26"
 }
 
+test "each tab is in the daybook that it last chose, and a new one opens in anyone's last choice" (
+  steps: [(Bool, Bool?); 3],
+) {
+  set_time_limit(5m)
+  tabs = [open_with([]), open_tab("/")]
+  var in_sample = [false, false], last = false
+
+  // An empty sample is much quicker to open.
+  tabs[0].store(:local, "shelf", `{"is_sample_open":false,"is_sample_written":true}`)
+
+  // In each step, one of the tabs chooses a daybook or else reloads.
+  for (is_second, choice) in steps {
+    at = Int(is_second)
+    if choice is some(chosen) {
+      open_book(tabs[at], chosen)
+      (in_sample[at], last) = (chosen, chosen)
+    } else {
+      tabs[at].reload()
+    }
+
+    expect tabs.map(tab => tab.is_visible("Open my daybook")) == in_sample
+  }
+
+  expect open_tab("/").is_visible("Open my daybook") == last
+}
+
 test "a saved delay that's damaged is reported" {
   tab = open_with(morning())
   tab.store_file("delays/loose", `{"id":"loose"}`.bytes)
