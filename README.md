@@ -12,7 +12,7 @@ A host has to serve the site at its top, and answer other paths, such as /faults
 ## Using it
 
 It opens on four months of a made-up subway. **Open my daybook** switches to your own, which is
-saved apart from that.
+saved apart from that. Each tab stays in its daybook, and a new one opens in the last that was chosen.
 
 - **Daybook.** Press **Log a delay**, or N. Pick a delay to see its chain, where each block is a
   minute in its origin's color. Accept or dismiss the suggested causes, or link any earlier delay.

@@ -22,8 +22,16 @@ live sample_network = storage.slot("sample-lines", city.subway)
 
 pub var history = History()
 
-// Each tab keeps to the daybook that it opened, so another tab can't send its entries astray.
-pub var is_sample = @shelf.value.is_sample_open
+// Each tab keeps to the daybook that it opened, even after a reload, so another tab can't send its
+// entries astray.
+live was_sample = storage.slot("was-sample", false, area: :session)
+pub var is_sample = @was_sample.found else @shelf.value.is_sample_open
+
+task remember_daybook {
+  restart on @is_sample
+
+  @was_sample.set(@is_sample)
+}
 
 pub live is_loading = records.is_loading or (@is_sample and not @shelf.value.is_sample_written)
 
