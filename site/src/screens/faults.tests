@@ -99,3 +99,15 @@ test "a fault from just before the period is charged with its knock-on inside it
   expect rows(tab) == ["1 Sticking door at Mill 1 0 5 5"]
   expect tab.is_visible("Minutes each day, up to 5")
 }
+
+test "a fault's history has its knock-on on the day when that was lost" {
+  tab = open_with(
+    [
+      logged("door", 2, 2358, "Mill", "1", 2, fault: :doors),
+      logged("held", 1, 3, "Mill", "2", 5, after: ["door"]),
+    ],
+    address: "/faults",
+  )
+  expect [1, 2, 3].map(bar => tab.attribute(css(".history span:nth-child({bar})"), "data-tip"))
+    == ["From Feb 27: 2 min", "From Feb 28: 5 min", "From Mar 1: 0 min"]
+}
