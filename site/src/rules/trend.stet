@@ -1,7 +1,9 @@
 // Minutes over time, for the bar charts.
 import time { Date }
 import ./clock { Minute }
+import ./incidents { Incident }
 import ./period { Period }
+import ./trace { Ledger }
 
 pub data Bar { key first: Date, minutes: Int = 0 }
 
@@ -19,6 +21,16 @@ pub fn bars_over(period: Period, days_each: Int, amounts: [(Minute, Int)]) -> Li
   }
 
   bars
+}
+
+// When the minutes that were traced to these incidents were lost.
+pub fn history_of(
+  incidents: [Incident],
+  ledger: Ledger,
+  period: Period,
+  days_each: Int,
+) -> List<Bar> {
+  bars_over(period, days_each, incidents.map(it => (period.nearest(it.delay.start), it.total)))
 }
 
 // An amount as a percentage of the largest that's drawn beside it.

@@ -1,10 +1,11 @@
 // One recurring fault's history.
 import locale
+import ../book
 import ../parts/marks { FaultIcon }
 import ../parts/worst_cases { WorstCases }
 import ../rules/period { Period }
 import ../rules/ranking { Grouping, Recurring }
-import ../rules/trend { bars_over, percent_of }
+import ../rules/trend { history_of, percent_of }
 import ../wording
 
 const most_bars = 60
@@ -45,11 +46,7 @@ view History(row: Recurring, period: Period) {
     7 * period.days().ceil_div(7 * most_bars)
   }
 
-  live bars = bars_over(
-    period,
-    @days_each,
-    row.incidents.map(it => (period.nearest(it.delay.start), it.total)),
-  )
+  live bars = history_of(row.incidents, book.ledger, period, @days_each)
   live largest = @bars.map(bar => bar.minutes).max() else 0
 
   each = if @days_each == 1 { "each day" } else { "every {@days_each} days" }
