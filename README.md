@@ -124,7 +124,8 @@ took about 0.3 seconds when it was measured by hand.
   were changed in that form. Where both changed one field, the later save wins. A delay or a line
   that has been deleted meanwhile, or a line that has been renamed, is added again.
 - A linked delay's own fault isn't ranked unless the delay keeps some of its minutes.
-- A minute counts on the day that its own delay began, even if its origin was the day before.
+- A minute counts on the day that its own delay began, even if its origin was the day before. That
+  origin then counts as one of the period's faults or troubles, with no direct minutes.
 - A correction that would move a delay past one that it's linked to is refused. If two tabs at once,
   or an edited backup, leave a link with no earlier cause, it's left out. No later correction, Undo
   or restore makes it count, so it has to be accepted again. A link to a saved delay that can't be

@@ -1,5 +1,5 @@
 import time { Date }
-import ./clock { Minute, minutes_per_day }
+import ./clock { minutes_per_day }
 
 // A run of whole days, including both ends.
 pub data Period { first: Date, last: Date }
@@ -12,11 +12,6 @@ pub fn Period.ending(last: Date, days: Int) -> Period {
 }
 
 pub fn Period.days(self) -> Int { time.days_between(@first, @last) + 1 }
-
-// The minute itself, or the period's first if it's earlier than that.
-pub fn Period.nearest(self, minute: Minute) -> Minute {
-  max(minute, @first.day_number() * minutes_per_day)
-}
 
 pub fn Period.has(self, minute: Int) -> Bool {
   claim result == (@first.day_number() <= minute.floor_div(24 * 60) <= @last.day_number())

@@ -30,7 +30,13 @@ pub fn history_of(
   period: Period,
   days_each: Int,
 ) -> List<Bar> {
-  bars_over(period, days_each, incidents.map(it => (period.nearest(it.delay.start), it.total)))
+  ids = Set.of(incidents.map(it => it.id))
+  amounts = ledger.log.entries.map((id, entry) => {
+    traced = ledger.origins[id].map((origin, minutes) => if ids.has(origin) { minutes } else { 0 })
+    (entry.delay.start, traced.sum())
+  })
+
+  bars_over(period, days_each, amounts)
 }
 
 // An amount as a percentage of the largest that's drawn beside it.
