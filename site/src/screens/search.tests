@@ -1,4 +1,5 @@
 import test_tabs { css, role, wait }
+import ../rules/delay { Delay }
 import ../rules/log { Entry }
 import ../testing { days_ago, logged, open_with, six_weeks }
 
@@ -34,4 +35,21 @@ test "a linked delay that keeps minutes with no fault is listed as unexplained" 
   tab = open_with(six_weeks() + [partly], address: "/search")
   expect tab.texts(css("tbody .badge"))[..5]
     == ["Unexplained", "Unexplained", "Knock-on", "Knock-on", "Original fault"]
+}
+
+test "the export tells a spreadsheet that it's UTF-8, and that its names aren't numbers" {
+  held = logged("held", 1, 805, "Châtelet", "1E23", 5, after: ["door"])
+  tab = open_with(
+    [
+      logged("door", 1, 800, "3-4", "007", 2, fault: :doors),
+      Entry { ..held, delay: Delay { ..held.delay, driver: "0042", note: "1/2" } },
+    ],
+    address: "/search?search=08:05",
+  )
+  tab.click("Export these as CSV")
+  file = tab.downloads()[0].body
+  day = days_ago(1)
+  expect file.starts_with("\u{feff}Day,")
+  expect file.utf8_lossy().lines()[1..]
+    == ["{day},08:05,Châtelet,'1E23,'0042,'1/2,Sticking door,{day},08:00,'3-4,'007,5"]
 }
