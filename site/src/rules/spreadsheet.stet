@@ -7,14 +7,28 @@ import ./delay { Delay }
 import ./log { Entry }
 import ./trace { Ledger }
 
-const headings: List<Text> = [
-  "Day", "Time", "Place", "Train", "Driver", "Note", "Origin", "Origin day", "Origin time",
-  "Origin place", "Origin train", "Minutes",
-]
+// A spreadsheet would read a train such as 007 as a number, unless its column is one of words.
+table Column | heading: Str | format: csv.ColumnFormat {
+  day | "Day" | :general
+  time | "Time" | :general
+  place | "Place" | :words
+  train | "Train" | :words
+  driver | "Driver" | :words
+  note | "Note" | :words
+  origin | "Origin" | :words
+  origin_day | "Origin day" | :general
+  origin_time | "Origin time" | :general
+  origin_place | "Origin place" | :words
+  origin_train | "Origin train" | :words
+  minutes | "Minutes" | :general
+}
+
+// Without this, Excel doesn't take the file for UTF-8.
+const byte_order_mark = "\u{feff}"
 
 pub fn to_csv(ledger: Ledger, entries: [Entry]) -> Text {
-  var out = csv.Writer.for_people(',')
-  out.write_row(headings)
+  var out = csv.Writer.for_people(',', columns: Column.all.map(it => it.format))
+  out.write_row(Column.all.map(it => it.heading))
   for entry in entries {
     for portion in portions_of(ledger, entry) {
       origin = portion.origin.delay
@@ -23,7 +37,7 @@ pub fn to_csv(ledger: Ledger, entries: [Entry]) -> Text {
     }
   }
 
-  out.take_text()
+  byte_order_mark + out.take_text()
 }
 
 fn whereabouts(delay: Delay) -> List<Text> {
