@@ -135,7 +135,8 @@ took about 0.3 seconds when it was measured by hand.
   likeliest are shown.
 - The Faults screen calls a fault small and recurring if it happened at least three times and
   averaged five minutes or less. Hotspots count small delays whether or not they're explained.
-- Names that differ only in capitals or spaces take the spelling that's already in use.
+- A place, train or driver that's typed with other capitals, extra or unusual spaces, or accents that
+  are encoded differently, takes the spelling that's already in use.
 - In the CSV, a name or a note that a spreadsheet would change or run, such as 007, has a ' before it.
 - Restoring replaces your own daybook, and never the sample. Undo doesn't cover that or the lines.
   It goes back 100 steps, and its history ends at a reload, a switch of daybook, or another tab's

@@ -1,13 +1,16 @@
 // The names of places, trains and drivers, which people type in more than one way.
 import unicode
 
-// Returns a known name that differs only in its capitals or spaces, if there is one, so that
-// "market  cross" isn't counted apart from "Market Cross".
+// Returns a known name that differs only in its capitals, its spacing or how its accents are
+// encoded, if there is one, so that "market  cross" isn't counted apart from "Market Cross".
 pub fn spelled_as(typed: Str, known: [Text]) -> Text {
-  tidy = unicode.trim(typed).words().list().join(" ")
+  tidy = tidied(typed)
   if known.has(tidy) { return tidy }
-  known.first_where(name => unicode.equals_no_case(name, tidy)) else tidy
+  wanted = unicode.name_key(tidy)
+  known.first_where(name => unicode.name_key(tidied(name)) == wanted) else tidy
 }
+
+fn tidied(name: Str) -> Text { unicode.words(name).join(" ") }
 
 expect spelled_as(" market  cross ", ["Mill", "Market Cross"]) == "Market Cross"
 expect spelled_as(" New  Yard", ["Mill"]) == "New Yard"

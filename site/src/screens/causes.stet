@@ -1,6 +1,7 @@
 // Where a controller links a delay to the earlier ones that caused it.
 import icons { Icon }
 import text_search
+import unicode
 import widgets/combobox
 import ../book
 import ../rules/clock
@@ -129,13 +130,14 @@ view CausePicker(entry: Entry) {
 }
 
 fn latest_matches(effect: Entry, typed: Str) -> List<Id> {
+  words = unicode.words(typed)
   var found = List<Id>()
   for cause in reverse book.timeline {
     if found.size == most_matches { break }
     if cause.delay.start >= effect.delay.start or effect.causes.has(cause.id) { continue }
     text =
       "{clock.label(cause.delay.start)} {wording.train_and_place(cause.delay)} {cause.delay.driver}"
-    if typed.words().all(word => text_search.contains(text, word)) { found.push(cause.id) }
+    if words.all(word => text_search.contains(text, word)) { found.push(cause.id) }
   }
 
   found
