@@ -163,6 +163,13 @@ test "a saved delay that's damaged is reported" {
   expect balance(tab)[0] == "21"
 }
 
+test "saved lines that are damaged are reported" {
+  tab = open_with(morning())
+  tab.store(:local, "lines", `{"lines":[{"name":"One"}]}`)
+  tab.reload()
+  expect tab.texts(css("main .alert")) == ["The saved lines couldn't be read, and are left out."]
+}
+
 fn correct_start(tab: BrowserTab, row: Str, at: Str) {
   tab.click(role(:link, row))
   tab.click("Correct")

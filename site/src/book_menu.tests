@@ -92,3 +92,14 @@ test "the sample keeps its changes until it's started over, and leaves one's own
   tab.click("Previous day")
   expect balance(tab)[0] == "26"
 }
+
+test "a backup of the sample can't be taken for one of one's own daybook" {
+  tab = open_with(morning())
+  choose(tab, "The sample subway")
+  choose(tab, "Back up or restore…")
+  expect tab.texts(css("dialog .alert")) == [sample_warning]
+  tab.click("Download a backup")
+  expect tab.downloads()[0].name == "sample-daybook-2027-03-01.json"
+}
+
+const sample_warning = "The sample is open, so a backup will have nothing from your own daybook."

@@ -8,19 +8,19 @@ import ./log { Entry }
 import ./trace { Ledger }
 
 // A spreadsheet would read a train such as 007 as a number, unless its column is one of words.
-table Column | heading: Str | format: csv.ColumnFormat {
-  day | "Day" | :general
-  time | "Time" | :general
-  place | "Place" | :words
-  train | "Train" | :words
-  driver | "Driver" | :words
-  note | "Note" | :words
-  origin | "Origin" | :words
-  origin_day | "Origin day" | :general
-  origin_time | "Origin time" | :general
+table Column   | heading: Str   | format: csv.ColumnFormat {
+  day          | "Day"          | :general
+  time         | "Time"         | :general
+  place        | "Place"        | :words
+  train        | "Train"        | :words
+  driver       | "Driver"       | :words
+  note         | "Note"         | :words
+  origin       | "Origin"       | :words
+  origin_day   | "Origin day"   | :general
+  origin_time  | "Origin time"  | :general
   origin_place | "Origin place" | :words
   origin_train | "Origin train" | :words
-  minutes | "Minutes" | :general
+  minutes      | "Minutes"      | :general
 }
 
 // Without this, Excel doesn't take the file for UTF-8.
