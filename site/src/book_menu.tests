@@ -2,7 +2,7 @@ import json
 import test_tabs { BrowserTab, css, open_tab, wait }
 import ./rules/log { Log }
 import ./rules/network { Network }
-import ./testing { balance, choose, logged, morning, open_with, store, with_broken_link }
+import ./testing { balance, choose, logged, morning, one_line, open_with, store, with_broken_link }
 
 with test_tabs
 
@@ -103,3 +103,20 @@ test "a backup of the sample can't be taken for one of one's own daybook" {
 }
 
 const sample_warning = "The sample is open, so a backup will have nothing from your own daybook."
+
+test "the dialog has a warning just when its backup isn't the whole of one's own daybook" {
+  set_time_limit(120s)
+  (in_sample, is_delay_damaged, are_lines_damaged) =
+    (each(false, true), each(false, true), each(false, true))
+  tab = open_with(morning())
+  whole = Backup { log: Log.of(morning()), network: one_line, broken_links: 0 }
+  if is_delay_damaged { tab.store_file("delays/loose", "?".bytes) }
+  if are_lines_damaged { tab.store(:local, "lines", "?") }
+  tab.reload()
+  if in_sample { choose(tab, "The sample subway") }
+  choose(tab, "Back up or restore…")
+  tab.click("Download a backup")
+  is_whole = read_backup(tab.downloads()[0].text()) == whole
+  expect is_whole == not (in_sample or is_delay_damaged or are_lines_damaged)
+  expect tab.count(css("dialog .alert")) == if is_whole { 0 } else { 1 }
+}

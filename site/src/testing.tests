@@ -45,12 +45,15 @@ pub fn six_weeks() -> List<Entry> {
   ]
 }
 
+pub const one_line = Network {
+  lines: [Line { name: "One", color: :red, stations: ["Mill", "Quay", "Park"] }],
+}
+
 pub fn open_with(entries: [Entry], address: Str? = none, zone: Str? = none) -> BrowserTab {
   tab = open_blank_tab()
   if zone is some(name) { tab.set_time_zone(name) }
-  line = Line { name: "One", color: :red, stations: ["Mill", "Quay", "Park"] }
   tab.store(:local, "shelf", `{"is_sample_open":false}`)
-  tab.store(:local, "lines", json.encode(Network { lines: [line] }))
+  tab.store(:local, "lines", json.encode(one_line))
   tab.visit(address else "/?day={days_ago(1)}")
   for entry in entries { store(tab, entry) }
   tab.reload()
