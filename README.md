@@ -28,6 +28,7 @@ saved apart from that. Each tab stays in its daybook, and a new one opens in the
 - **Lines** takes your own stations, for the map and for suggestions from nearby stops.
 
 A daybook is kept only in this browser. The menu at the top right downloads and restores backups.
+A backup is of the daybook that's open, and leaves out whatever couldn't be read.
 
 ## How the minutes are passed back
 

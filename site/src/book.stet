@@ -37,6 +37,15 @@ pub live is_loading = records.is_loading or (@is_sample and not @shelf.value.is_
 
 pub live network = if @is_sample { @sample_network.value } else { @own_network.value }
 
+pub live are_lines_unreadable = if @is_sample {
+  @sample_network.is_unreadable
+} else {
+  @own_network.is_unreadable
+}
+
+pub live is_all_read = not (@is_loading or records.is_unavailable or @are_lines_unreadable)
+  and records.count_unreadable(@is_sample) == 0
+
 pub live current = records.load(@is_sample)
 pub live timeline = @current.timeline()
 pub live ledger = Ledger.of(@current)

@@ -59,6 +59,15 @@ view BackupDialog(on.close) {
       "A daybook is kept only in this browser, and clearing the browser's data erases it."
       " A backup has all its delays, links and lines."
     </p>
+    if book.is_sample {
+      <p class="alert warning">
+        "The sample is open, so a backup will have nothing from your own daybook."
+      </p>
+    } else if not book.is_all_read {
+      <p class="alert warning">
+        "Some of this daybook hasn't been read, and a backup will leave that out."
+      </p>
+    }
     <footer>
       <button on.click={on.close()}>"Close"</button>
       <uploads.FileButton
@@ -77,7 +86,8 @@ view BackupDialog(on.close) {
 }
 
 fn download() {
-  Files.download(File([write_backup(book.current, book.network)], "daybook-{now.today}.json"))
+  name = if book.is_sample { "sample-daybook" } else { "daybook" }
+  Files.download(File([write_backup(book.current, book.network)], "{name}-{now.today}.json"))
 }
 
 action restore(file: File) {

@@ -106,6 +106,9 @@ view StorageTrouble() {
       "{unreadable.with_noun("saved delay", "saved delays")} couldn't be read, and every figure leaves that out."
     </p>
   }
+  if book.are_lines_unreadable {
+    <p class="alert warning">"The saved lines couldn't be read, and are left out."</p>
+  }
 }
 
 view SampleNotice() {
