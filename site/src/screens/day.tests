@@ -1,5 +1,5 @@
 import test_tabs { css, open_tab, wait }
-import ../testing { balance, days_ago, morning, open_with, rows, six_weeks }
+import ../testing { balance, days_ago, logged, morning, open_with, rows, six_weeks }
 
 with test_tabs
 
@@ -51,4 +51,12 @@ test "a delay that's opened by a link is scrolled into view in the list" {
   wait(1s)
   row = tab.bounding_box(css("tbody [aria-current]"))
   expect row.overlaps(tab.bounding_box(css(".day-table"))) and row.y < 720.0
+}
+
+test "on a busy day, the list turns to the page that has the selected delay" {
+  set_time_limit(120s)
+  busy = List.filled_by(101, i => logged("{i}", 1, 600 + i / 60 * 100 + i % 60, "S{i}", "{i}", 3))
+  selected = each(99, 100)
+  tab = open_with(busy, address: "/?day={days_ago(1)}&delay={selected}")
+  expect tab.texts(css("tbody [aria-current]")) == ["07:{selected - 60}"]
 }

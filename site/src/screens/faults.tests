@@ -111,3 +111,13 @@ test "a fault's history has its knock-on on the day when that was lost" {
   expect [1, 2, 3].map(bar => tab.attribute(css(".history span:nth-child({bar})"), "data-tip"))
     == ["From Feb 27: 2 min", "From Feb 28: 5 min", "From Mar 1: 0 min"]
 }
+
+test "the ranking turns to the page that has the selected fault, whatever its place" {
+  set_time_limit(120s)
+  faults = List.filled_by(21, i => logged("{i}", 1, 800 + i, "S{i}", "1", 30 - i, fault: :doors))
+  tab = open_with(faults, address: "/faults")
+  for i in [0, 9, 10, 19, 20] {
+    tab.visit("/faults?fault=doors-S{i}")
+    expect tab.texts(css("tbody [aria-current]")) == ["Sticking door at S{i}"]
+  }
+}
