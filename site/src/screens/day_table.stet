@@ -3,7 +3,7 @@ import icons { Icon }
 import time { Date }
 import extra/data_table { Query }
 import ../book
-import ../parts/detail { is_detail_below, reveal_detail }
+import ../parts/detail { is_detail_below, reveal_detail, turned_to }
 import ../parts/marks { FaultIcon, Place, tone_of }
 import ../rules/blame { blame_label, portions_of, standing_of }
 import ../rules/clock
@@ -45,6 +45,7 @@ pub view DayTable(entries: [Entry], day: Date, selected: Str) {
   task keep_selection_in_view {
     restart on selected
 
+    @query = turned_to(@query, @table.matching_rows().find_where(row => row.id == selected))
     await next_draw()
     if not is_detail_below() { Window.scroll_into_view("selected-delay") }
   }

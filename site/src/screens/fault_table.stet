@@ -1,6 +1,6 @@
 import fields
 import extra/data_table { Query }
-import ../parts/detail { reveal_detail }
+import ../parts/detail { reveal_detail, turned_to }
 import ../parts/marks { FaultIcon }
 import ../rules/delay { Fault }
 import ../rules/ranking { Grouping, Recurring, place_as_logged, place_as_traced }
@@ -58,6 +58,12 @@ pub view FaultTable(ranked: [Recurring], by: Grouping, selected: Str) {
     on.query: @query = value,
   )
   live largest = ranked.first()?.total else 0
+
+  task keep_selection_in_view {
+    restart on selected
+
+    @query = turned_to(@query, @table.matching_rows().find_where(row => row.id == selected))
+  }
 
   <data_table.Table table={@table} label="Faults" class="faults">
     view cell(row, field) {
