@@ -1,4 +1,6 @@
 import test_tabs { css, role }
+import ../rules/delay { Delay }
+import ../rules/log { Entry }
 import ../testing { logged, morning, open_with }
 
 with test_tabs
@@ -38,4 +40,14 @@ test "a chain can be followed into the day before" {
   expect tab.texts(css(".wake")) == ["Its 2 minutes grew to 7, across 1 later delay."]
   tab.click(role(:link, "00:03, train 2"))
   expect tab.texts(css(".wake")) == ["One of 2 linked delays, which lost 7 minutes in all."]
+}
+
+test "a backup's chain is drawn even if it runs to the end of the calendar" {
+  late = logged("late", 1, 805, "Mill", "2", 5, after: ["door"])
+  last_minute = 2_932_897 * 24 * 60 - 1
+  tab = open_with([
+    logged("door", 1, 800, "Mill", "1", 2, fault: :doors),
+    Entry { ..late, delay: Delay { ..late.delay, start: last_minute } },
+  ])
+  expect tab.texts(css(".chain a")) == ["1 Mill 2", "2 Mill 5"]
 }
