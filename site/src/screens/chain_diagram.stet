@@ -30,7 +30,9 @@ pub view ChainDiagram(chain: Chain, selected: Entry, day: Date) {
 
 fn tick_label(chain: Chain, tick: Int) -> Text {
   if chain.step < clock.minutes_per_day { return clock.label(tick) }
-  locale.date(Date.from_day_number(tick / clock.minutes_per_day), :month_and_day)
+
+  // The last tick may be past the end of the calendar.
+  locale.date(clock.day_of(clock.Minute.of(tick) else return ""), :month_and_day)
 }
 
 view ChainRow(chain: Chain, entry: Entry, day: Date, is_selected: Bool) {
