@@ -45,6 +45,9 @@ pub fn suggest(effect: Entry, candidates: [Entry], network: Network) -> List<Sug
 
     if not can_be_offered(cause, effect) { continue }
     gap = max(0, effect.delay.start - cause.delay.end())
+
+    // No clue reaches further, and looking along the lines for months of delays would be slow.
+    if gap > Clue.same_driver.reach { continue }
     clues = shared_by(cause.delay, effect.delay, network).filter(clue => gap <= clue.reach)
     if not clues.is_empty() {
       found.push(Suggestion { cause, clues, score: clues.sum(clue => score(clue, gap)) })
