@@ -133,7 +133,7 @@ pub fn Entry.sort_key(self) -> (Int, Id) { (@delay.start, @id) }
 // delay past one that it's linked to.
 pub fn Log.record(edit self, id: Id, delay: Delay) {
   claim if fails { identical(self, old self) } else { @entries.get(id)?.delay == delay }
-  claim if not (old @entries).has(id) { succeeds }
+  claim if not (old @entries).has(id) { succeeds and @entries.get(id) == Entry { id, delay } }
   claim fails == any other, it in old @entries {
     ((old self).has_link(other, id) and it.delay.start >= delay.start)
       or ((old self).has_link(id, other) and it.delay.start <= delay.start)
