@@ -21,27 +21,17 @@ pub data Suggestion { cause: Entry, clues: List<Clue>, score: Int }
 // The likeliest comes first.
 pub fn suggest(effect: Entry, candidates: [Entry], network: Network) -> List<Suggestion> {
   claim every it in result {
-    it.cause.delay.start < effect.delay.start and candidates.has(it.cause)
+    candidates.has(it.cause) and is_due(it.cause, effect, network)
   }
 
-  claim every it in result {
-    not effect.causes.has(it.cause.id) and not effect.dismissed.has(it.cause.id)
-  }
-
-  // Just the related delays are offered, as many of them as there's room for.
-  claim every it in result { is_related(it.cause.delay, effect.delay, network) }
-  claim result.size == min(
-    most_suggestions,
-    candidates.count(
-      it => can_be_offered(it, effect) and is_related(it.delay, effect.delay, network)
-    ),
-  )
+  // As many are offered as there's room for, and none twice.
+  claim result.size == min(most_suggestions, candidates.count(it => is_due(it, effect, network)))
+  claim if candidates.all_distinct(it => it.id) { result.all_distinct(it => it.cause.id) }
 
   var found = List<Suggestion>()
   for at, cause in candidates {
-    invariant found.size == candidates[..at].count(
-      it => can_be_offered(it, effect) and is_related(it.delay, effect.delay, network)
-    )
+    invariant found.map(it => it.cause)
+      == candidates[..at].filter(it => is_due(it, effect, network))
 
     if not can_be_offered(cause, effect) { continue }
     gap = max(0, effect.delay.start - cause.delay.end())
@@ -57,6 +47,13 @@ pub fn suggest(effect: Entry, candidates: [Entry], network: Network) -> List<Sug
   found.sort_by(it => (-it.score, -it.cause.delay.start))
   found.truncate(most_suggestions)
   found
+}
+
+spec fn is_due(cause: Entry, effect: Entry, network: Network) -> Bool {
+  cause.delay.start < effect.delay.start
+    and not effect.causes.has(cause.id)
+    and not effect.dismissed.has(cause.id)
+    and is_related(cause.delay, effect.delay, network)
 }
 
 // README.md's rule. Any one of the three is enough, whatever else the two delays share.
