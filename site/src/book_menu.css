@@ -1,0 +1,1 @@
+.alert { margin-top: 0.75rem; }
