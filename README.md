@@ -9,10 +9,24 @@ pages are experimental, and it has only been tried in Chromium.
 
 A host has to serve the site at its top, and answer other paths, such as /faults, with index.html.
 
+## Open questions for the owner
+
+1. **Should times carry their zone?** The hour that repeats when the clocks go back isn't told apart.
+   In it, a delay at the second 01:02 can be accepted as a cause of one at the first 01:59, the true
+   link is refused, and a new delay at the first 01:58 counts as being in the future. Saving each
+   delay's offset from UTC would mend that, but changes what's saved and adds a choice to the form.
+2. **May a delay cause another that began in the same minute?** It can't now, so a controller has to
+   move one of the times. Logging seconds would allow it.
+3. **Should Delete ask first, or keep a bin?** It relies on Undo, so a reload or another tab's change
+   makes a deletion permanent.
+4. **Should a restore erase the saved delays that can't be read?** They're kept in case they can be
+   mended, so their notice stays, and one that's mended comes back into the restored daybook.
+
 ## Using it
 
 It opens on four months of a made-up subway. **Open my daybook** switches to your own, which is
-saved apart from that. Each tab stays in its daybook, and a new one opens in the last that was chosen.
+saved apart from that. Each tab stays in its daybook, and a new tab opens in the one that was chosen
+last.
 
 - **Daybook.** Press **Log a delay**, or N. Pick a delay to see its chain, where each block is a
   minute in its origin's color. Accept or dismiss the suggested causes, or link any earlier delay.
@@ -71,10 +85,10 @@ period and settings it passes to these rules.
   has the number, the knock-on minutes and the later delays of the troubles that began there. An
   average is the nearest whole minute, and the worst spot comes first (rules/hotspots.stet).
 
-**A cause always begins before its effect, and links never form a loop.** That holds for every log,
-including one that's loaded from storage or a backup. A link between two logged delays, or a
-correction, is refused only if a cause wouldn't be earlier, and then nothing changes. Loading keeps
-every link whose cause is earlier (rules/log.stet).
+**A cause always begins before its effect, and links never form a loop.** Going by the logged times,
+that holds for every log, including one that's loaded from storage or a backup. The log refuses a
+link between two logged delays, or a correction, only if a cause wouldn't be earlier, and then
+nothing changes. Loading keeps every link whose cause is earlier (rules/log.stet).
 
 **Suggested links count only after a controller accepts them.**
 
@@ -95,24 +109,25 @@ every link whose cause is earlier (rules/log.stet).
   compiler lets only records.stet write the saved delays. It's only tested that this short file
   loads them, and makes those writes and no others.
 - The suggestions are earlier delays that haven't been accepted or dismissed, and that meet the rule
-  below. All such delays are offered, up to four (rules/suggestions.stet). Which four come first,
-  and the count of stops between two places, are only tested.
+  under Decisions. Each such delay is offered once, up to four in all (rules/suggestions.stet).
+  Their order, and the count of stops between two places, are only tested.
 
 These proofs are about one tab's saves. The page can't tell who wrote a valid link that it finds in
-storage or a backup, and counts it.
+storage or a backup, and counts it. If two tabs change one delay or its links within about a tenth
+of a second, only the later change may be kept.
 
 **Only tested:** that nothing panics, the day and time that the form opens on, how it reads what's
-typed, which days "30 days" and the like cover, which faults are small
-and recurring, a fault's places in the ranking and its history, a chain's summary, two tabs, the
-format of backups, CSV, and all that's drawn. The page tests read figures, lists and charts back,
-and compare them with answers that were worked out by hand. The tracing is also compared with a slow
-model, and corrections, Undo and Redo with a plain list of versions. With 20,000 delays, a change
-took about 0.3 seconds when it was measured by hand.
+typed and which fields it saves, which days "30 days" and the like cover, which faults are small and
+recurring, a fault's places in the ranking and its history, a chain's summary, two tabs, the format
+of backups, CSV, and all that's drawn. The page tests read figures, lists and charts back, and
+compare them with answers that were worked out by hand. The tracing is also compared with a slow
+model, a fault's history with the ranking's figures, and corrections, Undo and Redo with a plain
+list of versions. With 20,000 delays and 12 lines, a change took about 0.2 seconds when it was
+measured by hand.
 
 ## Decisions where the brief is silent
 
-- Times are the wall clock's, to the minute, with no zone. Two delays that began in the same minute
-  can't be linked, and the hour that repeats when the clocks go back isn't told apart.
+- Times are the wall clock's, to the minute, with no zone (see questions 1 and 2).
 - A delay lasts from 1 to 1,440 minutes, and the form refuses one that begins in the future. The
   minute when the form opened never counts as that, even if the clocks have gone back since. Nor,
   in a correction, does the minute at which the delay is already logged.
@@ -136,9 +151,9 @@ took about 0.3 seconds when it was measured by hand.
   likeliest are shown.
 - The Faults screen calls a fault small and recurring if it happened at least three times and
   averaged five minutes or less. Hotspots count small delays whether or not they're explained.
-- A place, train or driver that's typed with other capitals, extra or unusual spaces, or accents that
-  are encoded differently, takes the spelling that's already in use.
-- In the CSV, a name or a note that a spreadsheet would change or run, such as 007, has a ' before it.
+- A place, train or driver that's typed with other capitals, extra or unusual spaces, or accents
+  that are encoded differently, takes the spelling that's already in use.
+- In the CSV, a ' goes before a name or a note that a spreadsheet would change or run, such as 007.
 - Restoring replaces your own daybook, and never the sample. Undo doesn't cover that or the lines.
   It goes back 100 steps, and its history ends at a reload, a switch of daybook, or another tab's
   change to the same daybook's delays.
