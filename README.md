@@ -9,19 +9,6 @@ pages are experimental, and it has only been tried in Chromium.
 
 A host has to serve the site at its top, and answer other paths, such as /faults, with index.html.
 
-## Open questions for the owner
-
-1. **Should times carry their zone?** The hour that repeats when the clocks go back isn't told apart.
-   In it, a delay at the second 01:02 can be accepted as a cause of one at the first 01:59, the true
-   link is refused, and a new delay at the first 01:58 counts as being in the future. Saving each
-   delay's offset from UTC would mend that, but changes what's saved and adds a choice to the form.
-2. **May a delay cause another that began in the same minute?** It can't now, so a controller has to
-   move one of the times. Logging seconds would allow it.
-3. **Should Delete ask first, or keep a bin?** It relies on Undo, so a reload or another tab's change
-   makes a deletion permanent.
-4. **Should a restore erase the saved delays that can't be read?** They're kept in case they can be
-   mended, so their notice stays, and one that's mended comes back into the restored daybook.
-
 ## Using it
 
 It opens on four months of a made-up subway. **Open my daybook** switches to your own, which is
@@ -36,13 +23,49 @@ last.
     To write up an earlier one, change the day in the form.
   - Saving turns to the page of the day on which the delay began. **Correct** opens on the delay's
     own day and time.
+- **To explain** lists the delays that have a suggested cause, so that many can be linked at once.
 - **Faults** ranks the original faults by all their minutes, grouped by place, train or kind.
 - **Hotspots** shows the places and hours where small troubles spread furthest.
-- **Search** finds any delay, lists the unexplained ones, and exports CSV.
+- **Search** finds any delay, lists the unexplained ones, and imports and exports CSV.
 - **Lines** takes your own stations, for the map and for suggestions from nearby stops.
 
 A daybook is kept only in this browser. The menu at the top right downloads and restores backups.
 A backup is of the daybook that's open, and leaves out whatever couldn't be read.
+
+## Importing a spreadsheet
+
+Save it as CSV in UTF-8, with commas or semicolons, and press **Import a CSV** in Search.
+
+    Day,Time,Place,Train,Minutes,Fault,Driver,Note
+    2027-02-28,8:03,Quay,3,9,Sticking door,Ng,"Held, doors open"
+
+- The first row has the headings, in any order and capitals. Fault, Driver and Note are optional.
+  Other columns and blank rows are ignored.
+- A day is written 2027-02-28, and a time 08:05 or 8:05, with any seconds dropped. A fault is blank
+  or one of the form's names, in any capitals. A row that breaks these rules or the form's is
+  refused.
+- A name takes the spelling that's in use in your own daybook, or else that of the first new row
+  that has it.
+- A row is a repeat, and is skipped, if its day, time, place and train match a logged delay or an
+  earlier new row. **A delay isn't recognized once any of those four has been corrected,** so
+  importing its file again logs it a second time.
+- The preview counts the new, repeated and refused rows. It lists the refused ones, and the repeats
+  whose minutes or fault differ, by their row numbers in the spreadsheet.
+- Confirming logs the new rows with no links, as one Undo step. They always go into your own
+  daybook, which then opens. Cancel saves nothing.
+- A file is refused whole if it isn't UTF-8 or CSV, or lacks a needed heading. So is one with an
+  "Origin day" heading, since the page's export splits a delay over several rows.
+
+## Working through the causes
+
+**To explain** lists the open daybook's delays that have no fault, no linked cause and at least one
+suggestion, in the period that Faults and Hotspots share. They're earliest first, 25 to a page.
+
+- Each has the same suggestions as in the daybook, even from before the period. Dismiss any, or tick
+  several. None begins ticked, and **Tick the likeliest** ticks the first for each delay on the page.
+- **Accept ticked** makes just the ticked links on the page, as one Undo step.
+- A tick goes for good once its suggestion is off the page, for whatever reason. Changing the period
+  or the daybook clears them all.
 
 ## How the minutes are passed back
 
@@ -125,9 +148,21 @@ model, a fault's history with the ranking's figures, and corrections, Undo and R
 list of versions. With 20,000 delays and 12 lines, a change took about 0.2 seconds when it was
 measured by hand.
 
+## The owner's decisions, and their limits
+
+- **Times are the wall clock's,** to the minute and with no zone, and "before" goes by logged times.
+  So the hour that repeats when the clocks go back isn't told apart. In it, a delay at the second
+  01:02 can be accepted as a cause of one at the first 01:59, the true link is refused, and a new
+  delay at the first 01:58 counts as being in the future.
+- **A cause needs an earlier minute.** To link two delays that began in the same minute, a
+  controller has to move one of the times.
+- **Delete relies on Undo,** and doesn't ask first. A reload, a switch of daybook or another tab's
+  change makes a deletion permanent.
+- **A restore leaves unreadable delays alone,** in case they can be mended. So their notice stays,
+  and one that's mended comes back into the restored daybook.
+
 ## Decisions where the brief is silent
 
-- Times are the wall clock's, to the minute, with no zone (see questions 1 and 2).
 - A delay lasts from 1 to 1,440 minutes, and the form refuses one that begins in the future. The
   minute when the form opened never counts as that, even if the clocks have gone back since. Nor,
   in a correction, does the minute at which the delay is already logged.
