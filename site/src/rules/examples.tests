@@ -65,3 +65,13 @@ pub fn drawn_log(drawn: [Drawn]) -> Log {
 
   log
 }
+
+// The ticket's file A.
+pub const file_a = """
+  Day,Time,Place,Train,Minutes,Fault,Driver,Note
+  2027-02-28,08:00,Mill,1,2,Sticking door,,
+  2027-02-28,08:01,Zoo,2,4,passenger alarm,,
+  2027-02-28,8:03:59,quay,3,9,,,"Held, doors open"
+  2027-02-28,08:40,Hill,3,3,,Ng,
+  2027-02-28,15:00,Dock,4,5,,,
+  """
