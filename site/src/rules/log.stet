@@ -167,6 +167,26 @@ pub fn Log.record(edit self, id: Id, delay: Delay) {
   @entries[id].delay = delay
 }
 
+// Adds each of these as a new delay. Their ids begin with `batch`, and sort in the order given.
+pub fn Log.add_all(edit self, delays: [Delay], batch: Str) {
+  claim every id, entry in old @entries { @entries.get(id) == entry }
+  claim every id, entry in @entries {
+    (old @entries).has(id) or (delays.has(entry.delay) and entry == Entry { id, delay: entry.delay })
+  }
+
+  claim @entries.size == (old @entries).size + delays.size
+  claim every delay in delays { any _, entry in @entries { entry.delay == delay } }
+  claim every a: Id {
+    every b: Id { @has_link(a, b) == (old self).has_link(a, b) }
+  }
+
+  for at, delay in delays {
+    var id = "{batch}-{at.zero_pad(6)}"
+    while @entries.has(id) { id.add("x") }
+    @entries[id] = Entry { id, delay }
+  }
+}
+
 // Removes a delay, and the links to and from it.
 pub fn Log.remove(edit self, id: Id) {
   claim not @entries.has(id)
