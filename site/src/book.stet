@@ -1,5 +1,6 @@
 // The open daybook: what's saved in the browser, and every way to change it.
 import json { Json }
+import page
 import storage
 import widgets/toasts
 import ./now
@@ -36,6 +37,8 @@ task remember_daybook {
 pub live is_loading = records.is_loading or (@is_sample and not @shelf.value.is_sample_written)
 
 pub live network = if @is_sample { @sample_network.value } else { @own_network.value }
+
+pub live own_lines = @own_network.value
 
 pub live are_lines_unreadable = if @is_sample {
   @sample_network.is_unreadable
@@ -89,6 +92,13 @@ pub fn forget_steps(is_sample: Bool) {
 pub fn record(id: Id, delay: Delay) {
   label = if @current.entries.has(id) { "correcting a delay" } else { "logging a delay" }
   revise(label, log => log.record(id, delay))
+}
+
+// A spreadsheet is someone's real work, so it never goes into the sample.
+pub fn import_delays(delays: [Delay]) {
+  open(is_sample: false)
+  batch = page.uuid()
+  revise("importing {delays.size.with_noun("delay", "delays")}", log => log.add_all(delays, batch))
 }
 
 pub fn remove(id: Id) { revise("deleting a delay", log => log.remove(id)) }

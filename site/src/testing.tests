@@ -74,6 +74,28 @@ pub fn with_broken_link() -> List<Entry> {
   ]
 }
 
+// The ticket's cases begin with no delays, on this line.
+pub fn open_empty() -> BrowserTab {
+  tab = open_with([], address: "/search")
+  line = Line { name: "One", color: :red, stations: ["Mill", "Quay", "Park", "Zoo", "Dock", "Hill"] }
+  tab.store(:local, "lines", json.encode(Network { lines: [line] }))
+  tab
+}
+
+pub fn go_to(tab: BrowserTab, screen: Str) { tab.click(css("nav a", text: screen)) }
+
+pub fn offer_csv(tab: BrowserTab, contents: [u8]) {
+  go_to(tab, "Search")
+  tab.add_file("delays.csv", "text/csv", contents)
+  tab.type(css("input[type=file]"), "delays.csv")
+  wait(1s)
+}
+
+pub fn import_csv(tab: BrowserTab, contents: [u8]) {
+  offer_csv(tab, contents)
+  tab.click(css("dialog button.primary"))
+}
+
 pub fn choose(tab: BrowserTab, item: Str) {
   tab.click("Daybook menu")
   tab.click(item)

@@ -13,6 +13,7 @@ import ../rules/blame { Standing, standing_of }
 import ../rules/clock
 import ../rules/log { Entry, Id }
 import ../rules/spreadsheet { to_csv }
+import ./importer { Importer }
 
 data Row {
   id: Id,
@@ -96,6 +97,7 @@ view Search(
       <h1>"Every delay"</h1>
       <p>"Filter by kind to find the unexplained ones, and open one to link it"</p>
     </hgroup>
+    <Importer/>
     <button disabled={@table.total == 0} on.click={download()}>
       <Icon name={icons.download}/>"Export these as CSV"
     </button>
