@@ -123,6 +123,10 @@ pub fn Log.timeline(self) -> List<Entry> {
   in_order(@entries.values())
 }
 
+pub fn is_in_order(entries: [Entry]) -> Bool {
+  every at in 1..entries.size { entries[at - 1].delay.start <= entries[at].delay.start }
+}
+
 pub fn in_order(entries: [Entry]) -> List<Entry> { entries.sorted_by(entry => entry.sort_key()) }
 
 // What entries are sorted by. The id settles a tie, so that the order doesn't depend on how they
@@ -171,11 +175,15 @@ pub fn Log.record(edit self, id: Id, delay: Delay) {
 pub fn Log.add_all(edit self, delays: [Delay], batch: Str) {
   claim every id, entry in old @entries { @entries.get(id) == entry }
   claim every id, entry in @entries {
-    (old @entries).has(id) or (delays.has(entry.delay) and entry == Entry { id, delay: entry.delay })
+    (old @entries).has(id)
+      or (delays.has(entry.delay) and entry == Entry { id, delay: entry.delay })
   }
 
   claim @entries.size == (old @entries).size + delays.size
-  claim every delay in delays { any _, entry in @entries { entry.delay == delay } }
+  claim every delay in delays {
+    any _, entry in @entries { entry.delay == delay }
+  }
+
   claim every a: Id {
     every b: Id { @has_link(a, b) == (old self).has_link(a, b) }
   }

@@ -1,7 +1,7 @@
 // Proposes causes for a delay. Nothing here changes the log, so a suggestion has no effect on any
 // figure until a controller accepts it.
-import ./delay { Delay }
-import ./log { Entry }
+import ./delay { Delay, longest_delay }
+import ./log { Entry, is_in_order }
 import ./network { Network }
 
 const most_suggestions = 4
@@ -49,7 +49,29 @@ pub fn suggest(effect: Entry, candidates: [Entry], network: Network) -> List<Sug
   found
 }
 
-spec fn is_due(cause: Entry, effect: Entry, network: Network) -> Bool {
+// Whether `suggest` has anything for the delay at this position. It looks back only as far as a
+// cause could begin, so it's quick enough to ask of every delay.
+pub fn has_suggestion(timeline: [Entry], at: Size, network: Network) -> Bool {
+  proved require at < timeline.size and is_in_order(timeline)
+  claim result == any cause in timeline { is_due(cause, timeline[at], network) }
+
+  effect = timeline[at]
+  for cause in reverse timeline[..at] {
+    if effect.delay.start - cause.delay.start > longest_delay + Clue.same_driver.reach { break }
+    if can_be_offered(cause, effect) and has_clue(cause.delay, effect.delay, network) {
+      return true
+    }
+  }
+
+  false
+}
+
+fn has_clue(cause: Delay, effect: Delay, network: Network) -> Bool {
+  gap = effect.start - cause.end()
+  gap <= Clue.same_driver.reach and shared_by(cause, effect, network).any(clue => gap <= clue.reach)
+}
+
+pub spec fn is_due(cause: Entry, effect: Entry, network: Network) -> Bool {
   cause.delay.start < effect.delay.start
     and not effect.causes.has(cause.id)
     and not effect.dismissed.has(cause.id)
