@@ -9,6 +9,7 @@ import ./rules/log { Id, Log }
 import ./sample/sample { sample_log }
 import ./screens/causes
 import ./screens/day
+import ./screens/explain
 import ./screens/faults
 import ./screens/hotspots
 import ./screens/lines

@@ -14,6 +14,8 @@ test "an odd address doesn't break its screen" {
     "/?day=0000-01-01",
     "/?day=9999-12-31&delay=door",
     "/?delay=gone",
+    "/explain?page=-1",
+    "/explain?page=99",
     "/faults?fault=gone",
     "/hotspots?longest=-1",
     "/search?page=99",
@@ -24,7 +26,7 @@ test "an odd address doesn't break its screen" {
 
 test "random use never panics" {
   set_time_limit(120s)
-  address = ["/?day={days_ago(1)}", "/faults", "/hotspots", "/search", "/lines"][each(0..5)]
+  address = ["/?day={days_ago(1)}", "/faults", "/hotspots", "/search", "/lines", "/explain"][each(0..6)]
   open_with(six_weeks(), address: address).run_random_steps(25)
 }
 
@@ -32,7 +34,7 @@ test "every screen fits a phone and a tablet" {
   set_time_limit(120s)
   tab = open_tab("/")
   tab.resize(each(360, 780), 740)
-  for screen in ["Daybook", "Faults", "Hotspots", "Search", "Lines"] {
+  for screen in ["Daybook", "To explain", "Faults", "Hotspots", "Search", "Lines"] {
     tab.click(css("nav a", text: screen))
     wait(1s)
     expect tab.count(css(".panel")) > 0 and not tab.overflows_horizontally(css("html"))

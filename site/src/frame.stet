@@ -54,6 +54,9 @@ pub view Frame(children: view()) {
 view Nav() {
   <nav>
     <a href="/" aria-current={mark_if_at("")}><Icon name={icons.notebook_pen}/>"Daybook"</a>
+    <a href="/explain" aria-current={mark_if_at("explain")}>
+      <Icon name={icons.lightbulb}/>"To explain"
+    </a>
     <a href="/faults" aria-current={mark_if_at("faults")}>
       <Icon name={icons.chart_bar_decreasing}/>"Faults"
     </a>

@@ -5,16 +5,16 @@ import ../rules/clock
 import ../rules/incidents { incidents_in }
 import ../rules/period { Period }
 
-table Preset | label: Str | days: Int? {
+pub table Preset | label: Str | days: Int? {
   month      | "30 days"  | 30
   quarter    | "90 days"  | 90
   year       | "A year"   | 365
   everything | "All"      | none
 }
 
-type Choice = preset(Preset) | custom(Period)
+pub type Choice = preset(Preset) | custom(Period)
 
-var choice = Choice.preset(:everything)
+pub var choice = Choice.preset(:everything)
 
 pub live chosen = match @choice {
   :preset(preset) => if preset.days is some(days) {

@@ -42,7 +42,7 @@ pub view Causes(entry: Entry) {
   </section>
 }
 
-fn name_of(cause: Entry, effect: Entry) -> Text {
+pub fn name_of(cause: Entry, effect: Entry) -> Text {
   at = wording.time_seen_from(clock.day_of(effect.delay.start), cause.delay)
   "{at} {wording.train_and_place(cause.delay)}"
 }
