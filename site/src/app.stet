@@ -5,7 +5,7 @@ import ./book
 import ./records
 import ./rules/backup { read_backup }
 import ./rules/changes { History }
-import ./rules/log { Id, Log }
+import ./rules/log { Id, Link, Log }
 import ./sample/sample { sample_log }
 import ./screens/causes
 import ./screens/day
@@ -16,8 +16,9 @@ import ./screens/lines
 import ./screens/search
 
 // No handler or task makes a link in any other way, so a suggestion can't come to count by itself.
-claim never uses Log.link except [book.accept]
+claim never uses Log.link except [book.accept, book.accept_all]
 claim never uses book.accept except [causes.Suggested, causes.CausePicker]
+claim never uses book.accept_all except [explain.AcceptButton]
 
 // Undo and Redo only know of steps that were really taken.
 claim never uses History.add except [book.revise]
@@ -48,6 +49,7 @@ spec fn adds_only_accepted(was: Log, now: Log) -> Bool {
       not now.has_link(cause, effect)
         or was.has_link(cause, effect)
         or Log.link(_, cause, effect) returned _
+        or any Log.link_all(_, links) returned _ { links.has(Link { cause, effect }) }
     }
   }
 }

@@ -7,7 +7,7 @@ import ./now
 import ./records
 import ./rules/changes { History }
 import ./rules/delay { Delay }
-import ./rules/log { Id, KeptMinutes, Log }
+import ./rules/log { Id, KeptMinutes, Link, Log }
 import ./rules/network { Network }
 import ./rules/trace { Ledger }
 import ./sample/city
@@ -106,6 +106,13 @@ pub fn remove(id: Id) { revise("deleting a delay", log => log.remove(id)) }
 pub fn accept(cause: Id, effect: Id) {
   revise("accepting a link", log => log.link(cause, effect)) catch _ {
     toasts.show("Those two can't be linked any more.", kind: :error)
+  }
+}
+
+// They're made all or none.
+pub fn accept_all(links: [Link]) {
+  revise("accepting {links.size.with_noun("link", "links")}", log => log.link_all(links)) catch _ {
+    toasts.show("Some of those can't be linked any more, so none was.", kind: :error)
   }
 }
 

@@ -33,7 +33,8 @@ main {
 }
 
 /* On a tablet the nav is still in the bar, which has no room for its icons. */
-@media (48rem < width < 58rem) {
+@media (48rem < width < 64rem) {
+  nav a { padding-inline: 0.4rem; }
   nav :global(svg) { display: none; }
 }
 

@@ -29,6 +29,8 @@ pub fn Entry.own_minutes(self) -> Int {
   if @causes.is_empty() { @delay.minutes } else { min(@kept, @delay.minutes) }
 }
 
+pub data Link { cause: Id, effect: Id }
+
 pub type Refusal = missing | not_earlier | before_cause(Delay) | after_effect(Delay)
 
 pub type Log { pub readonly entries: Map<Id, Entry> = Map() }
@@ -232,6 +234,24 @@ pub fn Log.link(edit self, cause: Id, effect: Id) {
   if not @entries.has(cause) or not @entries.has(effect) { fail Refusal.missing }
   if @entries[cause].delay.start >= @entries[effect].delay.start { fail Refusal.not_earlier }
   @entries[effect].causes.add(cause)
+}
+
+// If one is refused, those before it have still been made.
+pub fn Log.link_all(edit self, links: [Link]) {
+  claim succeeds == every it in links {
+    old @entries.get(it.effect) is some(later) and begins_before(old @entries, it.cause, later.delay.start)
+  }
+
+  claim has_same_minutes(old self, self)
+  claim if succeeds {
+    every cause: Id {
+      every effect: Id {
+        @has_link(cause, effect) == ((old self).has_link(cause, effect) or links.has(Link { cause, effect }))
+      }
+    }
+  }
+
+  for it in links { @link(it.cause, it.effect) }
 }
 
 pub fn Log.unlink(edit self, cause: Id, effect: Id) {

@@ -1,12 +1,17 @@
-#backlog { scroll-margin-top: 4rem; }
+header, .cases :is(a, input, button) { scroll-margin-top: 10rem; }
 
+/* Its buttons stay in reach all the way down the list. */
 .bar {
+  position: sticky;
+  top: 3.25rem;
+  z-index: 1;
   display: flex;
   flex-wrap: wrap;
   align-items: center;
   gap: 0.5rem;
   padding: 0.75rem 1rem;
   border-bottom: 1px solid var(--rule);
+  background: var(--sheet);
 }
 
 .bar h2 { flex: 1 1 12rem; }
@@ -41,7 +46,21 @@ ul {
   border-radius: 8px;
 }
 
-.offer > div { flex: 1; min-width: 0; padding: 0.4rem 0.7rem; overflow-wrap: anywhere; }
+.offer:has(:checked) { border: 1px solid var(--knock-on); background: var(--picked); }
+
+.offer label {
+  display: flex;
+  flex: 1;
+  align-items: center;
+  gap: 0.6rem;
+  min-width: 0;
+  padding: 0.4rem 0.7rem;
+  font-weight: 400;
+  overflow-wrap: anywhere;
+  cursor: pointer;
+}
+
+.offer input { flex: none; }
 .pages { display: flex; justify-content: center; padding: 0.6rem; }
 
 @media (max-width: 48rem) {

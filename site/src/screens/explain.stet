@@ -6,9 +6,9 @@ import ../book
 import ../frame { Frame }
 import ../parts/marks { Place }
 import ../parts/period_picker { NothingFound, PeriodPicker }
-import ../rules/backlog { to_explain }
+import ../rules/backlog { Case, ticked_in, to_explain }
 import ../rules/clock
-import ../rules/log { Entry }
+import ../rules/log { Entry, Link }
 import ../rules/suggestions { Suggestion, suggest }
 import ../wording
 import ./causes { name_of }
@@ -31,11 +31,11 @@ view Explain(edit page: Int = 1) at "/explain" in Frame {
 
   fn turn_to(other: Int) {
     @page = other
-    Window.scroll_to("backlog")
+    Window.scroll_to("top-of-list")
   }
 
   <title>"To explain · Subway Delay Daybook"</title>
-  <header class="screen-head">
+  <header id="top-of-list" class="screen-head">
     <hgroup>
       <h1>"To explain"</h1>
       <p>"Delays with no fault and no linked cause, and what may have held them up"</p>
@@ -46,8 +46,8 @@ view Explain(edit page: Int = 1) at "/explain" in Frame {
     <NothingFound>"No delay in this period has a suggestion waiting."</NothingFound>
   } else {
     minutes = @waiting.sum(entry => entry.delay.minutes)
-    <section id="backlog" class="panel flush" aria-label="Delays to explain">
-      <Worksheet entries={@entries}>
+    <section class="panel flush" aria-label="Delays to explain">
+      <Worksheet key={(period_picker.choice, book.is_sample)} entries={@entries}>
         "{@waiting.size.with_noun("delay", "delays")}, {minutes.with_noun("minute", "minutes")}"
       </Worksheet>
       if @page_count > 1 {
@@ -59,27 +59,62 @@ view Explain(edit page: Int = 1) at "/explain" in Frame {
   }
 }
 
-data Case { entry: Entry, suggestions: List<Suggestion> }
-
-// One page of the list.
+// One page of the list, and the suggestions that are ticked on it.
 view Worksheet(entries: [Entry], children: view()) {
+  var ticks = Set<Link>()
   live cases = entries.map(entry => {
     Case { entry, suggestions: suggest(entry, book.timeline, book.network) }
   })
 
-  <div class="bar"><h2>children()</h2></div>
+  live ticked = ticked_in(@cases, @ticks)
+
+  // A suggestion that leaves the page and comes back isn't ticked.
+  task forget_hidden_ticks {
+    restart on @ticked, @ticks
+
+    if @ticked.size < @ticks.size { @ticks = Set.of(@ticked) }
+  }
+
+  fn tick_likeliest() {
+    for case in @cases { @ticks.add(case.link_for(case.suggestions[0])) }
+  }
+
+  <div class="bar">
+    <h2>children()</h2>
+    <button on.click={tick_likeliest()}>"Tick the likeliest"</button>
+    <AcceptButton links={@ticked}/>
+  </div>
   <ol class="cases">
     for case in @cases key case.entry.id {
       <li>
         <Effect entry={case.entry}/>
         <ul>
           for it in case.suggestions key it.cause.id {
-            <Offer suggestion={it} effect={case.entry}/>
+            link = case.link_for(it)
+            <Offer
+              suggestion={it}
+              effect={case.entry}
+              is_ticked={@ticks.has(link)}
+              on.tick={if value { @ticks.add(link) } else { @ticks.swap_remove(link) }}
+            />
           }
         </ul>
       </li>
     }
   </ol>
+}
+
+view AcceptButton(links: [Link]) {
+  fn accept() {
+    book.accept_all(links)
+
+    // Other delays have moved up to fill the page.
+    Window.scroll_to("top-of-list")
+  }
+
+  <button class="primary" disabled={links.is_empty()} on.click={accept()}>
+    "Accept ticked ({links.size.with_noun("link", "links")})"
+  </button>
 }
 
 view Effect(entry: Entry) {
@@ -94,12 +129,15 @@ view Effect(entry: Entry) {
   </div>
 }
 
-view Offer(suggestion: Suggestion, effect: Entry) {
+view Offer(suggestion: Suggestion, effect: Entry, is_ticked: Bool, on.tick: Bool) {
   name = name_of(suggestion.cause, effect)
   pair = "{name} for {name_of(effect, effect)}"
 
   <li class="offer">
-    <div>{name}<small>{suggestion.reason(effect.delay)}</small></div>
+    <label>
+      <input type="checkbox" aria-label={pair} checked={is_ticked} on.change={on.tick(checked)}/>
+      <span>{name}<small>{suggestion.reason(effect.delay)}</small></span>
+    </label>
     <button
       class="ghost icon small"
       aria-label="Dismiss {pair}"

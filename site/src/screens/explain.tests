@@ -1,7 +1,9 @@
-import test_tabs { BrowserTab, css }
+import test_tabs { BrowserTab, css, open_tab, role, wait }
 import ../rules/examples { file_a }
 import ../rules/log { Entry }
-import ../testing { balance, days_ago, go_to, import_csv, logged, open_empty, open_with }
+import ../testing {
+  balance, choose, days_ago, go_to, import_csv, logged, open_empty, open_with, store,
+}
 
 with test_tabs
 
@@ -12,7 +14,7 @@ fn after_case_1() -> BrowserTab {
   tab
 }
 
-fn total(tab: BrowserTab) -> List<Text> { tab.texts(css("#backlog h2")) }
+fn total(tab: BrowserTab) -> List<Text> { tab.texts(css(".bar h2")) }
 fn listed(tab: BrowserTab) -> List<Text> { tab.texts(css(".effect a")) }
 fn offers(tab: BrowserTab) -> List<Text> { tab.texts(css(".offer")) }
 
@@ -89,4 +91,124 @@ test "there are 25 to a page, under the total of them all" {
   tab.click("Next page")
   tab.click(css(".offer button"))
   expect total(tab) == ["25 delays, 50 minutes"] and listed(tab).size == 25
+}
+
+fn count_ticks(tab: BrowserTab) -> Int { tab.count(css(".offer input:checked")) }
+
+fn balance_on_faults(tab: BrowserTab) -> List<Text> {
+  go_to(tab, "Faults")
+  found = balance(tab)
+  go_to(tab, "To explain")
+  found
+}
+
+test "ticks count only once they're accepted, and are then one step (case 2)" {
+  tab = after_case_1()
+  expect count_ticks(tab) == 0 and tab.is_disabled("Accept ticked (0 links)")
+  tab.click("Tick the likeliest")
+  expect [door, alarm, held].map(it => tab.is_checked(it)) == [true, false, true]
+  tab.click(alarm)
+  expect balance(open_tab("/faults")) == ["23", "6", "0", "17"]
+  tab.click("Accept ticked (3 links)")
+  expect tab.is_visible(nothing_waiting)
+  tab.click("Undo")
+  expect total(tab) == ["2 delays, 12 minutes"] and count_ticks(tab) == 0
+  tab.click("Redo")
+  go_to(tab, "Faults")
+  expect balance(tab) == ["23", "6", "12", "5"]
+  expect tab.texts(css("tbody .row-link")) == ["Passenger alarm at Zoo", "Sticking door at Mill"]
+  expect tab.texts(css("tbody .harm strong")) == ["12", "6"]
+}
+
+test "a tick can be taken off, and the likeliest join those that are there" {
+  tab = after_case_1()
+  tab.click(alarm)
+  tab.click("Tick the likeliest")
+  tab.click(held)
+  tab.click("Accept ticked (2 links)")
+  expect listed(tab) == ["Train 3 at Hill"]
+  tab.click("Undo")
+  expect total(tab) == ["2 delays, 12 minutes"] and count_ticks(tab) == 0
+  tab.click("Redo")
+  expect balance_on_faults(tab) == ["23", "6", "9", "8"]
+}
+
+test "changing the period clears the ticks, even of delays that stay (case 7)" {
+  tab = after_case_1()
+  tab.click(door)
+  tab.type("From", "2027-03-01")
+  tab.press("enter")
+  expect listed(tab).is_empty()
+  tab.click("All")
+  expect offers(tab).size == 3 and count_ticks(tab) == 0
+  tab.click(door)
+  expect count_ticks(tab) == 1
+  tab.click("30 days")
+  expect offers(tab).size == 3 and count_ticks(tab) == 0
+}
+
+test "a tick goes for good with its suggestion, when another tab deletes the cause (case 8)" {
+  tab = after_case_1()
+  tab.click("Tick the likeliest")
+  if each(false, true) { tab.hide() }
+  other = open_tab("/?day=2027-02-28")
+  other.click(role(:link, "08:00, train 1"))
+  other.click("Delete")
+  wait(2s)
+  is_put_back = each(false, true)
+  if is_put_back { other.click("Undo") }
+  wait(2s)
+  tab.show()
+  expect offers(tab).size == 2 + Int(is_put_back) and count_ticks(tab) == 1 and tab.is_checked(held)
+  tab.click("Accept ticked (1 link)")
+  expect listed(tab) == ["Train 3 at Quay"]
+  expect balance_on_faults(tab)
+    == if is_put_back { ["23", "6", "0", "17"] } else { ["21", "4", "0", "17"] }
+}
+
+test "a dismissed suggestion comes back unticked" {
+  tab = after_case_1()
+  tab.click("Tick the likeliest")
+  tab.click("Dismiss {door}")
+  tab.click("Undo")
+  expect [door, alarm, held].map(it => tab.is_checked(it)) == [false, false, true]
+}
+
+test "ticks are for one page, and go when it's turned" {
+  tab = open_with(long_day(27), address: "/explain")
+  tab.click("Tick the likeliest")
+  expect count_ticks(tab) == 25
+  tab.click("Next page")
+  expect count_ticks(tab) == 0
+  tab.click("Previous page")
+  expect count_ticks(tab) == 0
+  tab.click("Tick the likeliest")
+  tab.click("Accept ticked (25 links)")
+  expect listed(tab) == ["Train 26 at Mill", "Train 27 at Mill"] and count_ticks(tab) == 0
+}
+
+test "when another tab adds an earlier day, only the tick that's pushed off the page goes" {
+  tab = open_with(long_day(25), address: "/explain")
+  tab.click("Tick the likeliest")
+  store(tab, logged("old door", 9, 800, "Mill", "1", 2, fault: :doors))
+  store(tab, logged("old", 9, 805, "Mill", "Z", 2))
+  wait(2s)
+  expect listed(tab)[0] == "Train Z at Mill" and count_ticks(tab) == 24
+  tab.store_file("delays/old", none)
+  wait(2s)
+  tab.click("Accept ticked (24 links)")
+  expect listed(tab) == ["Train 25 at Mill"]
+}
+
+test "the screen is for the open daybook, and a switch clears its ticks" {
+  tab = after_case_1()
+  tab.click("Tick the likeliest")
+  choose(tab, "The sample subway")
+  tab.back()
+  expect listed(tab) == ["Train 311 at Linden Park"] and count_ticks(tab) == 0
+  tab.click("Tick the likeliest")
+  tab.click(css(".bar .primary"))
+  choose(tab, "My own daybook")
+  go_to(tab, "To explain")
+  expect total(tab) == ["2 delays, 12 minutes"] and count_ticks(tab) == 0
 }
