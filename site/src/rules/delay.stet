@@ -17,9 +17,7 @@ pub table Fault | label: Str {
 }
 
 // A day is the limit, since a longer stoppage is a closure and not a delay.
-pub const longest_delay = 1440
-
-pub type Minutes = Int where 1 <= it <= longest_delay, "Enter whole minutes, from 1 to 1440."
+pub type Minutes = Int where 1 <= it <= 1440, "Enter whole minutes, from 1 to 1440."
 
 pub data Delay {
   start: Minute,
