@@ -36,7 +36,9 @@ pub fn Case.link_for(self, suggestion: Suggestion) -> Link {
 
 // The links that are both ticked and on the page.
 pub fn ticked_in(cases: [Case], ticks: Set<Link>) -> List<Link> {
-  claim every link: Link { result.has(link) == (ticks.has(link) and is_shown(link, cases)) }
+  claim every link: Link {
+    result.has(link) == (ticks.has(link) and is_shown(link, cases))
+  }
 
   cases.flat_map(case => case.suggestions.map(it => case.link_for(it))).filter(it => ticks.has(it))
 }

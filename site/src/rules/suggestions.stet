@@ -37,9 +37,9 @@ pub fn suggest(effect: Entry, candidates: [Entry], network: Network) -> List<Sug
     if not can_be_offered(cause, effect) { continue }
     gap = max(0, effect.delay.start - cause.delay.end())
 
-    // No clue reaches further, and looking along the lines for months of delays would be slow.
+    // No clue reaches further, and most of the log is that old.
     if gap > Clue.same_driver.reach { continue }
-    clues = shared_by(cause.delay, effect.delay, network).filter(clue => gap <= clue.reach)
+    clues = clues_for(cause.delay, effect.delay, gap, network)
     if not clues.is_empty() {
       found.push(Suggestion { cause, clues, score: clues.sum(clue => score(clue, gap)) })
     }
@@ -59,17 +59,15 @@ pub fn has_suggestion(timeline: [Entry], at: Size, network: Network) -> Bool {
   effect = timeline[at]
   for cause in reverse timeline[..at] {
     if effect.delay.start - cause.delay.start > longest_delay + Clue.same_driver.reach { break }
-    if can_be_offered(cause, effect) and has_clue(cause.delay, effect.delay, network) {
+    gap = effect.delay.start - cause.delay.end()
+    if gap > Clue.same_driver.reach { continue }
+    if not clues_for(cause.delay, effect.delay, gap, network).is_empty()
+        and can_be_offered(cause, effect) {
       return true
     }
   }
 
   false
-}
-
-fn has_clue(cause: Delay, effect: Delay, network: Network) -> Bool {
-  gap = effect.start - cause.end()
-  gap <= Clue.same_driver.reach and shared_by(cause, effect, network).any(clue => gap <= clue.reach)
 }
 
 pub spec fn is_due(cause: Entry, effect: Entry, network: Network) -> Bool {
@@ -96,10 +94,18 @@ fn can_be_offered(cause: Entry, effect: Entry) -> Bool {
     and not effect.dismissed.has(cause.id)
 }
 
-fn shared_by(cause: Delay, effect: Delay, network: Network) -> List<Clue> {
+// What two delays share that reaches across the gap between them.
+fn clues_for(cause: Delay, effect: Delay, gap: Int, network: Network) -> List<Clue> {
   var clues = List<Clue>()
-  if cause.train == effect.train { clues.push(:same_train) }
-  if cause.driver == effect.driver and not cause.driver.is_empty() { clues.push(:same_driver) }
+  if gap <= Clue.same_train.reach and cause.train == effect.train { clues.push(:same_train) }
+  if gap <= Clue.same_driver.reach
+      and cause.driver == effect.driver
+      and not cause.driver.is_empty() {
+    clues.push(:same_driver)
+  }
+
+  // Looking along the lines is slow, so it's only done when a place could matter.
+  if gap > Clue.same_place.reach { return clues }
   if cause.place == effect.place {
     clues.push(:same_place)
   } else if network.stops_between(cause.place, effect.place) is some(stops)
