@@ -26,7 +26,8 @@ test "an odd address doesn't break its screen" {
 
 test "random use never panics" {
   set_time_limit(120s)
-  address = ["/?day={days_ago(1)}", "/faults", "/hotspots", "/search", "/lines", "/explain"][each(0..6)]
+  address =
+    ["/?day={days_ago(1)}", "/faults", "/hotspots", "/search", "/lines", "/explain"][each(0..6)]
   open_with(six_weeks(), address: address).run_random_steps(25)
 }
 

@@ -77,7 +77,12 @@ pub fn with_broken_link() -> List<Entry> {
 // The ticket's cases begin with no delays, on this line.
 pub fn open_empty() -> BrowserTab {
   tab = open_with([], address: "/search")
-  line = Line { name: "One", color: :red, stations: ["Mill", "Quay", "Park", "Zoo", "Dock", "Hill"] }
+  line = Line {
+    name: "One",
+    color: :red,
+    stations: ["Mill", "Quay", "Park", "Zoo", "Dock", "Hill"],
+  }
+
   tab.store(:local, "lines", json.encode(Network { lines: [line] }))
   tab
 }

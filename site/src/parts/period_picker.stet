@@ -6,10 +6,10 @@ import ../rules/incidents { incidents_in }
 import ../rules/period { Period }
 
 pub table Preset | label: Str | days: Int? {
-  month      | "30 days"  | 30
-  quarter    | "90 days"  | 90
-  year       | "A year"   | 365
-  everything | "All"      | none
+  month          | "30 days"  | 30
+  quarter        | "90 days"  | 90
+  year           | "A year"   | 365
+  everything     | "All"      | none
 }
 
 pub type Choice = preset(Preset) | custom(Period)

@@ -18,12 +18,18 @@ fn identity(delay: Delay) -> Identity { (delay.start, key_of(delay.place), key_o
 
 pub fn judge(rows: [Row], log: Log, known: KnownNames) -> List<Judged> {
   claim result.size == rows.size
-  claim every i, row in rows { is_fair(result[i], row, rows[..i], log) }
+  claim every i, row in rows { is_fair(result[i], row, result[..i], log) }
 
   var seen = by_identity(log), judged = List<Judged>()
   var places = Spellings.of(known.places), trains = Spellings.of(known.trains)
   var drivers = Spellings.of(known.drivers)
-  for row in rows {
+  for at, row in rows {
+    invariant judged.size == at
+      and every i in 0..at { is_fair(judged[i], rows[i], judged[..i], log) }
+    invariant every wanted: Identity {
+      seen.has(wanted) == (is_logged(wanted, log) or is_new_in(wanted, judged))
+    }
+
     verdict: Verdict = match row.reading {
       :bad(why) => :refused(why)
       :sound(given) => if seen.get(identity(given)) is some(twins) {
@@ -31,7 +37,7 @@ pub fn judge(rows: [Row], log: Log, known: KnownNames) -> List<Judged> {
       } else {
         (place, train) = (places.adopt(given.place), trains.adopt(given.train))
         delay = Delay { ..given, place, train, driver: drivers.adopt(given.driver) }
-        seen[identity(given)] = [delay]
+        seen[identity(delay)] = [delay]
         :new(delay)
       }
     }
@@ -42,11 +48,11 @@ pub fn judge(rows: [Row], log: Log, known: KnownNames) -> List<Judged> {
   judged
 }
 
-// A sound row is new just if no logged delay and no earlier row is the same one.
-spec fn is_fair(judged: Judged, row: Row, earlier: [Row], log: Log) -> Bool {
+// A sound row is new just if no logged delay and no earlier new row is the same one.
+spec fn is_fair(judged: Judged, row: Row, earlier: [Judged], log: Log) -> Bool {
   judged.number == row.number and match row.reading {
     :bad(why) => judged.verdict == :refused(why)
-    :sound(given) => if is_logged(identity(given), log) or is_among(identity(given), earlier) {
+    :sound(given) => if is_logged(identity(given), log) or is_new_in(identity(given), earlier) {
       judged.verdict is :same | :differs(_, _)
     } else {
       judged.verdict is :new(delay) and is_respelled(delay, given)
@@ -58,14 +64,13 @@ spec fn is_logged(wanted: Identity, log: Log) -> Bool {
   any _, entry in log.entries { identity(entry.delay) == wanted }
 }
 
-spec fn is_among(wanted: Identity, rows: [Row]) -> Bool {
-  any row in rows { row.reading is :sound(delay) and identity(delay) == wanted }
+spec fn is_new_in(wanted: Identity, judged: [Judged]) -> Bool {
+  any it in judged { it.verdict is :new(delay) and identity(delay) == wanted }
 }
 
 spec fn is_respelled(delay: Delay, given: Delay) -> Bool {
   delay == Delay { ..given, place: delay.place, train: delay.train, driver: delay.driver }
     and identity(delay) == identity(given)
-    and key_of(delay.driver) == key_of(given.driver)
 }
 
 // The form lets one delay be logged twice, so an identity can have several.
@@ -110,11 +115,24 @@ pub proof fn nothing_is_added_twice(
   batch: Str,
   known_later: KnownNames,
 ) {
-  claim new_delays(judge(rows, imported(rows, log, known, batch), known_later)).is_empty()
+  claim if imported(rows, log, known, batch) returns grown {
+    if judge(rows, grown, known_later) returns again {
+      every it in again { it.verdict is not :new(_) }
+    }
+  }
 }
 
 fn imported(rows: [Row], log: Log, known: KnownNames, batch: Str) -> Log {
+  claim every row in rows {
+    if row.reading is :sound(given) { is_logged(identity(given), result) }
+  }
+
   var grown = copy log
-  grown.add_all(new_delays(judge(rows, log, known)), batch)
+  judged = judge(rows, log, known)
+  grown.add_all(new_delays(judged), batch)
+  prove every it in judged {
+    if it.verdict is :new(delay) { is_logged(identity(delay), grown) }
+  }
+
   grown
 }

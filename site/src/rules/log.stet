@@ -239,14 +239,16 @@ pub fn Log.link(edit self, cause: Id, effect: Id) {
 // If one is refused, those before it have still been made.
 pub fn Log.link_all(edit self, links: [Link]) {
   claim succeeds == every it in links {
-    old @entries.get(it.effect) is some(later) and begins_before(old @entries, it.cause, later.delay.start)
+    old @entries.get(it.effect) is some(later)
+      and begins_before(old @entries, it.cause, later.delay.start)
   }
 
   claim has_same_minutes(old self, self)
   claim if succeeds {
     every cause: Id {
       every effect: Id {
-        @has_link(cause, effect) == ((old self).has_link(cause, effect) or links.has(Link { cause, effect }))
+        @has_link(cause, effect)
+          == ((old self).has_link(cause, effect) or links.has(Link { cause, effect }))
       }
     }
   }
