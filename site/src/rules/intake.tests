@@ -1,5 +1,8 @@
-import ./examples { delay_at, log_of, two_days }
+import ./backlog { to_explain }
+import ./clock
+import ./examples { days, delay_at, log_of, two_days }
 import ./network { Line, Network }
+import ./sheet { read_sheet }
 
 fn numbered(delays: [Delay]) -> List<Row> {
   List.filled_by(delays.size, at => Row { number: at + 2, reading: :sound(delays[at]) })
@@ -77,4 +80,20 @@ test "the counts agree with a plain list, and a second import adds nothing" (
   log.add_all(new_delays(judged), "batch")
   expect log.entries.size == logged.size + expected.new
   expect Counts.of(judge_in(log, rows)).new == 0
+}
+
+test "20,000 rows with as many trains are imported once, and then listed" {
+  set_time_limit(120s)
+  var file = "Day,Time,Place,Train,Minutes", log = Log()
+
+  // They're in pairs at one place, and each pair is 20 minutes after the last.
+  for at in 0..20_000 {
+    start = at / 2 * 20 + at % 2
+    file.add("\n{clock.day_of(start)},{clock.label(start)},mill,T{at},2")
+  }
+
+  rows = read_sheet(file, 200_000)
+  log.add_all(new_delays(judge_in(log, rows)), "batch")
+  expect Counts.of(judge_in(log, rows)) == Counts { new: 0, repeated: 20_000, refused: 0 }
+  expect to_explain(log.timeline(), Network {}, days(0, 200)).size == 10_000
 }

@@ -145,6 +145,8 @@ test "changing the period clears the ticks, even of delays that stay (case 7)" {
   expect count_ticks(tab) == 1
   tab.click("30 days")
   expect offers(tab).size == 3 and count_ticks(tab) == 0
+  tab.click("Dismiss {held}")
+  expect total(tab) == ["1 delay, 9 minutes"] and balance_on_faults(tab) == ["23", "6", "0", "17"]
 }
 
 test "a tick goes for good with its suggestion, when another tab deletes the cause (case 8)" {
@@ -211,4 +213,25 @@ test "the screen is for the open daybook, and a switch clears its ticks" {
   choose(tab, "My own daybook")
   go_to(tab, "To explain")
   expect total(tab) == ["2 delays, 12 minutes"] and count_ticks(tab) == 0
+}
+
+test "Ctrl+Z takes back an Accept, though its button has gone" {
+  tab = after_case_1()
+  tab.click("Tick the likeliest")
+  tab.click("Accept ticked (2 links)")
+  expect listed(tab).is_empty()
+  tab.press("ctrl+z")
+  expect listed(tab).size == 2
+}
+
+test "long names fit a phone, where Accept stays in reach at the end of the list" {
+  set_time_limit(120s)
+  long = "Llanfair".repeat(8)
+  names = [logged("a", 2, 800, long, long, 2), logged("b", 2, 801, long, long, 2)]
+  tab = open_with(names + long_day(26), address: "/explain")
+  tab.resize(360, 740)
+  tab.click(css(".cases > li:last-child input"))
+  expect not tab.overflows_horizontally(css("html"))
+  expect not tab.overflows_horizontally(css(".cases"))
+  expect 0 < tab.bounding_box("Accept ticked (1 link)").y < 200
 }

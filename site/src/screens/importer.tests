@@ -137,3 +137,15 @@ test "the preview warns that it can't recognize a delay that couldn't be read" {
   offer_csv(tab, file_a)
   expect tab.count(css("dialog .alert")) == Int(is_damaged)
 }
+
+test "every refused row of a long list can be read on a phone" {
+  set_time_limit(120s)
+  tab = open_empty()
+  tab.resize(360, 740)
+  offer_csv(tab, file_a + "\n2027-02-28,08:00,Mill,1,2,Leaves".repeat(26))
+  expect remarks(tab).size == 25 and not tab.overflows_horizontally(css("dialog .remarks"))
+  tab.click(css("dialog [aria-label='Next page']"))
+  expect tab.texts(css("dialog td:first-child")) == ["32"]
+  tab.click("Import 5 delays")
+  expect balance(tab)[0] == "23"
+}
