@@ -23,10 +23,12 @@ view Explain(edit page: Int = 1) at "/explain" in Frame {
   live shown = @page.clamp(1, @page_count)
   live entries = @waiting[(@shown - 1) * page_size..min(@shown * page_size, @waiting.size)]
 
-  task start_each_period_at_its_top {
-    restart on period_picker.choice
+  // A new period starts at its top, and a page that has emptied isn't turned to if it fills again.
+  task settle_page {
+    restart on period_picker.choice, @shown
 
-    if @paged_for != period_picker.choice { (@paged_for, @page) = (period_picker.choice, 1) }
+    @page = if @paged_for == period_picker.choice { @shown } else { 1 }
+    @paged_for = period_picker.choice
   }
 
   fn turn_to(other: Int) {

@@ -91,6 +91,9 @@ test "there are 25 to a page, under the total of them all" {
   tab.click("Next page")
   tab.click(css(".offer button"))
   expect total(tab) == ["25 delays, 50 minutes"] and listed(tab).size == 25
+  store(tab, logged("late", 1, 513, "Mill", "Z", 2))
+  wait(2s)
+  expect total(tab) == ["26 delays, 52 minutes"] and listed(tab).size == 25
 }
 
 fn count_ticks(tab: BrowserTab) -> Int { tab.count(css(".offer input:checked")) }
