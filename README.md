@@ -115,14 +115,20 @@ nothing changes. Loading keeps every link whose cause is earlier (rules/log.stet
 
 **Suggested links count only after a controller accepts them.**
 
-- Logging, correcting, dismissing, deleting and loading never add a link to the log
+- Logging, importing, correcting, dismissing, deleting and loading never add a link to the log
   (rules/log.stet).
 - Every log that the page saves is one of four things (app.stet). It's that daybook's log after one
-  change, whose only new links were made by `book.accept`. Or it's what Undo or Redo made of that
-  log. Or it's the made-up sample, in the sample's daybook. Or it's a backup, in your own, after a
-  yes to a question. Those last two come with their links.
-- Only the list of suggestions and the field that links an earlier delay can call `book.accept`.
-  It's only tested that they do so when they're pressed, and for the right two delays.
+  change, whose only new links were made by `book.accept` or `book.accept_all`. Or it's what Undo or
+  Redo made of that log. Or it's the made-up sample, in the sample's daybook. Or it's a backup, in
+  your own, after a yes to a question. Those last two come with their links.
+- Only the list of suggestions and the field that links an earlier delay can call `book.accept`,
+  and only **Accept ticked** can call `book.accept_all`. It's only tested that they do so when
+  they're pressed, and for the right delays.
+- The ticked links are just those that have a tick and are among the page's suggestions
+  (rules/backlog.stet). Linking them adds those and no others, and changes no delay
+  (rules/log.stet). When a tick goes is only tested.
+- To explain has just the period's delays that have no fault, no linked cause and something to
+  suggest, in the order that they began (rules/backlog.stet). Its pages and totals are only tested.
 - Undo and Redo add no link but those that the log had just before or after that step. If the log is
   as the step left it, Undo brings back exactly the one before, and Redo likewise
   (rules/changes.stet). It's only tested that the history ends when another tab changes the log, or
@@ -135,9 +141,21 @@ nothing changes. Loading keeps every link whose cause is earlier (rules/log.stet
   under Decisions. Each such delay is offered once, up to four in all (rules/suggestions.stet).
   Their order, and the count of stops between two places, are only tested.
 
+**An import counts each row once, changes no logged delay, and adds none twice.**
+
+- Each row that was read gets one verdict, and the three counts add up to the number of rows. A row
+  that passed the rules is new just if no logged delay and no earlier new row has its day, time,
+  place and train. It keeps its time, minutes, fault and note (rules/intake.stet).
+- Logging the new rows adds one delay for each, with no links, and leaves every other delay and its
+  links exactly as they were (rules/log.stet).
+- Straight after that, none of the same rows is new (rules/intake.stet).
+- Reading the file into rows is only tested, and so are which rows are refused, which spellings
+  count as one name and which is kept, which repeats differ, and which daybook gets the import.
+
 These proofs are about one tab's saves. The page can't tell who wrote a valid link that it finds in
 storage or a backup, and counts it. If two tabs change one delay or its links within about a tenth
-of a second, only the later change may be kept.
+of a second, only the later change may be kept. A preview follows what other tabs save, but two tabs
+that confirm the same file before either has heard from the other both log its rows.
 
 **Only tested:** that nothing panics, the day and time that the form opens on, how it reads what's
 typed and which fields it saves, which days "30 days" and the like cover, which faults are small and
@@ -146,7 +164,9 @@ of backups, CSV, and all that's drawn. The page tests read figures, lists and ch
 compare them with answers that were worked out by hand. The tracing is also compared with a slow
 model, a fault's history with the ranking's figures, and corrections, Undo and Redo with a plain
 list of versions. With 20,000 delays and 12 lines, a change took about 0.2 seconds when it was
-measured by hand.
+measured by hand. Importing that many took about a second for the preview and another to confirm. On
+To explain, a tick or a turn of the page took under 0.05 seconds, and an Accept or a dismissal about
+0.3, or up to 0.7 with a delay in every minute.
 
 ## The owner's decisions, and their limits
 
@@ -189,6 +209,14 @@ measured by hand.
 - A place, train or driver that's typed with other capitals, extra or unusual spaces, or accents
   that are encoded differently, takes the spelling that's already in use.
 - In the CSV, a ' goes before a name or a note that a spreadsheet would change or run, such as 007.
+- An import refuses a file that has one of its eight headings twice, and a row with something in a
+  cell beyond the last heading, since an unquoted comma may have shifted its cells. A row that's
+  blank in those eight columns is blank, and "None seen" is a blank fault, as in the form.
+- A row is in the future if it's after the minute when its file was chosen. A row that breaks a rule
+  is refused even if it's also a repeat. A saved delay that can't be read isn't recognized, and the
+  preview says so. Confirming turns to the day of the latest new row.
+- Leaving To explain drops its ticks. They stay if "All" or "30 days" comes to cover other days by
+  itself, as at midnight.
 - Restoring replaces your own daybook, and never the sample. Undo doesn't cover that or the lines.
   It goes back 100 steps, and its history ends at a reload, a switch of daybook, or another tab's
   change to the same daybook's delays.
@@ -205,6 +233,7 @@ and uploads. These parts might have fitted, but were left:
 - extra/undo keeps a whole copy for each step. The log is large and is saved an entry at a time, so
   rules/changes.stet keeps only the entries that changed.
 - extra/tree_view can't draw a chain, since a delay can have several causes.
-- extra/data_table isn't used for the grid of places and hours, which is a chart.
+- extra/data_table isn't used for the grid of places and hours, which is a chart. To explain uses
+  only its page buttons, since that list has one order, and its ticks are on suggestions, not rows.
 - Tabs aren't used, since each screen has an address. Panes and zoomable aren't, since the panels
   stack on a narrow screen and the charts fit or scroll.
