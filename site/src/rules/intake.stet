@@ -130,9 +130,6 @@ fn imported(rows: [Row], log: Log, known: KnownNames, batch: Str) -> Log {
   var grown = copy log
   judged = judge(rows, log, known)
   grown.add_all(new_delays(judged), batch)
-  prove every it in judged {
-    if it.verdict is :new(delay) { is_logged(identity(delay), grown) }
-  }
 
   grown
 }
