@@ -62,7 +62,7 @@ Save it as CSV in UTF-8, with commas or semicolons, and press **Import a CSV** i
 suggestion, in the period that Faults and Hotspots share. They're earliest first, 25 to a page.
 
 - Each has the same suggestions as in the daybook, even from before the period. Dismiss any, or tick
-  several. None begins ticked, and **Tick the likeliest** ticks the first for each delay on the page.
+  several. None begins ticked. **Tick the likeliest** ticks the first for each delay on the page.
 - **Accept ticked** makes just the ticked links on the page, as one Undo step.
 - A tick goes for good once its suggestion is off the page, for whatever reason. Changing the period
   or the daybook clears them all.
