@@ -18,11 +18,13 @@ last.
 - **Daybook.** Press **Log a delay**, or N. Pick a delay to see its chain, where each block is a
   minute in its origin's color. Accept or dismiss the suggested causes, or link any earlier delay.
   Ctrl+Z undoes a change to the delays or their links.
+  - A suggestion shows the earlier delay's minutes, and its own fault if it has one.
   - The form for a new delay always opens on the present day and time, whichever day's page is
     showing, in the sample too. Left alone, the delay is logged at the minute when the form opened.
     To write up an earlier one, change the day in the form.
   - Saving turns to the page of the day on which the delay began. **Correct** opens on the delay's
     own day and time.
+  - **Logged twice** merges the selected delay into another of the same train's.
 - **To explain** lists the delays that have a suggested cause, so that many can be linked at once.
 - **Faults** ranks the original faults by all their minutes, grouped by place, train or kind.
 - **Hotspots** shows the places and hours where small troubles spread furthest.
@@ -66,6 +68,29 @@ suggestion, in the period that Faults and Hotspots share. They're earliest first
 - **Accept ticked** makes just the ticked links on the page, as one Undo step.
 - A tick goes for good once its suggestion is off the page, for whatever reason. Changing the period
   or the daybook clears them all.
+
+## Merging a delay that was logged twice
+
+Select the copy, and press **Logged twice**. It offers the same train's other delays that began up
+to 30 minutes before or after. The nearest in time comes first, and in a tie, the earlier. Pick the
+one that stays, and confirm. Cancel changes nothing.
+
+- The copy is removed. The one that stays keeps its own details, including the minutes that it would
+  have lost anyway. If its fault, driver or note is blank, it takes the copy's.
+- It takes over the copy's causes and effects, and a link that both had counts once. The copy's
+  dismissed suggestions are forgotten.
+- The page then shows the one that stays, on its own day. The merge is one Undo step.
+- If another tab has deleted either delay meanwhile, nothing is merged.
+- **Importing a merged copy's row again logs it afresh,** since nothing remembers the copy. It's
+  only a repeat if the one that stays has the same day, time, place and train.
+
+A cause always begins before its effect, and links never form a loop, so some links can't be taken
+over. The ticket doesn't cover them, and the owner may want to decide otherwise:
+
+- **A merge is refused if one of the copy's causes didn't begin before the one that stays,** or one
+  of its effects didn't begin after. The dialog names that delay. Remove its link, correct a time,
+  or merge the other way round. Dropping the link instead would move minutes between faults.
+- **A link between the two themselves goes,** since a delay can't cause itself.
 
 ## How the minutes are passed back
 
@@ -217,6 +242,10 @@ To explain, a tick or a turn of the page took under 0.05 seconds, and an Accept 
   preview says so. Confirming turns to the day of the latest new row.
 - Leaving To explain drops its ticks. They stay if "All" or "30 days" comes to cover other days by
   itself, as at midnight.
+- "Logged twice" compares trains' names as an import does. A lone offer begins picked, and of
+  several, none does. The offers follow what other tabs save, and one that has left them can't be
+  merged into. A suggestion of the copy that a third delay had dismissed doesn't count against the
+  one that stays.
 - Restoring replaces your own daybook, and never the sample. Undo doesn't cover that or the lines.
   It goes back 100 steps, and its history ends at a reload, a switch of daybook, or another tab's
   change to the same daybook's delays.
