@@ -45,6 +45,23 @@ pub fn six_weeks() -> List<Entry> {
   ]
 }
 
+// Yesterday, train 3's delay was logged at 08:05 and again at 08:06.
+pub fn logged_twice() -> List<Entry> {
+  var first = logged("first", 1, 805, "Quay", "3", 9, after: ["door"])
+  first.delay.note = "Held"
+  var second = logged("second", 1, 806, "Quay", "3", 8, after: ["door", "alarm"])
+  second.delay.driver = "Ng"
+  second.delay.note = "Doors open"
+  [
+    logged("door", 1, 800, "Mill", "1", 2, fault: :doors),
+    logged("alarm", 1, 801, "Zoo", "2", 4, fault: :alarm),
+    first,
+    second,
+    logged("park", 1, 812, "Park", "4", 3, after: ["second"]),
+    logged("quay", 1, 815, "Quay", "5", 6, after: ["first", "second"]),
+  ]
+}
+
 pub const one_line = Network {
   lines: [Line { name: "One", color: :red, stations: ["Mill", "Quay", "Park"] }],
 }

@@ -18,6 +18,12 @@ pub fn train_and_place(delay: Delay) -> Text { "Train {delay.train} at {delay.pl
 
 pub fn minutes(count: Int) -> Text { "{count.with_commas()} min" }
 
+// Such as "2 min · Sticking door", or just "2 min" if it has no fault of its own.
+pub fn minutes_and_fault(delay: Delay) -> Text {
+  fault = delay.fault else return minutes(delay.minutes)
+  "{minutes(delay.minutes)} · {fault.label}"
+}
+
 pub fn spot_name(spot: Spot) -> Text {
   hours = spot.hour.map(hour => "{clock.label(hour * 60)} to {clock.label(hour * 60 + 59)}")
   "{spot.place else "All places"}, {hours else "all day"}"

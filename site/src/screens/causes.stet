@@ -85,7 +85,11 @@ view Suggested(entry: Entry) {
     for it in @offered key it.cause.id {
       name = name_of(it.cause, entry)
       <li>
-        <div>{name}<small>{it.reason(entry.delay)}</small></div>
+        <div>
+          {name}
+          <small>{wording.minutes_and_fault(it.cause.delay)}</small>
+          <small>{it.reason(entry.delay)}</small>
+        </div>
         <button
           class="small accept"
           aria-label="Accept {name}"

@@ -23,7 +23,7 @@ test "where causes meet, each shows the minutes that it takes" {
 
 test "a suggestion counts only once it's accepted, and until it's unlinked" {
   tab = open_at("08:30, train 5")
-  expect suggestions(tab) == ["08:20 Train 4 at Mill Same place, cleared 4 min before"]
+  expect suggestions(tab) == ["08:20 Train 4 at Mill 6 min Same place, cleared 4 min before"]
   expect balance(tab) == ["26", "6", "15", "5"]
   tab.click("Accept 08:20 Train 4 at Mill")
   tab.reload()
@@ -85,5 +85,6 @@ test "a delay that has a cause offers its other suggestions on request" {
   tab.click("Unlink 08:00 Train 1 at Mill")
   expect suggestions(tab).is_empty()
   tab.click("Show 1 more suggestion")
-  expect suggestions(tab) == ["08:00 Train 1 at Mill 1 stop away, cleared 3 min before"]
+  expect suggestions(tab)
+    == ["08:00 Train 1 at Mill 2 min · Sticking door 1 stop away, cleared 3 min before"]
 }

@@ -104,7 +104,8 @@ test "a delay that's logged after midnight is on the new day, and can follow one
   tab.click("Save")
   expect heading(tab) == "Tuesday, March 2, 2027"
   expect rows(tab) == ["00:02 2 Mill 3 Unexplained A cause is suggested"]
-  expect tab.texts(css(".suggestions small")) == ["Same place, cleared 3 min before"]
+  expect tab.texts(css(".suggestions small"))
+    == ["4 min · Sticking door", "Same place, cleared 3 min before"]
 
   tab.click(css(".suggestions .accept"))
   expect balance(tab) == ["3", "0", "3", "0"]

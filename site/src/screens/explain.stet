@@ -138,7 +138,11 @@ view Offer(suggestion: Suggestion, effect: Entry, is_ticked: Bool, on.tick: Bool
   <li class="offer">
     <label>
       <input type="checkbox" aria-label={pair} checked={is_ticked} on.change={on.tick(checked)}/>
-      <span>{name}<small>{suggestion.reason(effect.delay)}</small></span>
+      <span>
+        {name}
+        <small>{wording.minutes_and_fault(suggestion.cause.delay)}</small>
+        <small>{suggestion.reason(effect.delay)}</small>
+      </span>
     </label>
     <button
       class="ghost icon small"

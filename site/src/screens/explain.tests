@@ -2,7 +2,7 @@ import test_tabs { BrowserTab, css, open_tab, role, wait }
 import ../rules/examples { file_a }
 import ../rules/log { Entry }
 import ../testing {
-  balance, choose, days_ago, go_to, import_csv, logged, open_empty, open_with, store,
+  balance, choose, days_ago, go_to, import_csv, logged, logged_twice, open_empty, open_with, store,
 }
 
 with test_tabs
@@ -40,12 +40,31 @@ test "each delay has the daybook's suggestions, and leads to its place there" {
   ]
   shown = offers(tab)
   expect shown == [
-    "08:00 Train 1 at Mill 1 stop away, cleared 1 min before",
-    "08:01 Train 2 at Zoo 2 stops away, still going on",
-    "08:03 Train 3 at Quay Same train, cleared 28 min before",
+    "08:00 Train 1 at Mill 2 min · Sticking door 1 stop away, cleared 1 min before",
+    "08:01 Train 2 at Zoo 4 min · Passenger alarm 2 stops away, still going on",
+    "08:03 Train 3 at Quay 9 min Same train, cleared 28 min before",
   ]
   tab.click(css(".effect a", text: "Train 3 at Quay"))
   expect tab.texts(css(".suggestions li > div")) == shown[..2]
+}
+
+test "a suggestion shows the earlier delay's minutes, and only a fault of its own" {
+  tab = open_with(logged_twice() + [logged("new", 1, 804, "Mill", "6", 2)])
+  of_door = "08:00 Train 1 at Mill 2 min · Sticking door Same place, cleared 2 min before"
+  tab.click(role(:link, "08:04, train 6"))
+  expect tab.texts(css(".suggestions li > div")) == [of_door]
+
+  // The minutes of 08:05 all end up with the door, but it has no fault itself.
+  tab.click(role(:link, "08:12, train 4"))
+  tab.click("Unlink 08:06 Train 3 at Quay")
+  tab.click("Correct")
+  tab.type("Place", "Quay")
+  tab.click("Save")
+  tab.click("Show 4 more suggestions")
+  for_train_4 = tab.texts(css(".suggestions li > div"))
+  expect for_train_4.has("08:05 Train 3 at Quay 9 min Same place, still going on")
+  go_to(tab, "To explain")
+  expect offers(tab) == [of_door] + for_train_4
 }
 
 test "a delay leaves the list with its last suggestion, and no minute moves" {
@@ -73,7 +92,7 @@ test "the period is the one on Faults, and a suggestion may be from before it" {
   tab.press("enter")
   go_to(tab, "To explain")
   expect total(tab) == ["1 delay, 4 minutes"]
-  expect offers(tab) == ["Feb 27, 23:58 Train 2 at Mill Same place, cleared 4 min before"]
+  expect offers(tab) == ["Feb 27, 23:58 Train 2 at Mill 3 min Same place, cleared 4 min before"]
 }
 
 test "there are 25 to a page, under the total of them all" {

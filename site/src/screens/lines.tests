@@ -19,7 +19,7 @@ test "a new line makes its stations neighbors, however they're capitalized" {
   expect submit(tab, "Two", "mill\n\n Hill \nZOO\n").is_empty()
   expect tab.texts(css(".station")) == ["Mill", "Quay", "Park", "Mill", "Hill", "Zoo"]
   tab.visit("/?day={days_ago(1)}&delay=b")
-  expect tab.texts(css(".suggestions small")) == ["2 stops away, still going on"]
+  expect tab.texts(css(".suggestions small")) == ["5 min", "2 stops away, still going on"]
 }
 
 test "a line that makes no sense is refused with the reason" {
