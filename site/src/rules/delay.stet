@@ -1,5 +1,6 @@
 // What a controller writes down about one delay.
 import json { Json }
+import unicode
 import ./clock { Minute }
 
 pub table Fault | label: Str {
@@ -33,3 +34,17 @@ pub data Delay {
 pub Delay is Json
 
 pub fn Delay.end(self) -> Int { @start + @minutes }
+
+// This delay, with the other's fault, driver and note wherever its own is blank.
+pub fn Delay.filled_from(self, other: Delay) -> Delay {
+  claim result == Delay { ..self, fault: result.fault, driver: result.driver, note: result.note }
+  claim result.fault == if @fault is none { other.fault } else { @fault }
+  claim result.driver == if unicode.trim(@driver).is_empty() { other.driver } else { @driver }
+  claim result.note == if unicode.trim(@note).is_empty() { other.note } else { @note }
+
+  var filled = copy self
+  if @fault is none { filled.fault = other.fault }
+  if unicode.trim(@driver).is_empty() { filled.driver = other.driver }
+  if unicode.trim(@note).is_empty() { filled.note = other.note }
+  filled
+}

@@ -216,7 +216,106 @@ pub fn Log.remove(edit self, id: Id) {
   @entries = without_broken_links(@entries)
 }
 
-// Accepts one delay as a cause of another. No other method adds a link.
+// Removes a delay that was logged twice, and gives its links to the one that stays. A link between
+// those two goes, since a delay can't cause itself.
+pub fn Log.merge(edit self, duplicate: Id, original: Id) {
+  claim succeeds == can_merge(old self, duplicate, original)
+  claim if fails { identical(self, old self) }
+  claim if succeeds {
+    every id: Id {
+      @entries.has(id) == ((old @entries).has(id) and id != duplicate)
+    }
+  }
+
+  claim if succeeds {
+    every a: Id {
+      every b: Id {
+        @has_link(a, b) == is_linked_once_merged(old self, duplicate, original, a, b)
+      }
+    }
+  }
+
+  claim if succeeds {
+    @entries[original] == Entry {
+      ..(old @entries)[original],
+      delay: (old @entries)[original].delay.filled_from((old @entries)[duplicate].delay),
+      causes: @entries[original].causes,
+    }
+  }
+
+  // Only the duplicate's minutes leave the total.
+  claim if succeeds {
+    minutes_in(@entries) == minutes_in(old @entries) - (old @entries)[duplicate].delay.minutes
+  }
+
+  // No third delay's details change, and none is left with minutes that it used to pass back.
+  claim every id, entry in @entries {
+    id == original
+      or ((old @entries).get(id) is some(was)
+        and entry == Entry { ..was, causes: entry.causes }
+        and entry.own_minutes() == was.own_minutes())
+  }
+
+  if @refusal_to_merge(duplicate, original) is some(refusal) { fail refusal }
+  removed = @entries.swap_remove(duplicate) else panic("a missing delay is refused")
+  for _, edit entry in @entries {
+    if entry.id == original {
+      entry.delay = entry.delay.filled_from(removed.delay)
+      for cause in removed.causes { entry.causes.add(cause) }
+      entry.causes.swap_remove(duplicate)
+      entry.causes.swap_remove(original)
+    } else if entry.causes.has(duplicate) {
+      entry.causes.swap_remove(duplicate)
+      entry.causes.add(original)
+    }
+  }
+}
+
+// Like a correction, a merge is refused if a cause would no longer begin before its effect.
+pub fn Log.refusal_to_merge(self, duplicate: Id, original: Id) -> Refusal? {
+  claim (result is none) == can_merge(self, duplicate, original)
+
+  if duplicate == original or not @entries.has(duplicate) { return :missing }
+  start = @entries.get(original)?.delay.start else return :missing
+  for cause in @entries[duplicate].causes {
+    earlier = @entries[cause].delay
+    if cause != original and earlier.start >= start { return :before_cause(earlier) }
+  }
+
+  for id, later in @entries {
+    if later.causes.has(duplicate) and id != original and later.delay.start <= start {
+      return :after_effect(later.delay)
+    }
+  }
+
+  none
+}
+
+spec fn can_merge(log: Log, duplicate: Id, original: Id) -> Bool {
+  duplicate != original
+    and log.entries.has(duplicate)
+    and log.entries.get(original) is some(stays)
+    and every id, third in log.entries {
+      id == original
+        or ((not log.has_link(id, duplicate) or third.delay.start < stays.delay.start)
+          and (not log.has_link(duplicate, id) or stays.delay.start < third.delay.start))
+    }
+}
+
+spec fn is_linked_once_merged(was: Log, duplicate: Id, original: Id, a: Id, b: Id) -> Bool {
+  a != duplicate
+    and b != duplicate
+    and a != b
+    and (was.has_link(a, b)
+      or (a == original and was.has_link(duplicate, b))
+      or (b == original and was.has_link(a, duplicate)))
+}
+
+spec fn minutes_in(entries: Map<Id, Entry>) -> Int {
+  entries.values().sum(entry => entry.delay.minutes)
+}
+
+// Accepts one delay as a cause of another. No other method adds a link, though a merge moves some.
 pub fn Log.link(edit self, cause: Id, effect: Id) {
   claim succeeds
     == (old @entries.get(effect) is some(later)
