@@ -13,12 +13,17 @@ import ./screens/explain
 import ./screens/faults
 import ./screens/hotspots
 import ./screens/lines
+import ./screens/merge_form
 import ./screens/search
 
 // No handler or task makes a link in any other way, so a suggestion can't come to count by itself.
 claim never uses Log.link except [book.accept, book.accept_all]
 claim never uses book.accept except [causes.Suggested, causes.CausePicker]
 claim never uses book.accept_all except [explain.AcceptButton]
+
+// A link moves only when a controller merges its delay into another.
+claim never uses Log.merge except [book.merge]
+claim never uses book.merge except [merge_form.MergeForm]
 
 // Undo and Redo only know of steps that were really taken.
 claim never uses History.add except [book.revise]
@@ -49,7 +54,11 @@ spec fn adds_only_accepted(was: Log, now: Log) -> Bool {
       not now.has_link(cause, effect)
         or was.has_link(cause, effect)
         or Log.link(_, cause, effect) returned _
-        or any Log.link_all(_, links) returned _ { links.has(Link { cause, effect }) }
+        or (any Log.link_all(_, links) returned _ { links.has(Link { cause, effect }) })
+        or any Log.merge(_, duplicate, original) returned _ {
+          (cause == original and was.has_link(duplicate, effect))
+            or (effect == original and was.has_link(cause, duplicate))
+        }
     }
   }
 }

@@ -103,6 +103,10 @@ pub fn import_delays(delays: [Delay]) {
 
 pub fn remove(id: Id) { revise("deleting a delay", log => log.remove(id)) }
 
+pub fn merge(duplicate: Id, original: Id) {
+  revise("merging two delays", log => log.merge(duplicate, original))
+}
+
 pub fn accept(cause: Id, effect: Id) {
   revise("accepting a link", log => log.link(cause, effect)) catch _ {
     toasts.show("Those two can't be linked any more.", kind: :error)

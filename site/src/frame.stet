@@ -9,6 +9,7 @@ import ./book
 import ./book_menu { BookMenu, switch_book }
 import ./records
 import ./screens/delay_form
+import ./screens/merge_form
 
 type Command = new_delay | undo | redo
 
@@ -45,6 +46,7 @@ pub view Frame(children: view()) {
       }
     </main>
     <delay_form.OpenForm/>
+    <merge_form.OpenForm/>
     <dialog.ConfirmDialog/>
     <toasts.ToastList/>
     <tooltips.Tooltips/>

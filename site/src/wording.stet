@@ -16,6 +16,8 @@ pub fn day_and_time(delay: Delay) -> Text {
 
 pub fn train_and_place(delay: Delay) -> Text { "Train {delay.train} at {delay.place}" }
 
+pub fn train_and_time(delay: Delay) -> Text { "train {delay.train} ({day_and_time(delay)})" }
+
 pub fn minutes(count: Int) -> Text { "{count.with_commas()} min" }
 
 // Such as "2 min · Sticking door", or just "2 min" if it has no fault of its own.

@@ -2,7 +2,7 @@
 import ./log { Entry }
 import ./names { key_of }
 
-const most_minutes_apart = 30
+pub const most_minutes_apart = 30
 
 // The nearest in time comes first, and in a tie, the earlier.
 pub fn possible_originals(duplicate: Entry, entries: [Entry]) -> List<Entry> {

@@ -7,7 +7,7 @@ import widgets/dialog
 import ../book
 import ../now
 import ../rules/clock { Minute }
-import ../rules/delay { Delay, Fault }
+import ../rules/delay { Fault }
 import ../rules/draft { Draft, KnownNames, Problem }
 import ../rules/log { Entry, Id, Refusal }
 import ../wording
@@ -121,11 +121,9 @@ view DelayForm(id: Id, first: Draft, opened: Minute, on.close) {
 fn explain(refusal: Refusal) -> Text {
   match refusal {
     :before_cause(cause) =>
-      "It has to begin after its cause, {describe(cause)}. Remove that link first."
+      "It has to begin after its cause, {wording.train_and_time(cause)}. Remove that link first."
     :after_effect(effect) =>
-      "It has to begin before its effect, {describe(effect)}. Remove that link first."
+      "It has to begin before its effect, {wording.train_and_time(effect)}. Remove that link first."
     :missing | :not_earlier => "That couldn't be saved."
   }
 }
-
-fn describe(delay: Delay) -> Text { "train {delay.train} ({wording.day_and_time(delay)})" }

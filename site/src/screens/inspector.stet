@@ -12,6 +12,7 @@ import ../wording
 import ./causes { Causes }
 import ./chain_diagram { ChainDiagram }
 import ./delay_form { start_correcting }
+import ./merge_form { start_merging }
 
 pub view Inspector(entry: Entry, day: Date) {
   live linked = Chain.around(book.current, entry)
@@ -32,6 +33,9 @@ pub view Inspector(entry: Entry, day: Date) {
       </hgroup>
       <button class="ghost small" aria-label="Correct" on.click={start_correcting(entry)}>
         <Icon name={icons.pencil}/><span class="wide-only">"Correct"</span>
+      </button>
+      <button class="ghost small" aria-label="Logged twice" on.click={start_merging(entry.id)}>
+        <Icon name={icons.merge}/><span class="wide-only">"Logged twice"</span>
       </button>
       // With a key, a double click can't also delete the delay that's shown next.
       <button key={entry.id} class="ghost small" aria-label="Delete" on.click={delete(entry)}>
