@@ -2,6 +2,7 @@ header { display: flex; align-items: start; gap: 0.25rem; }
 hgroup { flex: 1; min-width: 0; overflow-wrap: anywhere; }
 h2 { font-size: 1.25rem; }
 .facts { display: flex; flex-wrap: wrap; gap: 0 1rem; color: var(--muted-foreground); }
+.facts :global(.place) { white-space: normal; }
 .note { font-style: italic; white-space: pre-line; }
 
 .story { padding-block: 0.85rem; border-block: 1px solid var(--rule); }

@@ -3,6 +3,7 @@ import router
 import widgets/dialog
 import widgets/toasts
 import ../book
+import ../parts/detail { reveal_detail }
 import ../parts/marks { Place }
 import ../rules/clock
 import ../rules/duplicates { most_minutes_apart, possible_originals }
@@ -46,7 +47,10 @@ view MergeForm(duplicate: Entry, on.close) {
     // The form already shows why, if it's refused.
     book.merge(duplicate.id, stays.id) catch _ { return }
     toasts.show("Merged the two delays to train {stays.delay.train}. Undo brings both back.")
-    router.push("/?day={clock.day_of(stays.delay.start)}&delay={stays.id}")
+
+    // A push would scroll to the top, and on a phone the delay is far below that.
+    router.step("/?day={clock.day_of(stays.delay.start)}&delay={stays.id}")
+    reveal_detail()
     on.close()
   }
 
