@@ -257,17 +257,78 @@ pub fn Log.merge(edit self, duplicate: Id, original: Id) {
   }
 
   if @refusal_to_merge(duplicate, original) is some(refusal) { fail refusal }
+  proof merged_links_go_forward(self, duplicate, original)
   removed = @entries.swap_remove(duplicate) else panic("a missing delay is refused")
+  spec left = @entries
   for _, edit entry in @entries {
-    if entry.id == original {
-      entry.delay = entry.delay.filled_from(removed.delay)
-      for cause in removed.causes { entry.causes.add(cause) }
-      entry.causes.swap_remove(duplicate)
-      entry.causes.swap_remove(original)
-    } else if entry.causes.has(duplicate) {
-      entry.causes.swap_remove(duplicate)
-      entry.causes.add(original)
+    invariant minutes_in(@entries) == minutes_in(left)
+    invariant every id: Id { @entries.has(id) == left.has(id) }
+    invariant every id, now in @entries {
+      if _rest.has(id) { now == left[id] } else { follows_merge(now, left[id], removed, original) }
     }
+
+    entry.follow_merge(removed, original)
+  }
+
+  prove every id, now in @entries {
+    id != duplicate
+      and (old @entries).get(id) is some(was)
+      and follows_merge(now, was, removed, original)
+  }
+
+  prove every id, now in @entries {
+    now.id == id and now.delay.start == (old @entries)[id].delay.start
+  }
+
+  prove every id, now in @entries {
+    every a: Id {
+      now.causes.has(a) == is_linked_once_merged(old self, duplicate, original, a, id)
+    }
+  }
+}
+
+proof fn merged_links_go_forward(log: Log, duplicate: Id, original: Id) {
+  require can_merge(log, duplicate, original)
+  claim every b, later in log.entries {
+    every a: Id {
+      not is_linked_once_merged(log, duplicate, original, a, b)
+        or begins_before(log.entries, a, later.delay.start)
+    }
+  }
+}
+
+// Makes this entry's part of a merge, whether it's the one that stays or a third.
+fn Entry.follow_merge(edit self, removed: Entry, original: Id) {
+  claim follows_merge(self, old self, removed, original)
+
+  if @id == original {
+    @delay = @delay.filled_from(removed.delay)
+    @causes.add_all(removed.causes)
+    @causes.swap_remove(removed.id)
+    @causes.swap_remove(original)
+  } else if @causes.has(removed.id) {
+    @causes.swap_remove(removed.id)
+    @causes.add(original)
+  }
+}
+
+spec fn follows_merge(now: Entry, was: Entry, removed: Entry, original: Id) -> Bool {
+  if was.id == original {
+    now == Entry { ..was, delay: was.delay.filled_from(removed.delay), causes: now.causes }
+      and every id: Id {
+        now.causes.has(id)
+          == ((was.causes.has(id) or removed.causes.has(id))
+            and id != removed.id
+            and id != original)
+      }
+  } else {
+    now == Entry { ..was, causes: now.causes }
+      and now.causes.is_empty() == was.causes.is_empty()
+      and every id: Id {
+        now.causes.has(id)
+          == ((was.causes.has(id) and id != removed.id)
+            or (id == original and was.causes.has(removed.id)))
+      }
   }
 }
 
