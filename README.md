@@ -143,9 +143,10 @@ nothing changes. Loading keeps every link whose cause is earlier (rules/log.stet
 - Logging, importing, correcting, dismissing, deleting and loading never add a link to the log
   (rules/log.stet).
 - Every log that the page saves is one of four things (app.stet). It's that daybook's log after one
-  change, whose only new links were made by `book.accept` or `book.accept_all`. Or it's what Undo or
-  Redo made of that log. Or it's the made-up sample, in the sample's daybook. Or it's a backup, in
-  your own, after a yes to a question. Those last two come with their links.
+  change, whose only new links were made by `book.accept` or `book.accept_all`, or were a merged
+  copy's and have moved to the one that stays. Or it's what Undo or Redo made of that log. Or it's
+  the made-up sample, in the sample's daybook. Or it's a backup, in your own, after a yes to a
+  question. Those last two come with their links.
 - Only the list of suggestions and the field that links an earlier delay can call `book.accept`,
   and only **Accept ticked** can call `book.accept_all`. It's only tested that they do so when
   they're pressed, and for the right delays.
@@ -177,10 +178,26 @@ nothing changes. Loading keeps every link whose cause is earlier (rules/log.stet
 - Reading the file into rows is only tested, and so are which rows are refused, which spellings
   count as one name and which is kept, which repeats differ, and which daybook gets the import.
 
+**A merge takes just the copy's minutes out of the total, and changes no third delay's details.**
+
+- Only the copy is removed. A third delay changes only in its causes, and keeps as many of its own
+  minutes as before (rules/log.stet).
+- The links afterward are just those from before, with the one that stays in the copy's place,
+  apart from any between those two. The one that stays keeps its own details, kept minutes and
+  dismissals, and takes only a fault, driver or note that it lacked (rules/log.stet,
+  rules/delay.stet).
+- The log refuses to merge two delays only if one is missing or a cause wouldn't be earlier, and
+  then nothing changes (rules/log.stet). What's proved of Undo above holds for a merge too.
+- The offers are just the same train's other delays within 30 minutes, in the order given above
+  (rules/duplicates.stet). Which spellings count as one train is only tested.
+- Only the "Logged twice" dialog can merge (app.stet). It's only tested that it merges the selected
+  delay into the picked offer, when **Merge** is pressed, and then shows that one.
+
 These proofs are about one tab's saves. The page can't tell who wrote a valid link that it finds in
 storage or a backup, and counts it. If two tabs change one delay or its links within about a tenth
 of a second, only the later change may be kept. A preview follows what other tabs save, but two tabs
-that confirm the same file before either has heard from the other both log its rows.
+that confirm the same file before either has heard from the other both log its rows. Likewise, a
+merge goes ahead if its tab hasn't yet heard of a deletion, and can save the deleted delay again.
 
 **Only tested:** that nothing panics, the day and time that the form opens on, how it reads what's
 typed and which fields it saves, which days "30 days" and the like cover, which faults are small and
@@ -191,7 +208,8 @@ model, a fault's history with the ranking's figures, and corrections, Undo and R
 list of versions. With 20,000 delays and 12 lines, a change took about 0.2 seconds when it was
 measured by hand. Importing that many took about a second for the preview and another to confirm. On
 To explain, a tick or a turn of the page took under 0.05 seconds, and an Accept or a dismissal about
-0.3, or up to 0.7 with a delay in every minute.
+0.3, or up to 0.7 with a delay in every minute. In the tests' build, with 20,000 delays, opening
+"Logged twice" took about 0.2 seconds and a merge 0.7, where a deletion took 0.5.
 
 ## The owner's decisions, and their limits
 
@@ -245,7 +263,7 @@ To explain, a tick or a turn of the page took under 0.05 seconds, and an Accept 
 - "Logged twice" compares trains' names as an import does. A lone offer begins picked, and of
   several, none does. The offers follow what other tabs save, and one that has left them can't be
   merged into. A suggestion of the copy that a third delay had dismissed doesn't count against the
-  one that stays.
+  one that stays. A saved delay that can't be read isn't offered, and loses any link to the copy.
 - Restoring replaces your own daybook, and never the sample. Undo doesn't cover that or the lines.
   It goes back 100 steps, and its history ends at a reload, a switch of daybook, or another tab's
   change to the same daybook's delays.
@@ -264,5 +282,6 @@ and uploads. These parts might have fitted, but were left:
 - extra/tree_view can't draw a chain, since a delay can have several causes.
 - extra/data_table isn't used for the grid of places and hours, which is a chart. To explain uses
   only its page buttons, since that list has one order, and its ticks are on suggestions, not rows.
+  Nor is it used for the offers in "Logged twice", which are one choice, and so radio buttons.
 - Tabs aren't used, since each screen has an address. Panes and zoomable aren't, since the panels
   stack on a narrow screen and the charts fit or scroll.
