@@ -110,106 +110,111 @@ alarm 6.
 
 ## The rules, and what's proved
 
-`stet prove` proves these for every input, for calls that return. The claims about the page's
-handlers rest on Stet's experimental model of pages. No claim says what a screen draws, or which
-period and settings it passes to these rules.
+`stet prove` proves the points under these five rules for every input, apart from what's marked as
+only tested. The proofs cover the sums and the changes to a daybook, within one tab. They don't
+cover what a screen draws, which delay, period or setting it passes on, or that nothing crashes.
+Those in app.stet rest on Stet's experimental model of pages. The other files are in rules/.
 
 **Every delayed minute ends up with exactly one original cause, or in the unexplained total.**
 
-- A delay's minutes, origin by origin, add up to just what was logged for it. Each origin is the
-  delay itself, or one from which accepted links lead to it (rules/trace.stet).
-- Each origin gets just the minutes that steps 1 to 3 above give it, with those weights and those
-  ties (rules/trace.stet, rules/shares.stet). Causes and origins are listed in the order that
-  settles a tie (rules/trace.stet, rules/blame.stet).
-- Dividing minutes loses none, and leaves each part less than a minute from its exact share
-  (rules/divide.stet).
-- In any period, each origin is charged once, with just the minutes that were traced to it. The
-  direct minutes are those that the period's delays with a fault kept for themselves, and the
-  unexplained are those whose origin has no fault. The knock-on minutes are all the rest of those
-  that were logged (rules/incidents.stet).
-- The ranking has one row for each fault at each place, on each train or of each kind. It's in order
-  of total minutes, and with the unexplained total it holds every minute (rules/ranking.stet).
-- The hotspots count just the troubles that are within the limit. Each place, hour and pair of them
-  has the number, the knock-on minutes and the later delays of the troubles that began there. An
-  average is the nearest whole minute, and the worst spot comes first (rules/hotspots.stet).
+- A delay's minutes end up with its origins, and add up to just what was logged. An origin is the
+  delay itself, or an earlier one from which accepted links lead to it (trace.stet).
+- Each origin gets exactly what steps 1 to 3 above give it, ties included. At each step, a share is
+  less than a minute from its exact value (trace.stet, shares.stet, divide.stet, blame.stet).
+- A period's direct, knock-on and unexplained minutes add up to those logged in it. Direct minutes
+  are those that a delay with a fault kept. Unexplained ones have an origin with no fault. The rest
+  are knock-on (incidents.stet).
+- The ranking has one row for each fault, by place, train or kind, with just the minutes that were
+  traced to it. The costliest comes first (ranking.stet). A row's number, which the screen sorts by,
+  and its split into direct and knock-on minutes are only tested.
+- Hotspots count just the troubles that are within the limit, each at the place and hour where it
+  began, with its knock-on minutes and the later delays that it reached. An average is the nearest
+  whole minute, and the worst spot comes first (hotspots.stet).
 
-**A cause always begins before its effect, and links never form a loop.** Going by the logged times,
-that holds for every log, including one that's loaded from storage or a backup. The log refuses a
-link between two logged delays, or a correction, only if a cause wouldn't be earlier, and then
-nothing changes. Loading keeps every link whose cause is earlier (rules/log.stet).
+**A cause always begins before its effect, and links never form a loop.**
+
+- That holds in every daybook, by its logged times, even one from storage or a backup. Loading
+  leaves out just the links that have no earlier cause (log.stet).
+- A correction, or a link between two logged delays, is refused just when it would break this rule.
+  Then nothing changes (log.stet).
 
 **Suggested links count only after a controller accepts them.**
 
-- Logging, importing, correcting, dismissing, deleting and loading never add a link to the log
-  (rules/log.stet).
-- Every log that the page saves is one of four things (app.stet). It's that daybook's log after one
-  change, whose only new links were made by `book.accept` or `book.accept_all`, or were a merged
-  copy's and have moved to the one that stays. Or it's what Undo or Redo made of that log. Or it's
-  the made-up sample, in the sample's daybook. Or it's a backup, in your own, after a yes to a
-  question. Those last two come with their links.
-- Only the list of suggestions and the field that links an earlier delay can call `book.accept`,
-  and only **Accept ticked** can call `book.accept_all`. It's only tested that they do so when
-  they're pressed, and for the right delays.
-- The ticked links are just those that have a tick and are among the page's suggestions
-  (rules/backlog.stet). Linking them adds those and no others, and changes no delay
-  (rules/log.stet). When a tick goes is only tested.
-- To explain has just the period's delays that have no fault, no linked cause and something to
-  suggest, in the order that they began (rules/backlog.stet). Its pages and totals are only tested.
-- Undo and Redo add no link but those that the log had just before or after that step. If the log is
-  as the step left it, Undo brings back exactly the one before, and Redo likewise
-  (rules/changes.stet). It's only tested that the history ends when another tab changes the log, or
-  the daybook is switched.
-- Whatever is in storage, the writes that a save works out make it load as exactly the log that was
-  meant. So a link that was left out can't come to count through a save (rules/changes.stet). The
-  compiler lets only records.stet write the saved delays. It's only tested that this short file
-  loads them, and makes those writes and no others.
-- The suggestions are earlier delays that haven't been accepted or dismissed, and that meet the rule
-  under Decisions. Each such delay is offered once, up to four in all (rules/suggestions.stet).
-  Their order, and the count of stops between two places, are only tested.
+- A change can make a link in only three places: **Accept**, the field that links an earlier delay,
+  and **Accept ticked**. A merge only moves links (app.stet, log.stet). It's only tested that those
+  controls wait to be pressed.
+- The sample and a backup come with their own links. The sample is never saved into your daybook,
+  and a backup is restored only after a yes (app.stet).
+- **Accept ticked** makes just the links that are ticked on the page, and changes no delay's details
+  (backlog.stet, log.stet). When a tick goes is only tested.
+- Undo brings back exactly the daybook from before the last step, if nothing else has changed it,
+  and Redo likewise. Neither invents a link (changes.stet). It's only tested that one action is one
+  step, that older steps are kept, and when the history ends.
+- What a save sets out to write loads back as exactly that daybook, so a link that was left out
+  can't return through a save (changes.stet). It's only tested that each change is saved, and that
+  it's written to the browser's storage and read back.
+- A delay is suggested only if it's earlier, hasn't been accepted or dismissed, and meets the rule
+  under Decisions. Each such delay is offered once, up to four in all (suggestions.stet). Which are
+  the likeliest, and how many stops apart two places are, is only tested.
+- To explain has just the period's delays with no fault, no linked cause and something to suggest,
+  earliest first (backlog.stet). Its pages and totals are only tested.
 
-**An import counts each row once, changes no logged delay, and adds none twice.**
+**An import counts each row once, changes no logged delay, and skips repeats.**
 
-- Each row that was read gets one verdict, and the three counts add up to the number of rows. A row
-  that passed the rules is new just if no logged delay and no earlier new row has its day, time,
-  place and train. It keeps its time, minutes, fault and note (rules/intake.stet).
-- Logging the new rows adds one delay for each, with no links, and leaves every other delay and its
-  links exactly as they were (rules/log.stet).
-- Straight after that, none of the same rows is new (rules/intake.stet).
-- Reading the file into rows is only tested, and so are which rows are refused, which spellings
-  count as one name and which is kept, which repeats differ, and which daybook gets the import.
+- Each row that was read is new, repeated or refused. One that isn't refused is new unless it
+  matches a logged delay or an earlier new row (intake.stet).
+- Each new row becomes one delay, with its time, minutes, fault and note, and no links. No other
+  delay or link changes (intake.stet, log.stet).
+- Importing the same rows straight afterward adds nothing (intake.stet). After a correction or a
+  merge it can, as the warnings above say.
+- What makes a match (the day, time, place and train) is only tested. So are reading the file, which
+  rows are refused, which repeats differ, and which daybook gets the import.
 
 **A merge takes just the copy's minutes out of the total, and changes no third delay's details.**
 
-- Only the copy is removed. A third delay changes only in its causes, and keeps as many of its own
-  minutes as before (rules/log.stet).
-- The links afterward are just those from before, with the one that stays in the copy's place,
-  apart from any between those two. The one that stays keeps its own details, kept minutes and
-  dismissals, and takes only a fault, driver or note that it lacked (rules/log.stet,
-  rules/delay.stet).
-- The log refuses to merge two delays only if one is missing or a cause wouldn't be earlier, and
-  then nothing changes (rules/log.stet). What's proved of Undo above holds for a merge too.
-- The offers are just the same train's other delays within 30 minutes, in the order given above
-  (rules/duplicates.stet). Which spellings count as one train is only tested.
-- Only the "Logged twice" dialog can merge (app.stet). It's only tested that it merges the selected
-  delay into the picked offer, when **Merge** is pressed, and then shows that one.
+- Only the copy is removed. Every third delay keeps as many of its own minutes as before (log.stet).
+- The one that stays takes the copy's place in every link, and a link between the two goes. No other
+  link changes (log.stet).
+- The one that stays keeps its own details and dismissals, and takes only a fault, driver or note
+  that it lacked (log.stet, delay.stet). It also keeps its setting for the minutes that it would
+  have lost anyway. That starts at 0, so **if it gains its first cause, it may pass all its minutes
+  back,** and its own fault then isn't ranked.
+- A merge of two delays is refused just when one is missing or a cause wouldn't be earlier. Then
+  nothing changes (log.stet). Undo works as it does for any step.
+- Only the "Logged twice" dialog can merge (app.stet). It offers just the same train's other delays
+  within 30 minutes, in the order given above (duplicates.stet).
 
-These proofs are about one tab's saves. The page can't tell who wrote a valid link that it finds in
-storage or a backup, and counts it. If two tabs change one delay or its links within about a tenth
-of a second, only the later change may be kept. A preview follows what other tabs save, but two tabs
-that confirm the same file before either has heard from the other both log its rows. Likewise, a
-merge goes ahead if its tab hasn't yet heard of a deletion, and can save the deleted delay again.
+### Where the proofs stop
 
-**Only tested:** that nothing panics, the day and time that the form opens on, how it reads what's
-typed and which fields it saves, which days "30 days" and the like cover, which faults are small and
-recurring, a fault's places in the ranking and its history, a chain's summary, two tabs, the format
-of backups, CSV, and all that's drawn. The page tests read figures, lists and charts back, and
-compare them with answers that were worked out by hand. The tracing is also compared with a slow
-model, a fault's history with the ranking's figures, and corrections, Undo and Redo with a plain
-list of versions. With 20,000 delays and 12 lines, a change took about 0.2 seconds when it was
-measured by hand. Importing that many took about a second for the preview and another to confirm. On
-To explain, a tick or a turn of the page took under 0.05 seconds, and an Accept or a dismissal about
-0.3, or up to 0.7 with a delay in every minute. In the tests' build, with 20,000 delays, opening
-"Logged twice" took about 0.2 seconds and a merge 0.7, where a deletion took 0.5.
+The page can't tell who wrote a valid link that it finds in storage or a backup, and counts it.
+
+A tab takes about a tenth of a second to hear of another's change, or a second or more after a large
+import. If it makes a change of its own in that time:
+
+- Where both changed one delay or its links, one of the changes may be lost.
+- If both confirm the same file, its rows are logged twice.
+- A merge goes ahead even if the other tab has removed one of the two. That can bring the removed
+  delay back, or **lose both delays, with no Undo.**
+
+These are only tested too:
+
+- The form: the day and time that it opens on, how it reads what's typed, and which fields it saves.
+- Which spellings count as one name, and which is kept.
+- Which days "30 days" and the like cover, which faults are small and recurring, a fault's history,
+  and a chain's summary.
+- Search, the CSV export, the format of backups, and all that happens between tabs.
+
+The page tests read figures, lists and charts back, and compare them with answers that were worked
+out by hand. The tracing is also compared with a slow model, a fault's history with the ranking's
+figures, and corrections, Undo and Redo with a plain list of versions.
+
+### Speed
+
+With 20,000 delays and 12 lines, a change took about 0.2 seconds when it was measured by hand.
+Importing that many took about a second for the preview and another to confirm. On To explain, a
+tick or a turn of the page took under 0.05 seconds, and an Accept or a dismissal about 0.3, or up to
+0.7 with a delay in every minute. In the tests' build, with 20,000 delays, opening "Logged twice"
+took about 0.2 seconds and a merge 0.7, where a deletion took 0.5.
 
 ## The owner's decisions, and their limits
 
