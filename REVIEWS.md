@@ -67,3 +67,80 @@ Each of these was seen. They follow the ticket, or are gaps that README.md names
    01:02 is offered for the same train's first 01:59, and the true link isn't.
 8. **A damaged delay outlasts a restore,** and once it's mended, it counts in the restored daybook.
    The page does warn that it's unread, and that a backup leaves it out.
+
+## January 9, 2027, a second look at the same code (adbffa4)
+
+### What was tried
+
+The built page was driven in Chromium, mostly where the review above didn't go. Its two bugs are
+still open, since no code has changed.
+
+- **Against a separate model:** in 8 random daybooks with many ties and a custom period, every
+  column of the ranking in all three groupings, the top fault's history, every cell of the hotspots'
+  grid, and every row of the export. Everything agreed.
+- **Changing an earlier entry:** the slider through corrections, Undo and new links, respelled
+  names, and lines that were repeated, long or damaged.
+- **Typing:** dates and times a key at a time, the field that links a delay, Search, and odd
+  addresses. Also zones from UTC-11 to UTC+14, long names on a phone, and 18 more CSV files.
+- **Interruptions:** a reload during a large restore, and a browser killed just after a small one.
+- **Size:** up to 100,000 delays, with up to 8,000 trains and 470 places.
+
+### Bugs
+
+None of these loses data or changes a total.
+
+**1. "By train" freezes the page for nearly a minute in a large daybook with many trains.** Import
+100,000 rows, where row i begins 20 minutes after the last, from January 1, 2023, and has train
+i mod 3,000, place i mod 100, 1 + i mod 7 minutes, and the form's fault number i mod 11. That's four
+years of a subway that names trains by their runs. Open Faults, press By train, and pick a row.
+
+- Right: a second or two. The same delays open by place in 1 second, and only ten rows are shown.
+- Seen: **54 seconds, and 48 more to pick a row.** The first 50,000 rows took 19 and 17, and the
+  first 20,000 about 5 each. With 400 trains, all 100,000 took under 2.
+
+**2. The field that links an earlier delay can't find one by the day that it shows.** Log train 12
+at Mill on January 7 at 23:50, and any delay on January 8. Select the second. The field lists
+"Jan 7, 23:50 Train 12 at Mill". Type that, or just `Jan 7, 23:50`.
+
+- Right: it's offered. The field searches "by train, place or time", and README.md says that you
+  can "link any earlier delay".
+- Seen: "No earlier delay matches." Typing `23:50` alone does find it. But only the latest eight
+  matches are shown, so if train 1 is logged at Mill at 08:00 on nine days, the first of them can't
+  be picked for a later delay by its train, place, time or day.
+
+**3. The export doesn't protect a name that looks like a date.** Log train `MAR12` at a station
+called `28 May`, and train `007` at Mill. Press Export these as CSV.
+
+- Right: `'MAR12` and `'28 May`. README.md says that "a ' goes before a name or a note that a
+  spreadsheet would change", and `stet doc csv.Writer.for_people` gives MAR12 as one that's read as
+  a date. No spreadsheet was at hand to open the file in.
+- Seen: `'007`, but `28 May,MAR12` with no mark. Nor do `SEP1` and a note of `Jan 5` get one.
+
+### For the owner to decide
+
+Each of these was seen, and README.md doesn't rule it out.
+
+1. **Kept minutes outlast the link that they were set for, unseen.** Link a 9-minute delay with no
+   fault to a door, say that it would have lost all 9 anyway, and unlink it. The slider goes. Now
+   accept an alarm as its cause on To explain. It leaves that list, but the alarm takes 0 minutes,
+   and all 9 stay unexplained. Should the setting go with the last link?
+2. **Three more kinds of CSV are misread, with no row refused and no remark.** The preview shows
+   only counts, so there's little to notice. Mending the first review's bug 1 may not cover them.
+   - Under `Day,Time,Place,Train,Minutes,Note`, the row `2027-01-08,08:05,Quay, east,3,9,` logs 3
+     minutes for train "east", with the note "9". It has a cell too many, but that one is blank.
+   - In a file written by hand, a lone `"` as a ditto mark under Note swallows the next row that has
+     one. Five rows with four such marks gave 3 delays, and the other two rows became notes.
+   - In a file with semicolons, where a comma is usually the decimal point, `1,250` logs 1,250
+     minutes. `2,0` and `2,500` are refused.
+3. **"Unexplained" links to a list that doesn't add up to it.** A 2-minute delay with no fault
+   causes one of 20, and a week earlier there's another of 7. The day shows 22 unexplained. Its link
+   lists the 2 and the 7, and leaves out the 20 as "Knock-on". That list's export sums to 9.
+4. **An interrupted restore can be left half done, and the page doesn't say so afterward.** Reloading
+   within a second of restoring 30,000 delays, past the browser's warning, left the old delays with
+   the backup's lines, and the old lines were gone. Killing the browser 2 seconds after a small
+   restore left the backup's delays with the old lines. After 15 seconds, both were right.
+5. **A name's capitals can't be corrected once two delays have it.** With two at "market cross",
+   correcting one to "Market Cross" closes the form and changes nothing. Undo can also split a
+   place: delete the only delay at "quay", add a line with "Quay", Undo, and log a delay at "Quay".
+   The ranking then has a row for each spelling.
+6. **A circle line can't be closed,** since its first station can't be listed again at its end.
