@@ -149,3 +149,39 @@ test "every refused row of a long list can be read on a phone" {
   tab.click("Import 5 delays")
   expect balance(tab)[0] == "23"
 }
+
+fn refused_rows(tab: BrowserTab) -> List<Text> { tab.texts(css("dialog td:first-child")) }
+
+test "a row with something under a blank last heading is refused" {
+  tab = open_empty()
+  file = """
+    Day,Time,Place,Train,Minutes,
+    2027-02-28,08:00,Mill,1,2,
+    2027-02-28,08:05,Quay, east,3,9
+    2027-02-28,08:07,"Quay, east",4,6,
+    """
+  offer_csv(tab, file)
+  expect counts(tab) == ["2", "0", "1"] and refused_rows(tab) == ["3"]
+  tab.click("Import 2 delays")
+  expect balance(tab) == ["8", "0", "0", "8"]
+  expect column(tab, 2) == ["1", "4"] and column(tab, 3) == ["Mill", "Quay, east"]
+
+  offer_csv(tab, "Day,Time,Place,Train,Minutes,Note,\n2027-02-28,08:00,Mill,1,2,Held, doors open")
+  expect counts(tab) == ["0", "0", "1"]
+}
+
+test "a row with a cell too many is refused even if that's blank, unlike a short or blank row" {
+  tab = open_empty()
+  file = """
+    Day,Time,Place,Train,Minutes,Note
+    2027-02-28,08:00,Mill,1,2,
+    2027-02-28,08:05,Quay, east,3,9,
+    2027-02-28,08:06,Park,4,5
+    ,,,,,,,,
+    2027-02-28,08:08,Zoo,5,1,Held,
+    """
+  offer_csv(tab, file)
+  expect counts(tab) == ["2", "0", "2"] and refused_rows(tab) == ["3", "6"]
+  tab.click("Import 2 delays")
+  expect balance(tab) == ["7", "0", "0", "7"]
+}
