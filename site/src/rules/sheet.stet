@@ -84,6 +84,11 @@ fn read_headings(edit reader: csv.Reader) -> List<Text> {
 }
 
 fn rows_in(text: Str, separator: csv.Separator, now: Minute) -> List<Row> {
+  // No delay is read from a row that has cells beyond its headings.
+  claim before delay_in(cells, _, _) {
+    any read_headings(_) returned found { lies_under(cells, found) }
+  }
+
   var reader = csv.reader(text, separator), rows = List<Row>()
   headings = read_headings(edit reader)
   positions = find_columns(headings)
@@ -100,6 +105,13 @@ fn rows_in(text: Str, separator: csv.Separator, now: Minute) -> List<Row> {
   }
 
   rows
+}
+
+// Each cell is below one of the first row's, and all that's written is at or before a heading.
+spec fn lies_under(cells: [Text], headings: [Text]) -> Bool {
+  cells.size <= headings.size and every at, it in cells {
+    is_blank(it) or any later in at..headings.size { not headings[later].is_empty() }
+  }
 }
 
 fn find_columns(headings: [Text]) -> Map<Column, Size> {

@@ -92,3 +92,29 @@ test "a file is refused whole, with its own reason" {
   expect read_sheet(file_a.replace("Note", "time"), nine) fails BadFile.doubles("Time")
   expect read_sheet("", nine) fails BadFile.lacks(["Day", "Time", "Place", "Train", "Minutes"])
 }
+
+type Few = Int where 0 <= it <= 3
+type Position = Int where 0 <= it <= 7
+
+// Any row that a spreadsheet saves is as wide as its headings, which may end in blanks.
+test "a row is never imported with a stray separator in any of its cells" (
+  optional: Few,
+  are_filled: [Bool; 3],
+  padding: Few,
+  stray: Position,
+  is_semicolon: Bool,
+) {
+  separator = if is_semicolon { ";" } else { "," }
+  headings: List<Text> = ["Day", "Time", "Place", "Train", "Minutes", "Note", "Driver", "Weather"]
+  var cells: List<Text> = ["2027-02-28", "08:05", "1", "2", "3"]
+  for at in 0..optional {
+    cells.push(if are_filled[at] { "4" } else { "" })
+  }
+
+  end = separator.repeat(padding)
+  first_row = headings[..cells.size].join(separator) + end
+  expect read_sheet("{first_row}\n{cells.join(separator)}{end}", nine)[0].reading is :sound(_)
+
+  cells[stray % cells.size].add("{separator}5")
+  expect read_sheet("{first_row}\n{cells.join(separator)}{end}", nine)[0].reading is :bad(_)
+}
