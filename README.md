@@ -46,6 +46,11 @@ Save it as CSV in UTF-8, with commas or semicolons, and press **Import a CSV** i
 - A day is written 2027-02-28, and a time 08:05 or 8:05, with any seconds dropped. A fault is blank
   or one of the form's names, in any capitals. A row that breaks these rules or the form's is
   refused.
+- A comma that isn't in quotes shifts the cells after it. So a row is refused if it has something
+  beyond the last heading that isn't blank, or more cells than the row of headings, even blank ones.
+  A row may stop short.
+- **Some shifts can't be seen.** Under `Day,Time,Place,Train,Minutes,Note`, the row
+  `2027-02-28,08:05,Quay, east,3,9` has just enough cells, and logs 3 minutes for train "east".
 - A name takes the spelling that's in use in your own daybook, or else that of the first new row
   that has it.
 - A row is a repeat, and is skipped, if its day, time, place and train match a logged delay or an
@@ -167,8 +172,10 @@ Those in app.stet rest on Stet's experimental model of pages. The other files ar
   delay or link changes (intake.stet, log.stet).
 - Importing the same rows straight afterward adds nothing (intake.stet). After a correction or a
   merge it can, as the warnings above say.
-- What makes a match (the day, time, place and train) is only tested. So are reading the file, which
-  rows are refused, which repeats differ, and which daybook gets the import.
+- No delay is read from a row that has more cells than the row of headings, or something beyond the
+  last heading (sheet.stet).
+- What makes a match (the day, time, place and train) is only tested. So are splitting the file into
+  cells, which other rows are refused, which repeats differ, and which daybook gets the import.
 
 **A merge takes just the copy's minutes out of the total, and changes no third delay's details.**
 
@@ -257,9 +264,9 @@ took about 0.2 seconds and a merge 0.7, where a deletion took 0.5.
 - A place, train or driver that's typed with other capitals, extra or unusual spaces, or accents
   that are encoded differently, takes the spelling that's already in use.
 - In the CSV, a ' goes before a name or a note that a spreadsheet would change or run, such as 007.
-- An import refuses a file that has one of its eight headings twice, and a row with something in a
-  cell beyond the last heading, since an unquoted comma may have shifted its cells. A row that's
-  blank in those eight columns is blank, and "None seen" is a blank fault, as in the form.
+- An import refuses a file that has one of its eight headings twice. A row that's blank in those
+  eight columns and beyond the last heading is blank, however many cells it has. "None seen" is a
+  blank fault, as in the form.
 - A row is in the future if it's after the minute when its file was chosen. A row that breaks a rule
   is refused even if it's also a repeat. A saved delay that can't be read isn't recognized, and the
   preview says so. Confirming turns to the day of the latest new row.

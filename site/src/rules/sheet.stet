@@ -37,11 +37,12 @@ pub fn BadFile.message(self) -> Text {
 }
 
 // Why one row is refused.
-pub type BadRow = extra_cells | day | time | fault | form(Problem)
+pub type BadRow = beyond_headings | extra_cells | day | time | fault | form(Problem)
 
 pub fn BadRow.message(self) -> Str {
   match self {
-    :extra_cells => "It has more cells than there are headings. Check its quotes."
+    :beyond_headings => "It has something beyond the last heading. Put quotes around any cell that has a comma or a semicolon in it, or give that column a heading."
+    :extra_cells => "It has more cells than the row of headings. Put quotes around any cell that has a comma or a semicolon in it, or delete the spare ones at the row's end."
     :day => "Write the day like 2027-02-28."
     :time => "Write the time like 08:05."
     :fault => "Leave the fault blank, or use one of the form's names, such as “Sticking door”."
@@ -92,16 +93,24 @@ fn rows_in(text: Str, separator: csv.Separator, now: Minute) -> List<Row> {
   var reader = csv.reader(text, separator), rows = List<Row>()
   headings = read_headings(edit reader)
   positions = find_columns(headings)
+
+  // A spreadsheet pads its headings with blanks, to the width of its longest row.
+  width = headings.find_last_where(it => not it.is_empty()).map(last => last + 1) else 0
   while reader.next() {
     cells = reader.row
 
     // A separator in a cell that isn't quoted shifts the later cells, so none can be trusted.
-    if cells.size > headings.size and not cells[headings.size..].all(is_blank) {
-      rows.push(Row { number: reader.row_number, reading: :bad(:extra_cells) })
-    } else if Column.all.any(column => not cell(cells, positions, column).is_empty()) {
-      reading = Reading.sound(delay_in(cells, positions, now)) catch why { Reading.bad(why) }
-      rows.push(Row { number: reader.row_number, reading })
+    reading = if cells.size > width and not cells[width..].all(is_blank) {
+      Reading.bad(:beyond_headings)
+    } else if Column.all.all(column => cell(cells, positions, column).is_empty()) {
+      continue
+    } else if cells.size > headings.size {
+      Reading.bad(:extra_cells)
+    } else {
+      Reading.sound(delay_in(cells, positions, now)) catch why { Reading.bad(why) }
     }
+
+    rows.push(Row { number: reader.row_number, reading })
   }
 
   rows

@@ -48,7 +48,7 @@ test "rows are numbered as in the spreadsheet, past blank rows and notes of seve
     , ,,,,,
     ,,,,,,rain
     2027-02-28,08:00,Mill,2
-    2027-02-28,08:00,Mill,3,2,,,,,
+    2027-02-28,08:00,Mill,3,2,,
     """
   expect told(file) == [
     "3: 2027-02-28 08:00|Mill|1|2|||One\n\"two\" three",
@@ -75,7 +75,15 @@ test reading_of {
   "2027-02-28,08:00,Mill,1,1441"         => :bad(:form(:wrong_minutes))
   "2027-02-28,08:00,Mill,1,2.5"          => :bad(:form(:wrong_minutes))
   "2027-02-28,08:00,Mill,1,2,doors"      => :bad(:fault)
-  "2027-02-28,08:00,Mill,1,2,,held, too" => :bad(:extra_cells)
+  "2027-02-28,08:00,Mill,1,2,,held, too" => :bad(:beyond_headings)
+  "2027-02-28,08:00,Mill,3,2,,,,,"       => :bad(:extra_cells)
+  ",,,,,,held"                           => :bad(:beyond_headings)
+}
+
+test "a column with no heading is ignored if it's before the last heading" {
+  expect told(
+    "Day,Time,,Place,Train,Minutes,Weather,\n2027-02-28,08:00,x,Mill,1,2,rain,\n,,x,,,,rain,,,"
+  ) == ["2: 2027-02-28 08:00|Mill|1|2|||"]
 }
 
 test "a fault is any of the form's names, in any capitals" {

@@ -9,6 +9,8 @@ fn counts(tab: BrowserTab) -> List<Text> { tab.texts(css("dialog dd")) }
 
 fn remarks(tab: BrowserTab) -> List<Text> { tab.texts(css("dialog tbody tr")) }
 
+fn refused_rows(tab: BrowserTab) -> List<Text> { tab.texts(css("dialog td:first-child")) }
+
 fn column(tab: BrowserTab, at: Int) -> List<Text> {
   tab.texts(css("main tbody td:nth-child({at})"))
 }
@@ -145,12 +147,10 @@ test "every refused row of a long list can be read on a phone" {
   offer_csv(tab, file_a + "\n2027-02-28,08:00,Mill,1,2,Leaves".repeat(26))
   expect remarks(tab).size == 25 and not tab.overflows_horizontally(css("dialog .remarks"))
   tab.click(css("dialog [aria-label='Next page']"))
-  expect tab.texts(css("dialog td:first-child")) == ["32"]
+  expect refused_rows(tab) == ["32"]
   tab.click("Import 5 delays")
   expect balance(tab)[0] == "23"
 }
-
-fn refused_rows(tab: BrowserTab) -> List<Text> { tab.texts(css("dialog td:first-child")) }
 
 test "a row with something under a blank last heading is refused" {
   tab = open_empty()
@@ -182,6 +182,7 @@ test "a row with a cell too many is refused even if that's blank, unlike a short
     """
   offer_csv(tab, file)
   expect counts(tab) == ["2", "0", "2"] and refused_rows(tab) == ["3", "6"]
+  expect remarks(tab)[1].ends_with("or delete the spare ones at the row's end.")
   tab.click("Import 2 delays")
   expect balance(tab) == ["7", "0", "0", "7"]
 }
