@@ -2,16 +2,11 @@ import json
 import test_tabs { BrowserTab, css, open_tab, wait }
 import ./rules/log { Log }
 import ./rules/network { Network }
-import ./testing { balance, choose, logged, morning, one_line, open_with, store, with_broken_link }
+import ./testing {
+  balance, choose, logged, morning, offer_backup, one_line, open_with, store, with_broken_link,
+}
 
 with test_tabs
-
-fn offer(tab: BrowserTab, contents: [u8]) {
-  choose(tab, "Back up or restore…")
-  tab.add_file("backup.json", "application/json", contents)
-  tab.type(css("input[type=file]"), "backup.json")
-  wait(1s)
-}
 
 test "a backup replaces the daybook only once that's been agreed to" {
   tab = open_with(morning())
@@ -21,7 +16,7 @@ test "a backup replaces the daybook only once that's been agreed to" {
   backup = tab.downloads()[0].body
   tab.click("Delete")
 
-  offer(tab, backup)
+  offer_backup(tab, backup)
   expect tab.has_text(
     css("dialog"),
     "Its lines and 4 delays will be replaced by the backup's lines and 5 delays, for good.",
@@ -29,7 +24,7 @@ test "a backup replaces the daybook only once that's been agreed to" {
   tab.click("Cancel")
   expect balance(tab)[0] == "22"
 
-  offer(tab, backup)
+  offer_backup(tab, backup)
   tab.click("Replace")
   expect tab.is_disabled("Undo")
   tab.reload()
@@ -39,7 +34,7 @@ test "a backup replaces the daybook only once that's been agreed to" {
 
 test "on a new device, a backup goes into one's own daybook and not into the sample" {
   tab = open_tab("/")
-  offer(tab, write_backup(Log.of(morning()), Network {}).bytes)
+  offer_backup(tab, write_backup(Log.of(morning()), Network {}).bytes)
   tab.click("Replace")
   tab.click("Previous day")
   expect balance(tab)[0] == "26" and not tab.is_visible("Open my daybook")
@@ -53,7 +48,7 @@ test "a restored daybook has no link but the backup's, even if one had been left
     logged("door", 1, 750, "Mill", "1", 2, fault: :doors),
     logged("early", 1, 755, "Mill", "2", 4),
   ]
-  offer(tab, write_backup(Log.of(unlinked), Network {}).bytes)
+  offer_backup(tab, write_backup(Log.of(unlinked), Network {}).bytes)
   tab.click("Replace")
   tab.click("Previous day")
   expect balance(tab) == ["6", "2", "0", "4"]
@@ -62,7 +57,7 @@ test "a restored daybook has no link but the backup's, even if one had been left
 test "a backup's link with no earlier cause is announced, and isn't saved" {
   tab = open_with([])
   entries = json.encode(with_broken_link())
-  offer(tab, (`{"network":{},"entries":` + entries + "}").bytes)
+  offer_backup(tab, (`{"network":{},"entries":` + entries + "}").bytes)
   expect tab.has_text(css("dialog"), "1 link with no earlier cause will be left out.")
   tab.click("Replace")
   wait(2s)
@@ -74,7 +69,7 @@ test "a backup's link with no earlier cause is announced, and isn't saved" {
 
 test "a file that isn't a backup changes nothing" {
   tab = open_with(morning())
-  offer(tab, `{"name":"something else"}`.bytes)
+  offer_backup(tab, `{"name":"something else"}`.bytes)
   expect tab.is_visible("That file isn't a daybook's backup, so nothing was changed.")
   expect balance(tab)[0] == "26"
 }

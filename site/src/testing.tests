@@ -123,7 +123,22 @@ pub fn choose(tab: BrowserTab, item: Str) {
   tab.click(item)
 }
 
+pub fn offer_backup(tab: BrowserTab, contents: [u8]) {
+  choose(tab, "Back up or restore…")
+  tab.add_file("backup.json", "application/json", contents)
+  tab.type(css("input[type=file]"), "backup.json")
+  wait(1s)
+}
+
 // All the minutes, and then the direct, the knock-on and the unexplained.
 pub fn balance(tab: BrowserTab) -> List<Text> { tab.texts(css(".balance dd")) }
 
 pub fn rows(tab: BrowserTab) -> List<Text> { tab.texts(css("tbody tr")) }
+
+pub fn ranking(tab: BrowserTab) -> List<Text> {
+  go_to(tab, "Faults")
+  totals = tab.texts(css(".harm"))
+  faults = tab.texts(css("tbody a"))
+  tab.back()
+  List.filled_by(faults.size, at => "{faults[at]} {totals[at]}")
+}

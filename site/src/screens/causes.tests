@@ -1,5 +1,6 @@
-import test_tabs { BrowserTab, css, role }
-import ../testing { balance, morning, open_with }
+import json
+import test_tabs { BrowserTab, css, role, wait }
+import ../testing { balance, go_to, logged, morning, offer_backup, one_line, open_with, ranking }
 
 with test_tabs
 
@@ -87,4 +88,91 @@ test "a delay that has a cause offers its other suggestions on request" {
   tab.click("Show 1 more suggestion")
   expect suggestions(tab)
     == ["08:00 Train 1 at Mill 2 min · Sticking door 1 stop away, cleared 3 min before"]
+}
+
+fn three_delays() -> List<Entry> {
+  [
+    logged("door", 1, 800, "Mill", "1", 2, fault: :doors),
+    logged("alarm", 1, 801, "Quay", "2", 4, fault: :alarm),
+    logged("held", 1, 805, "Quay", "3", 9),
+  ]
+}
+
+const door = "08:00 Train 1 at Mill"
+const alarm = "08:01 Train 2 at Quay"
+
+fn link_by_field(tab: BrowserTab, cause: Str) {
+  tab.type(css(".halves [role=combobox]"), cause)
+  tab.click(role(:option, cause))
+}
+
+fn keep(tab: BrowserTab, minutes: Int) {
+  tab.type("Minutes it would have lost anyway", "{minutes}")
+  tab.press("tab")
+}
+
+fn kept(tab: BrowserTab) -> List<Text> { tab.texts(css(".own strong")) }
+
+test "the minutes that a delay keeps go with its last cause, and Undo brings both back" {
+  tab = open_with(three_delays(), address: "/?day=2027-02-28&delay=held")
+  link_by_field(tab, door)
+  keep(tab, 9)
+  expect balance(tab) == ["15", "6", "0", "9"]
+  tab.click("Unlink {door}")
+  go_to(tab, "To explain")
+  tab.click("{alarm} for 08:05 Train 3 at Quay")
+  tab.click(css("button.primary"))
+  tab.back()
+  expect balance(tab) == ["15", "6", "9", "0"]
+  expect ranking(tab) == ["Passenger alarm at Quay 13", "Sticking door at Mill 2"]
+
+  tab.click("Undo")
+  tab.click("Undo")
+  expect links(tab) == ["{door} Takes 0 min"] and kept(tab) == ["9 of 9"]
+  tab.click(role(:link, "08:00, train 1"))
+  tab.click("Delete")
+  tab.click(role(:link, "08:05, train 3"))
+  tab.click("Accept {alarm}")
+  expect balance(tab) == ["13", "4", "9", "0"]
+}
+
+test "they stay while any cause remains" {
+  tab = open_with(three_delays(), address: "/?day=2027-02-28&delay=held")
+  link_by_field(tab, door)
+  link_by_field(tab, alarm)
+  keep(tab, 3)
+  tab.click("Unlink {door}")
+  expect kept(tab) == ["3 of 9"] and balance(tab) == ["15", "6", "6", "3"]
+  expect ranking(tab) == ["Passenger alarm at Quay 10", "Sticking door at Mill 2"]
+}
+
+test "those that an older daybook or backup has for a delay with no cause don't count" {
+  var older = three_delays()
+  older[2].kept = 9
+  is_backup = each(true, false)
+  tab = open_with(if is_backup { [] } else { older })
+  if is_backup {
+    (lines, entries) = (json.encode(one_line), json.encode(older))
+    offer_backup(tab, "\{\"network\":{lines},\"entries\":{entries}}")
+    tab.click("Replace")
+    tab.click("Previous day")
+  }
+
+  tab.click(role(:link, "08:05, train 3"))
+  tab.click("Accept {alarm}")
+  expect balance(tab) == ["15", "6", "9", "0"]
+  tab.click("Undo")
+
+  tab.click("Log a delay")
+  tab.type(role(:field, "Place"), "Quay")
+  tab.type(role(:field, "Train"), "3")
+  tab.type("Minutes", "8")
+  tab.type("Began on", "2027-02-28")
+  tab.type("Began at", "08:06")
+  tab.click("Save")
+  link_by_field(tab, door)
+  tab.click("Logged twice")
+  tab.click("Merge")
+  expect balance(tab) == ["15", "6", "9", "0"]
+  expect ranking(tab) == ["Sticking door at Mill 11", "Passenger alarm at Quay 4"]
 }

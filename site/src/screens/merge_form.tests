@@ -1,6 +1,8 @@
 import test_tabs { BrowserTab, css, open_tab, role, wait }
 import ../rules/log { Entry }
-import ../testing { balance, go_to, import_csv, logged, logged_twice, open_with, rows, store }
+import ../testing {
+  balance, go_to, import_csv, logged, logged_twice, open_with, ranking, rows, store,
+}
 
 with test_tabs
 
@@ -19,14 +21,6 @@ fn causes(tab: BrowserTab) -> List<Text> {
     tab.click(css("tbody tr:nth-child({at + 1}) a"))
     tab.texts(css(".links li > div")).map(text => copy text[..5]).join(" ")
   })
-}
-
-fn ranking(tab: BrowserTab) -> List<Text> {
-  go_to(tab, "Faults")
-  totals = tab.texts(css(".harm"))
-  faults = tab.texts(css("tbody a"))
-  tab.back()
-  List.filled_by(faults.size, at => "{faults[at]} {totals[at]}")
 }
 
 const causes_before: List<Text> = ["", "", "08:00", "08:00 08:01", "08:06", "08:05 08:06"]
