@@ -39,6 +39,8 @@ pub type Log { pub readonly entries: Map<Id, Entry> = Map() }
   claim every _, entry in @entries {
     every cause in entry.causes { begins_before(@entries, cause, entry.delay.start) }
   }
+  // A delay with no cause has no setting that could hold minutes back from its next one.
+  claim every _, entry in @entries { not entry.causes.is_empty() or entry.kept == 0 }
 
 fn begins_before(entries: Map<Id, Entry>, id: Id, start: Int) -> Bool {
   entries.get(id) is some(entry) and entry.delay.start < start
@@ -248,6 +250,8 @@ pub fn Log.merge(edit self, duplicate: Id, original: Id) {
     minutes_in(@entries) == minutes_in(old @entries) - (old @entries)[duplicate].delay.minutes
   }
 
+  claim first_causes_take_all(old self, self)
+
   // No third delay's details change, and none is left with minutes that it used to pass back.
   claim every id, entry in @entries {
     id == original
@@ -383,6 +387,7 @@ pub fn Log.link(edit self, cause: Id, effect: Id) {
       and begins_before(old @entries, cause, later.delay.start))
   claim if fails { identical(self, old self) }
   claim has_same_minutes(old self, self)
+  claim first_causes_take_all(old self, self)
   claim if succeeds {
     every a: Id {
       every b: Id {
@@ -404,6 +409,7 @@ pub fn Log.link_all(edit self, links: [Link]) {
   }
 
   claim has_same_minutes(old self, self)
+  claim first_causes_take_all(old self, self)
   claim if succeeds {
     every cause: Id {
       every effect: Id {
@@ -459,5 +465,14 @@ spec fn has_same_minutes(was: Log, now: Log) -> Bool {
   every id: Id {
     now.entries.get(id)?.delay == was.entries.get(id)?.delay
       and now.entries.get(id)?.kept == was.entries.get(id)?.kept
+  }
+}
+
+// Whether each delay that has gained its first cause passes all its minutes back.
+spec fn first_causes_take_all(was: Log, now: Log) -> Bool {
+  every id, entry in now.entries {
+    entry.causes.is_empty()
+      or (was.entries.get(id) is some(before) and not before.causes.is_empty())
+      or entry.own_minutes() == 0
   }
 }
