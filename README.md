@@ -81,7 +81,8 @@ to 30 minutes before or after. The nearest in time comes first, and in a tie, th
 one that stays, and confirm. Cancel changes nothing.
 
 - The copy is removed. The one that stays keeps its own details, including the minutes that it would
-  have lost anyway. If its fault, driver or note is blank, it takes the copy's.
+  have lost anyway, if it has a cause both before and after. If its fault, driver or note is blank,
+  it takes the copy's.
 - It takes over the copy's causes and effects, and a link that both had counts once. The copy's
   dismissed suggestions are forgotten.
 - The page then shows the one that stays, on its own day. The merge is one Undo step.
@@ -100,7 +101,9 @@ over. The ticket doesn't cover them, and the owner may want to decide otherwise:
 ## How the minutes are passed back
 
 1. A delay with no links keeps all its minutes. One with links passes them all back, apart from any
-   that a controller says it would have lost anyway.
+   that a controller says it would have lost anyway. That setting stays while any cause remains,
+   and goes with the last, so a delay that gains its first cause starts at 0. Undo brings it back
+   with its link.
 2. Where causes meet, they divide the minutes in proportion to their own lengths. What a cause gets
    goes on to its origins, in the proportions that its own minutes did.
 3. Minutes stay whole. At every step back, a spare one goes to the share that rounding cost most, or
@@ -126,6 +129,9 @@ Those in app.stet rest on Stet's experimental model of pages. The other files ar
   delay itself, or an earlier one from which accepted links lead to it (trace.stet).
 - Each origin gets exactly what steps 1 to 3 above give it, ties included. At each step, a share is
   less than a minute from its exact value (trace.stet, shares.stet, divide.stet, blame.stet).
+- A delay that gains its first cause, by a link or a merge, passes all its minutes back. No daybook
+  has a setting for a delay with no cause, even one from storage or a backup. Adding or removing a
+  link leaves the setting alone while any cause remains (log.stet).
 - A period's direct, knock-on and unexplained minutes add up to those logged in it. Direct minutes
   are those that a delay with a fault kept. Unexplained ones have an origin with no fault. The rest
   are knock-on (incidents.stet).
@@ -184,8 +190,8 @@ Those in app.stet rest on Stet's experimental model of pages. The other files ar
   link changes (log.stet).
 - The one that stays keeps its own details and dismissals, and takes only a fault, driver or note
   that it lacked (log.stet, delay.stet). It also keeps its setting for the minutes that it would
-  have lost anyway. That starts at 0, so **if it gains its first cause, it may pass all its minutes
-  back,** and its own fault then isn't ranked.
+  have lost anyway, if it still has a cause. The copy's setting goes, so **if the one that stays
+  gains its first cause, it passes all its minutes back,** and its own fault then isn't ranked.
 - A merge of two delays is refused just when one is missing or a cause wouldn't be earlier. Then
   nothing changes (log.stet). Undo works as it does for any step.
 - Only the "Logged twice" dialog can merge (app.stet). It offers just the same train's other delays

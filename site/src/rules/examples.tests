@@ -57,10 +57,11 @@ pub fn drawn_log(drawn: [Drawn]) -> Log {
   }
 
   for id, it in drawn {
-    log.keep("{id}", it.kept)
     for cause, other in drawn {
       if it.is_caused_by[cause] and other.start < it.start { log.link("{cause}", "{id}") }
     }
+
+    log.keep("{id}", it.kept)
   }
 
   log

@@ -12,7 +12,8 @@ pub data Entry {
   causes: Set<Id> = Set(),
   // The earlier delays that shouldn't be suggested again.
   dismissed: Set<Id> = Set(),
-  // How many of its minutes it would have lost even without those causes.
+  // How many of its minutes it would have lost even without those causes. It goes with the last
+  // one.
   kept: KeptMinutes = 0,
 }
 
@@ -27,6 +28,15 @@ pub fn Entry.own_minutes(self) -> Int {
   }
 
   if @causes.is_empty() { @delay.minutes } else { min(@kept, @delay.minutes) }
+}
+
+fn Entry.forget_kept_if_uncaused(edit self) {
+  if @causes.is_empty() { @kept = 0 }
+}
+
+// What's left of a setting of `kept` minutes, once a delay has these causes.
+spec fn kept_with(causes: Set<Id>, kept: KeptMinutes) -> KeptMinutes {
+  if causes.is_empty() { 0 } else { kept }
 }
 
 pub data Link { cause: Id, effect: Id }
@@ -61,7 +71,8 @@ pub proof fn links_never_loop(log: Log, path: [Id]) {
 pub fn Log.new() -> Log { Log {} }
 
 // Makes a log of saved entries. Two tabs that save at once, or a hand that edits a file, can leave
-// a link whose cause is gone or no longer earlier. Such a link is left out.
+// a link whose cause is gone or no longer earlier. Such a link is left out, and so are the kept
+// minutes of a delay that has no cause.
 pub fn Log.of(saved: [Entry]) -> Log {
   claim every entry in saved { result.entries.has(entry.id) }
   claim every _, entry in result.entries {
@@ -98,16 +109,22 @@ fn without_broken_links(given: Map<Id, Entry>) -> Map<Id, Entry> {
 pub fn Entry.mended_for(self, others: Map<Id, Entry>) -> Entry {
   claim is_mended(result, self, others)
 
+  var mended = copy self
+
   // Nearly every entry is sound, and needs no new set.
-  if @causes.all(cause => begins_before(others, cause, @delay.start)) { return self }
-  Entry { ..self, causes: @causes.filter(cause => begins_before(others, cause, @delay.start)) }
+  if not @causes.all(cause => begins_before(others, cause, @delay.start)) {
+    mended.causes = @causes.filter(cause => begins_before(others, cause, @delay.start))
+  }
+
+  mended.forget_kept_if_uncaused()
+  mended
 }
 
 // Whether `mended` is `entry` with just those causes that exist and begin earlier.
 pub spec fn is_mended(mended: Entry, entry: Entry, entries: Map<Id, Entry>) -> Bool {
   mended.id == entry.id
     and mended.delay == entry.delay
-    and mended.kept == entry.kept
+    and mended.kept == kept_with(mended.causes, entry.kept)
     and mended.dismissed == entry.dismissed
     and every cause: Id {
       mended.causes.has(cause)
@@ -242,6 +259,7 @@ pub fn Log.merge(edit self, duplicate: Id, original: Id) {
       ..(old @entries)[original],
       delay: (old @entries)[original].delay.filled_from((old @entries)[duplicate].delay),
       causes: @entries[original].causes,
+      kept: kept_with(@entries[original].causes, (old @entries)[original].kept),
     }
   }
 
@@ -310,6 +328,7 @@ fn Entry.follow_merge(edit self, removed: Entry, original: Id) {
     @causes.add_all(removed.causes)
     @causes.swap_remove(removed.id)
     @causes.swap_remove(original)
+    @forget_kept_if_uncaused()
   } else if @causes.has(removed.id) {
     @causes.swap_remove(removed.id)
     @causes.add(original)
@@ -318,7 +337,12 @@ fn Entry.follow_merge(edit self, removed: Entry, original: Id) {
 
 spec fn follows_merge(now: Entry, was: Entry, removed: Entry, original: Id) -> Bool {
   if was.id == original {
-    now == Entry { ..was, delay: was.delay.filled_from(removed.delay), causes: now.causes }
+    now == Entry {
+      ..was,
+      delay: was.delay.filled_from(removed.delay),
+      causes: now.causes,
+      kept: kept_with(now.causes, was.kept),
+    }
       and every id: Id {
         now.causes.has(id)
           == ((was.causes.has(id) or removed.causes.has(id))
@@ -430,7 +454,10 @@ pub fn Log.unlink(edit self, cause: Id, effect: Id) {
     }
   }
 
-  if edit @entries.get(effect) is some(entry) { entry.causes.swap_remove(cause) }
+  if edit @entries.get(effect) is some(entry) {
+    entry.causes.swap_remove(cause)
+    entry.forget_kept_if_uncaused()
+  }
 }
 
 // Stops a delay from being suggested as a cause of another.
@@ -444,14 +471,16 @@ pub fn Log.dismiss(edit self, cause: Id, effect: Id) {
   if edit @entries.get(effect) is some(entry) { entry.dismissed.add(cause) }
 }
 
+// It does nothing to a delay that has no cause, which keeps all its minutes as it is.
 pub fn Log.keep(edit self, id: Id, minutes: KeptMinutes) {
   claim differs_only_at(old self, self, id)
-  claim @entries.get(id) == (old @entries).get(id).map(was => Entry { ..was, kept: minutes })
+  claim @entries.get(id)
+    == (old @entries).get(id).map(was => Entry { ..was, kept: kept_with(was.causes, minutes) })
   claim every a: Id {
     every b: Id { @has_link(a, b) == (old self).has_link(a, b) }
   }
 
-  if edit @entries.get(id) is some(entry) { entry.kept = minutes }
+  if edit @entries.get(id) is some(entry) and not entry.causes.is_empty() { entry.kept = minutes }
 }
 
 spec fn differs_only_at(was: Log, now: Log, id: Id) -> Bool {
@@ -460,11 +489,13 @@ spec fn differs_only_at(was: Log, now: Log, id: Id) -> Bool {
   }
 }
 
-// Whether two logs have the same delays, which keep the same minutes.
+// Whether two logs have the same delays, which keep the same minutes unless they've no cause left.
 spec fn has_same_minutes(was: Log, now: Log) -> Bool {
   every id: Id {
     now.entries.get(id)?.delay == was.entries.get(id)?.delay
-      and now.entries.get(id)?.kept == was.entries.get(id)?.kept
+      and if now.entries.get(id) is some(entry) {
+        entry.kept == kept_with(entry.causes, was.entries[id].kept)
+      }
   }
 }
 

@@ -54,6 +54,32 @@ test "a delay never keeps more minutes than it has" {
   expect log.entries["b"].own_minutes() == 1
 }
 
+test "the minutes that a delay keeps go with its last cause, however that goes" {
+  var log = three_in_a_row()
+  log.record("earliest", delay_at(5, 1))
+  log.keep("b", 2)
+  match each(0..5) {
+    0 => log.unlink("a", "b")
+    1 => log.remove("a")
+    2 => log.merge("a", "b")
+    3 => log = Log.of([log.entries["earliest"], log.entries["b"]])
+    else => {
+      log.unlink("a", "b")
+      log.keep("b", 2)
+    }
+  }
+
+  log.link("earliest", "b")
+  expect log.entries["b"].own_minutes() == 0
+}
+
+test "they stay if its only cause is merged away, and leaves it another" {
+  var log = three_in_a_row()
+  log.keep("c", 2)
+  log.merge("b", each("a", "c"))
+  expect log.has_link("a", "c") and log.entries["c"].own_minutes() == 2
+}
+
 fn links_in(log: Log) -> List<(Text, Text)> {
   log.timeline().flat_map(entry => entry.causes.keys().map(cause => (cause, entry.id))).sorted()
 }
