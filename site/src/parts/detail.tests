@@ -1,0 +1,60 @@
+import test_tabs { BrowserTab, css, role, wait }
+import ../rules/delay { Fault }
+import ../rules/log { Entry }
+import ../testing { go_to, logged, open_with }
+
+with test_tabs
+
+// A delay in each minute from 08:00, with each fault in turn.
+fn twenty() -> List<Entry> {
+  List.filled_by(
+    20,
+    at => logged("{at}", 1, 800 + at, "Mill", "{at}", 2, fault: Fault.all[at % 11]),
+  )
+}
+
+fn is_at_top(tab: BrowserTab) -> Bool {
+  wait(1s)
+  tab.bounding_box(css("body")).y == 0.0
+}
+
+// The detail's heading, if it's on a screen 740 pixels high, and clear of the bars.
+fn heading_in_view(tab: BrowserTab) -> Text? {
+  wait(1s)
+  heading = tab.bounding_box(css("#detail h2"))
+  bars = tab.bounding_boxes(css(".shell > header, .shell nav"))
+  if heading.y < 0.0 or heading.y + heading.height > 740.0 { return none }
+  if bars.any(bar => bar.overlaps(heading)) { return none }
+  tab.texts(css("#detail h2"))[0]
+}
+
+test "on a phone, a day opens at its top, and a tapped delay or fault comes into view" {
+  set_time_limit(120s)
+  tab = open_with(twenty(), address: "/")
+  tab.resize(375, 740)
+  tab.click("Previous day")
+  expect is_at_top(tab) and heading_in_view(tab) is none
+  tab.click(role(:link, "08:07, train 7"))
+  expect heading_in_view(tab) == "Train 7 lost 2 minutes"
+  expect tab.texts(css("tbody [aria-current]")) == ["08:07"]
+
+  go_to(tab, "Search")
+  expect is_at_top(tab)
+  tab.click(css("tbody tr:nth-child(13) a"))
+  expect heading_in_view(tab) == "Train 7 lost 2 minutes"
+
+  go_to(tab, "Faults")
+  expect is_at_top(tab)
+  tab.click(css("tbody tr:nth-child(6) a"))
+  expect heading_in_view(tab) == "Passenger alarm at Mill"
+}
+
+test "on a wide screen, the list and the detail stay side by side" {
+  set_time_limit(120s)
+  tab = open_with(twenty())
+  tab.resize(1280, 800)
+  tab.click(role(:link, "08:07, train 7"))
+  expect is_at_top(tab)
+  (list, detail) = (tab.bounding_box(css(".spread > .flush")), tab.bounding_box(css("#detail")))
+  expect list.y == detail.y and list.x + list.width < detail.x
+}
