@@ -1,7 +1,7 @@
 import test_tabs { BrowserTab, css, role, wait }
 import ../rules/delay { Fault }
 import ../rules/log { Entry }
-import ../testing { go_to, logged, open_with }
+import ../testing { go_to, logged, morning, open_with }
 
 with test_tabs
 
@@ -57,4 +57,24 @@ test "on a wide screen, the list and the detail stay side by side" {
   expect is_at_top(tab)
   (list, detail) = (tab.bounding_box(css(".spread > .flush")), tab.bounding_box(css("#detail")))
   expect list.y == detail.y and list.x + list.width < detail.x
+}
+
+test "wherever the detail is below the list, each screen's links to a delay or a fault show it" {
+  set_time_limit(120s)
+  address = each("/?day=2027-02-28&delay=tail", "/explain", "/faults", "/hotspots", "/search")
+  tab = open_with(morning(), address: address)
+  tab.resize(each(375, 780, 1120), 740)
+  var followed = 0
+  for end in ["delay=door", "delay=tail", "delay=loose", "fault=doors-Mill"] {
+    for within in [":is(#detail *)", ":not(#detail *)"] {
+      link = css("a[href$='{end}']{within}")
+      tab.visit(address)
+      if tab.count(link) == 0 { continue }
+      tab.click(link)
+      expect tab.address().ends_with(end) and heading_in_view(tab) is not none
+      followed += 1
+    }
+  }
+
+  expect followed > 0
 }
