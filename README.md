@@ -31,6 +31,10 @@ last.
 - **Search** finds any delay, lists the unexplained ones, and imports and exports CSV.
 - **Lines** takes your own stations, for the map and for suggestions from nearby stops.
 
+On a narrow screen, the detail of a delay or a fault is below its list. It comes into view when you
+tap a row, open a link to one delay, or save a correction. A screen or a day opens at its top, as
+does the day of a newly logged delay, and Back returns to the place that you left.
+
 A daybook is kept only in this browser. The menu at the top right downloads and restores backups.
 A backup is of the daybook that's open, and leaves out whatever couldn't be read.
 

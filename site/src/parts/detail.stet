@@ -4,7 +4,16 @@ import extra/data_table { Query }
 pub fn is_detail_below() -> Bool { Window.matches_media("(max-width: 70rem)") }
 
 pub fn reveal_detail() {
-  if is_detail_below() { Window.scroll_to("detail") }
+  if is_detail_below() { scroll_once_drawn() }
+}
+
+// A link scrolls to the top after its handler has run, so this waits for the next frame.
+action scroll_once_drawn() {
+  restart if running
+
+  _ = await Window.next_frame()
+  await next_draw()
+  Window.scroll_to("detail")
 }
 
 // Turns a list to the page that has the row at this position, if it has such a row.

@@ -65,16 +65,49 @@ test "wherever the detail is below the list, each screen's links to a delay or a
   tab = open_with(morning(), address: address)
   tab.resize(each(375, 780, 1120), 740)
   var followed = 0
-  for end in ["delay=door", "delay=tail", "delay=loose", "fault=doors-Mill"] {
+  for end in ["delay=alarm", "delay=tail", "delay=loose", "fault=doors-Mill"] {
     for within in [":is(#detail *)", ":not(#detail *)"] {
       link = css("a[href$='{end}']{within}")
-      tab.visit(address)
       if tab.count(link) == 0 { continue }
       tab.click(link)
       expect tab.address().ends_with(end) and heading_in_view(tab) is not none
       followed += 1
+      tab.visit(address)
     }
   }
 
   expect followed > 0
+}
+
+test "a corrected delay stays in view, and Back returns to the place that was left" {
+  set_time_limit(120s)
+  tab = open_with(twenty(), address: "/?day=2027-02-28&delay=7")
+  tab.resize(375, 740)
+  tab.click("Correct")
+  tab.type("Minutes", "3")
+  tab.click("Save")
+  expect heading_in_view(tab) == "Train 7 lost 3 minutes"
+
+  tab.scroll_by(css("#detail"), 0.0, -5000.0)
+  expect is_at_top(tab)
+  go_to(tab, "Faults")
+  tab.back()
+  expect is_at_top(tab) and tab.texts(css("tbody [aria-current]")) == ["08:07"]
+}
+
+test "a grouping or another day doesn't scroll to the detail" {
+  set_time_limit(120s)
+  tab = open_with(
+    twenty() + List.filled_by(20, at => logged("older {at}", 2, 800, "Zoo", "{at}", 1))
+  )
+  tab.resize(375, 740)
+  tab.click(role(:link, "08:07, train 7"))
+  wait(1s)
+  tab.click("Previous day")
+  expect heading_in_view(tab) is none and tab.has_text(css("#detail"), "Zoo")
+  go_to(tab, "Faults")
+  tab.click(css("tbody tr:nth-child(6) a"))
+  wait(1s)
+  tab.click("By train")
+  expect heading_in_view(tab) is none
 }

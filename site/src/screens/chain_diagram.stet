@@ -2,6 +2,7 @@
 import locale
 import time { Date }
 import ../book
+import ../parts/detail { reveal_detail }
 import ../parts/marks { MinuteBar }
 import ../rules/blame { portions_of }
 import ../rules/chain { Chain, Link }
@@ -45,6 +46,7 @@ view ChainRow(chain: Chain, entry: Entry, day: Date, is_selected: Bool) {
     href="/?day={day}&delay={entry.id}"
     aria-label="{at} {wording.train_and_place(delay)}, {wording.minutes(delay.minutes)}"
     aria-current={if is_selected { "true" }}
+    on.click={reveal_detail()}
   >
     <span class="who"><strong>{delay.train}</strong>" {delay.place}"</span>
     <span class="track">

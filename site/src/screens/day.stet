@@ -1,10 +1,12 @@
 // One day's page of the daybook.
 import icons { Icon }
 import locale
+import router
 import time { Date }
 import ../book
 import ../frame { Frame }
 import ../now
+import ../parts/detail { reveal_detail }
 import ../parts/totals { Balance }
 import ../rules/clock
 import ../rules/incidents { Totals, incidents_in }
@@ -20,6 +22,11 @@ view Day(edit day: Date? = none, edit delay: Text = "") at "/" in Frame {
   live period = Period.day(@shown)
   live entries = book.timeline.filter(entry => @period.has(entry.delay.start))
   live found = incidents_in(book.ledger, @period)
+
+  // Back returns to the place that was left, so it isn't scrolled.
+  task reveal_delay_on_arrival {
+    if book.current.entries.has(@delay) and router.arrival != :back_forward { reveal_detail() }
+  }
 
   fn turn_to(other: Date?) {
     @day = other else return

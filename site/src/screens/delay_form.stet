@@ -6,6 +6,7 @@ import widgets/combobox
 import widgets/dialog
 import ../book
 import ../now
+import ../parts/detail { reveal_detail }
 import ../rules/clock { Minute }
 import ../rules/delay { Fault }
 import ../rules/draft { Draft, KnownNames, Problem }
@@ -72,6 +73,7 @@ view DelayForm(id: Id, first: Draft, opened: Minute, on.close) {
 
     day = clock.day_of(book.current.entries[id].delay.start)
     router.push("/?day={day}&delay={id}")
+    if saved is not none { reveal_detail() }
     on.close()
   }
 
