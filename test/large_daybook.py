@@ -61,3 +61,18 @@ with open_site() as tab:
     rank_by_train(tab)
     assert tab.texts(".balance dd") == ["399,995", "399,995", "0", "0"]
     assert "of 33,000" in tab.texts(".panel-foot")[0]
+
+    # No screen's work may grow with the square of its rows, however they're sorted or picked.
+    limit = open_faults(tab)
+    for control, outcome in [
+        (("button", "By train"), ("tbody", "on train")),
+        (("th button", "Times"), ("th[aria-sort]", "Times")),
+        ((".panel-foot button", "3,300"), (".panel-foot", "32,991")),
+        (("tbody tr:last-child a",), ("tbody tr:last-child [aria-current]",)),
+        (("button", "By kind"), ("tbody a[href*=kind]",)),
+        ((".worst a",), (".day-table",)),
+        (("nav a", "Hotspots"), (".charts",)),
+        (("nav a", "To explain"), ("main", "suggestion")),
+        (("nav a", "Search"), ("main", "of 100,000")),
+    ]:
+        expect_quick(tab, limit, control, outcome)
