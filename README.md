@@ -140,8 +140,9 @@ Those in app.stet rest on Stet's experimental model of pages. The other files ar
   are those that a delay with a fault kept. Unexplained ones have an origin with no fault. The rest
   are knock-on (incidents.stet).
 - The ranking has one row for each fault, by place, train or kind, with just the minutes that were
-  traced to it. The costliest comes first (ranking.stet). A row's number, which the screen sorts by,
-  and its split into direct and knock-on minutes are only tested.
+  traced to it. The costliest comes first, and a row's number is one more than the number of rows
+  that cost more (ranking.stet). Its split into direct and knock-on minutes, and so its ▲, are only
+  tested.
 - Hotspots count just the troubles that are within the limit, each at the place and hour where it
   began, with its knock-on minutes and the later delays that it reached. An average is the nearest
   whole minute, and the worst spot comes first (hotspots.stet).
@@ -232,6 +233,10 @@ Importing that many took about a second for the preview and another to confirm. 
 tick or a turn of the page took under 0.05 seconds, and an Accept or a dismissal about 0.3, or up to
 0.7 with a delay in every minute. In the tests' build, with 20,000 delays, opening "Logged twice"
 took about 0.2 seconds and a merge 0.7, where a deletion took 0.5.
+
+With 100,000 delays on 3,000 trains, By train and picking a row each took about 0.4 seconds.
+test/large_daybook.py times those and the other screens in Chromium. It allows each two seconds, or
+on a slow machine, three times as long as By place takes.
 
 ## The owner's decisions, and their limits
 

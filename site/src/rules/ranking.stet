@@ -79,13 +79,28 @@ pub fn rank(incidents: [Incident], grouping: Grouping) -> List<Recurring> {
   rows.values().sorted_by(row => (-row.total, Int(row.culprit.fault), row.culprit.site))
 }
 
-// Places count from 1, and faults that tie share one.
-pub fn place_as_traced(rows: [Recurring], row: Recurring) -> Int {
-  1 + rows.count(other => other.total > row.total)
+// A fault's place in the ranking, and the one that it would have if only its own minutes counted.
+pub data Places { as_traced: Int, as_logged: Int }
+
+// Returns each row's places. They count from 1, and faults that tie share one.
+pub fn places_in(rows: [Recurring]) -> List<Places> {
+  claim result.size == rows.size and every at, row in rows {
+    result[at].as_traced == 1 + rows.count(other => other.total > row.total)
+      and result[at].as_logged == 1 + rows.count(other => other.own() > row.own())
+  }
+
+  totals = rows.map(row => row.total).sorted()
+  owns = rows.map(row => row.own()).sorted()
+  rows.map(row => Places {
+    as_traced: place_among(totals, row.total),
+    as_logged: place_among(owns, row.own()),
+  })
 }
 
-// The place that a fault would have if only its own minutes were counted.
-pub fn place_as_logged(rows: [Recurring], row: Recurring) -> Int {
-  own = row.own()
-  1 + rows.count(other => other.own() > own)
+// It searches and doesn't count, since a ranking by train can have tens of thousands of rows.
+fn place_among(sorted: [Int], minutes: Int) -> Int {
+  proved require every at in 1..sorted.size { sorted[at - 1] <= sorted[at] }
+  claim result == 1 + sorted.count(other => other > minutes)
+
+  1 + sorted.size - sorted.partition_point(other => other <= minutes)
 }

@@ -3,7 +3,7 @@ import extra/data_table { Query }
 import ../parts/detail { reveal_detail, turned_to }
 import ../parts/marks { FaultIcon }
 import ../rules/delay { Fault }
-import ../rules/ranking { Grouping, Recurring, place_as_logged, place_as_traced }
+import ../rules/ranking { Grouping, Places, Recurring }
 import ../rules/trend { percent_of }
 import ./fault_detail { name_of }
 
@@ -23,22 +23,21 @@ Row is fields.Fields
 
 pub fn id_of(row: Recurring) -> Text { "{row.culprit.fault.name}-{row.culprit.site}" }
 
-fn row_of(row: Recurring, ranked: [Recurring], by: Grouping) -> Row {
-  rank = place_as_traced(ranked, row)
+fn row_of(row: Recurring, places: Places, by: Grouping) -> Row {
   Row {
     id: id_of(row),
-    rank,
+    rank: places.as_traced,
     fault: row.culprit.fault,
     name: name_of(row, by),
     times: row.incidents.size,
     own: row.own(),
     knock_on: row.knock_on(),
     total: row.total,
-    places_gained: place_as_logged(ranked, row) - rank,
+    places_gained: places.as_logged - places.as_traced,
   }
 }
 
-pub view FaultTable(ranked: [Recurring], by: Grouping, selected: Str) {
+pub view FaultTable(ranked: [Recurring], places: [Places], by: Grouping, selected: Str) {
   var query = Query { page_size: 10 }
   live columns = [
     data_table.column("rank", "#", cell_class: "wide-only"),
@@ -48,7 +47,7 @@ pub view FaultTable(ranked: [Recurring], by: Grouping, selected: Str) {
     data_table.column("knock_on", "Knock-on"),
     data_table.column("total", "Total minutes"),
   ]
-  live rows = ranked.map(row => row_of(row, ranked, by))
+  live rows = List.filled_by(ranked.size, at => row_of(ranked[at], places[at], by))
   live table = data_table.table(
     @rows,
     row => row.id,

@@ -4,13 +4,14 @@ import ../frame { Frame }
 import ../parts/period_picker { NothingFound, PeriodPicker }
 import ../parts/totals { Balance }
 import ../rules/incidents { Totals }
-import ../rules/ranking { Grouping, Recurring, place_as_logged, place_as_traced, rank }
+import ../rules/ranking { Grouping, Places, Recurring, places_in, rank }
 import ./fault_detail { FaultDetail, name_of }
 import ./fault_table { FaultTable, id_of }
 
 view Faults(edit by: Grouping = :place, edit fault: Text = "") at "/faults" in Frame {
   live totals = Totals.of(period_picker.found)
   live ranked = rank(period_picker.found, @by)
+  live places = places_in(@ranked)
   live selected = @ranked.first_where(row => id_of(row) == @fault) else @ranked.first()
 
   <title>"Faults · Subway Delay Daybook"</title>
@@ -23,8 +24,8 @@ view Faults(edit by: Grouping = :place, edit fault: Text = "") at "/faults" in F
   </header>
   <section class="panel overview" aria-label="The period's minutes">
     <Balance totals={@totals}/>
-    if @ranked.first_where(row => row.is_small_and_recurring()) is some(row) {
-      <Finding row={row} ranked={@ranked} by={@by} all_minutes={@totals.all()}/>
+    if @ranked.find_where(row => row.is_small_and_recurring()) is some(at) {
+      <Finding row={@ranked[at]} places={@places[at]} by={@by} all_minutes={@totals.all()}/>
     }
   </section>
   if @selected is some(row) {
@@ -40,7 +41,7 @@ view Faults(edit by: Grouping = :place, edit fault: Text = "") at "/faults" in F
             }
           </div>
         </div>
-        <FaultTable key={@by} ranked={@ranked} by={@by} selected={id_of(row)}/>
+        <FaultTable key={@by} ranked={@ranked} places={@places} by={@by} selected={id_of(row)}/>
       </section>
       <FaultDetail row={row} by={@by} period={period_picker.chosen}/>
     </div>
@@ -49,9 +50,9 @@ view Faults(edit by: Grouping = :place, edit fault: Text = "") at "/faults" in F
   }
 }
 
-view Finding(row: Recurring, ranked: [Recurring], by: Grouping, all_minutes: Int) {
+view Finding(row: Recurring, places: Places, by: Grouping, all_minutes: Int) {
   share = locale.percent(F64(row.total) / F64(all_minutes))
-  (traced, logged) = (place_as_traced(ranked, row), place_as_logged(ranked, row))
+  (traced, logged) = (places.as_traced, places.as_logged)
 
   <div class="finding">
     <small>"The costliest small, recurring fault"</small>
