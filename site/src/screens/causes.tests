@@ -176,3 +176,24 @@ test "those that an older daybook or backup has for a delay with no cause don't 
   expect balance(tab) == ["15", "6", "9", "0"]
   expect ranking(tab) == ["Sticking door at Mill 11", "Passenger alarm at Quay 4"]
 }
+
+fn offers_for(tab: BrowserTab, typed: Str) -> List<Text> {
+  tab.type(css(".halves [role=combobox]"), typed)
+  tab.texts(css("[role=option]"))
+}
+
+test "an earlier delay is found by its day, alone or with other words" {
+  daily = List.filled_by(27, at => logged("{at}", 2 + at, 800, "Mill", "1", 2))
+  others = [logged("late", 2, 2350, "Mill", "12", 2), logged("zoo", 1, 900, "Zoo", "7", 2)]
+  tab = open_with(daily + others)
+  late = "Feb 27, 23:50 Train 12 at Mill"
+  for typed in ["Feb 27, 23:50", late] { expect offers_for(tab, typed) == [late] }
+  expect offers_for(tab, "Feb 28").is_empty() and tab.is_visible("No earlier delay matches.")
+  expect offers_for(tab, "Mill")
+    == [copy late] + List.filled_by(7, at => "Feb {27 - at}, 08:00 Train 1 at Mill")
+
+  second = "Feb 2, 08:00 Train 1 at Mill"
+  for typed in ["Feb 2", "2027-02-02", second] { expect offers_for(tab, typed) == [second] }
+  tab.click(role(:option, second))
+  expect links(tab) == ["{second} Takes 2 min"]
+}
