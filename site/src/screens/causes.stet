@@ -1,16 +1,13 @@
 // Where a controller links a delay to the earlier ones that caused it.
 import icons { Icon }
-import text_search
-import unicode
 import widgets/combobox
 import ../book
 import ../rules/clock
-import ../rules/log { Entry, Id, KeptMinutes }
+import ../rules/log { Entry, KeptMinutes }
 import ../rules/suggestions { suggest }
 import ../rules/trace { passed_back }
 import ../wording
-
-const most_matches = 8
+import ./lookup { latest_matches }
 
 pub view Causes(entry: Entry) {
   live passed = passed_back(book.current, entry)
@@ -113,7 +110,7 @@ view Suggested(entry: Entry) {
 // Finds any earlier delay, for a cause that wasn't suggested.
 view CausePicker(entry: Entry) {
   var typed = ""
-  live matches = latest_matches(entry, @typed)
+  live matches = latest_matches(entry, book.timeline, @typed)
 
   <combobox.Combobox
     aria-label="Link an earlier delay"
@@ -131,18 +128,4 @@ view CausePicker(entry: Entry) {
       if book.current.entries.get(id) is some(cause) { {name_of(cause, entry)} }
     }
   </combobox.Combobox>
-}
-
-fn latest_matches(effect: Entry, typed: Str) -> List<Id> {
-  words = unicode.words(typed)
-  var found = List<Id>()
-  for cause in reverse book.timeline {
-    if found.size == most_matches { break }
-    if cause.delay.start >= effect.delay.start or effect.causes.has(cause.id) { continue }
-    text =
-      "{clock.label(cause.delay.start)} {wording.train_and_place(cause.delay)} {cause.delay.driver}"
-    if words.all(word => text_search.contains(text, word)) { found.push(cause.id) }
-  }
-
-  found
 }

@@ -1,0 +1,43 @@
+import messages
+import time { Date, TimeOfDay }
+import ../rules/examples { delay_at }
+import ../rules/log { in_order }
+
+with Intl = messages.English {}
+
+fn entry_at(day: Str, at: Str, train: Str, place: Str) -> Entry {
+  date = Date.parse(day) else panic("not a day")
+  start =
+    clock.minute_at(date, TimeOfDay.parse(at) else panic("not a time")) else panic("too early")
+  Entry { id: "{day} {at} {train} {place}", delay: delay_at(start, 2, place: place, train: train) }
+}
+
+fn effect() -> Entry { entry_at("2027-03-01", "09:00", "7", "Zoo") }
+
+// Each delay is crowded by others whose day, time, train and place contain its own, or look like
+// one of the other three.
+fn crowd() -> List<Entry> {
+  trains = List.filled_by(9, at => "1{at}") + ["1", "2", "08:00", "Mar"]
+  var entries = List<Entry>()
+  for day in ["2024-02-29", "2026-02-02", "2027-02-02", "2027-02-20", "2027-03-01"] {
+    for at in ["08:00", "08:01"] {
+      for place in ["Mill", "Mill, east", "1 Market", "Feb 2 Square"] {
+        for train in trains { entries.push(entry_at(day, at, train, place)) }
+      }
+    }
+  }
+
+  in_order(entries)
+}
+
+test "every earlier delay can be found by its day, time, train and place" {
+  set_time_limit(120s)
+  (timeline, later) = (crowd(), effect())
+  for cause in timeline {
+    as_listed = "{wording.day_and_time(cause.delay)} {wording.train_and_place(cause.delay)}"
+    for typed in [as_listed, cause.id] {
+      found = latest_matches(later, timeline, typed)
+      expect found.has(cause.id) and found.size <= 8
+    }
+  }
+}
