@@ -19,6 +19,9 @@ last.
   minute in its origin's color. Accept or dismiss the suggested causes, or link any earlier delay.
   Ctrl+Z undoes a change to the delays or their links.
   - A suggestion shows the earlier delay's minutes, and its own fault if it has one.
+  - The field that links an earlier delay finds it by its day, time, train, place or driver, and
+    shows the latest eight matches. Type a day as the field shows it, such as Feb 27, which means
+    that day in any year, or like 2027-02-27.
   - The form for a new delay always opens on the present day and time, whichever day's page is
     showing, in the sample too. Left alone, the delay is logged at the minute when the form opened.
     To write up an earlier one, change the day in the form.
@@ -220,6 +223,7 @@ These are only tested too:
 - Which spellings count as one name, and which is kept.
 - Which days "30 days" and the like cover, which faults are small and recurring, a fault's history,
   and a chain's summary.
+- Finding an earlier delay in the field, and where the page scrolls to.
 - Search, the CSV export, the format of backups, and all that happens between tabs.
 
 The page tests read figures, lists and charts back, and compare them with answers that were worked
@@ -274,6 +278,10 @@ on a slow machine, three times as long as By place takes.
 - Suggestions are for the same train within 45 minutes of the earlier delay's end, the same driver
   within four hours, or a place up to three stops away along one line within 10 minutes. The four
   likeliest are shown.
+- In the field that links a delay, a day matches just that day, or a name that has those very words,
+  such as May 1 Square. Other words may match in part, so train 1 also finds train 12. A delay whose
+  day, time, train and place are all typed in full is always among the eight, unless eight others
+  have the same four. Commas count as spaces.
 - The Faults screen calls a fault small and recurring if it happened at least three times and
   averaged five minutes or less. Hotspots count small delays whether or not they're explained.
 - A place, train or driver that's typed with other capitals, extra or unusual spaces, or accents

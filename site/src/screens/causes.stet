@@ -114,7 +114,7 @@ view CausePicker(entry: Entry) {
 
   <combobox.Combobox
     aria-label="Link an earlier delay"
-    placeholder="Link an earlier delay by train, place or time"
+    placeholder="Link an earlier delay: day, time, train, place"
     text={@typed}
     options={@matches}
     no_options="No earlier delay matches."

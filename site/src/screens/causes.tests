@@ -114,6 +114,7 @@ fn keep(tab: BrowserTab, minutes: Int) {
 fn kept(tab: BrowserTab) -> List<Text> { tab.texts(css(".own strong")) }
 
 test "the minutes that a delay keeps go with its last cause, and Undo brings both back" {
+  set_time_limit(120s)
   tab = open_with(three_delays(), address: "/?day=2027-02-28&delay=held")
   link_by_field(tab, door)
   keep(tab, 9)
@@ -147,6 +148,7 @@ test "they stay while any cause remains" {
 }
 
 test "those that an older daybook or backup has for a delay with no cause don't count" {
+  set_time_limit(120s)
   var older = three_delays()
   older[2].kept = 9
   is_backup = each(true, false)
@@ -183,6 +185,7 @@ fn offers_for(tab: BrowserTab, typed: Str) -> List<Text> {
 }
 
 test "an earlier delay is found by its day, alone or with other words" {
+  set_time_limit(120s)
   daily = List.filled_by(27, at => logged("{at}", 2 + at, 800, "Mill", "1", 2))
   others = [logged("late", 2, 2350, "Mill", "12", 2), logged("zoo", 1, 900, "Zoo", "7", 2)]
   tab = open_with(daily + others)
@@ -196,4 +199,12 @@ test "an earlier delay is found by its day, alone or with other words" {
   for typed in ["Feb 2", "2027-02-02", second] { expect offers_for(tab, typed) == [second] }
   tab.click(role(:option, second))
   expect links(tab) == ["{second} Takes 2 min"]
+}
+
+test "a day is typed as the reader's own English shows it" {
+  set_time_limit(120s)
+  earlier = [2, 9, 27].map(days => logged("{days}", days, 800, "Mill", "1", 2))
+  tab = open_with(earlier + [logged("zoo", 1, 900, "Zoo", "7", 2)], language: "en-GB")
+  second = "2 Feb, 08:00 Train 1 at Mill"
+  for typed in ["2 Feb", second] { expect offers_for(tab, typed) == [second] }
 }

@@ -41,3 +41,36 @@ test "every earlier delay can be found by its day, time, train and place" {
     }
   }
 }
+
+fn offers(typed: Str) -> List<Id> {
+  timeline = [
+    entry_at("2024-02-29", "08:00", "1", "Mill"),
+    entry_at("2026-02-02", "08:00", "1", "Mill"),
+    entry_at("2027-02-02", "08:00", "1", "Mill"),
+    entry_at("2027-02-20", "08:00", "1", "Market"),
+    entry_at("2027-02-21", "08:00", "2", "May 1 Square"),
+    entry_at("2027-03-01", "08:00", "3", "Mill"),
+    entry_at("2027-03-01", "09:00", "4", "Mill"),
+  ]
+  latest_matches(effect(), timeline, typed).map(id => copy id[..10])
+}
+
+test offers {
+  "Feb 2"            => ["2027-02-02", "2026-02-02"]
+  "mill  FEB 2,08:0" => ["2027-02-02", "2026-02-02"]
+  "2026-02-02"       => ["2026-02-02"]
+  "Feb 2 Market"     => []
+  "Feb 2 Feb 20"     => []
+  "Feb 29"           => ["2024-02-29"]
+  "Mar 1"            => ["2027-03-01"]
+  "mar"              => ["2027-02-20"]
+  "May 1"            => ["2027-02-21"]
+  "May 2"            => []
+}
+
+test "the matches stay latest first, and just the earliest makes way for one that's named in full" {
+  trains = List.filled_by(10, at => "1{at}")
+  timeline = in_order((trains + ["1"]).map(train => entry_at("2027-02-02", "08:00", train, "Mill")))
+  found = latest_matches(effect(), timeline, "Feb 2, 08:00 Train 1 at Mill")
+  expect found == [19, 18, 17, 16, 15, 14, 13, 1].map(train => "2027-02-02 08:00 {train} Mill")
+}
