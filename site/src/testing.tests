@@ -66,7 +66,12 @@ pub const one_line = Network {
   lines: [Line { name: "One", color: :red, stations: ["Mill", "Quay", "Park"] }],
 }
 
-pub fn open_with(entries: [Entry], address: Str? = none, zone: Str? = none, language: Str? = none) -> BrowserTab {
+pub fn open_with(
+  entries: [Entry],
+  address: Str? = none,
+  zone: Str? = none,
+  language: Str? = none,
+) -> BrowserTab {
   tab = open_blank_tab()
   if zone is some(name) { tab.set_time_zone(name) }
   if language is some(tag) { tab.set_language(tag) }
