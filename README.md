@@ -35,8 +35,8 @@ last.
 - **Lines** takes your own stations, for the map and for suggestions from nearby stops.
 
 On a narrow screen, the detail of a delay or a fault is below its list. It comes into view when you
-tap a row, open a link to one delay, or save a correction. A screen or a day opens at its top, as
-does the day of a newly logged delay, and Back returns to the place that you left.
+tap a row, open a link to one delay, or save a correction. A screen or a day opens at its top, and
+Back returns to the place that you left.
 
 A daybook is kept only in this browser. The menu at the top right downloads and restores backups.
 A backup is of the daybook that's open, and leaves out whatever couldn't be read.
@@ -49,7 +49,7 @@ Save it as CSV in UTF-8, with commas or semicolons, and press **Import a CSV** i
     2027-02-28,8:03,Quay,3,9,Sticking door,Ng,"Held, doors open"
 
 - The first row has the headings, in any order and capitals. Fault, Driver and Note are optional.
-  Other columns and blank rows are ignored.
+  Other columns, up to the last heading, are ignored, and so are blank rows.
 - A day is written 2027-02-28, and a time 08:05 or 8:05, with any seconds dropped. A fault is blank
   or one of the form's names, in any capitals. A row that breaks these rules or the form's is
   refused.
@@ -58,6 +58,9 @@ Save it as CSV in UTF-8, with commas or semicolons, and press **Import a CSV** i
   A row may stop short.
 - **Some shifts can't be seen.** Under `Day,Time,Place,Train,Minutes,Note`, the row
   `2027-02-28,08:05,Quay, east,3,9` has just enough cells, and logs 3 minutes for train "east".
+- **Two more slips are read with no remark.** A lone `"` that's meant as a ditto mark opens a quoted
+  cell, which swallows the rows up to the next one. And `1,250` is 1,250 minutes even in a file with
+  semicolons, where that comma may be a decimal point.
 - A name takes the spelling that's in use in your own daybook, or else that of the first new row
   that has it.
 - A row is a repeat, and is skipped, if its day, time, place and train match a logged delay or an
@@ -98,11 +101,12 @@ one that stays, and confirm. Cancel changes nothing.
   only a repeat if the one that stays has the same day, time, place and train.
 
 A cause always begins before its effect, and links never form a loop, so some links can't be taken
-over. The ticket doesn't cover them, and the owner may want to decide otherwise:
+over:
 
 - **A merge is refused if one of the copy's causes didn't begin before the one that stays,** or one
   of its effects didn't begin after. The dialog names that delay. Remove its link, correct a time,
-  or merge the other way round. Dropping the link instead would move minutes between faults.
+  or try the other way round. Both ways are refused if one of the two led to the other through a
+  third delay. Dropping the link instead would move minutes between faults.
 - **A link between the two themselves goes,** since a delay can't cause itself.
 
 ## How the minutes are passed back
@@ -199,7 +203,8 @@ Those in app.stet rest on Stet's experimental model of pages. The other files ar
 - The one that stays keeps its own details and dismissals, and takes only a fault, driver or note
   that it lacked (log.stet, delay.stet). It also keeps its setting for the minutes that it would
   have lost anyway, if it still has a cause. The copy's setting goes, so **if the one that stays
-  gains its first cause, it passes all its minutes back,** and its own fault then isn't ranked.
+  gains its first cause, it passes all its minutes back,** and its own fault then isn't ranked. The
+  dialog doesn't warn of that.
 - A merge of two delays is refused just when one is missing or a cause wouldn't be earlier. Then
   nothing changes (log.stet). Undo works as it does for any step.
 - Only the "Logged twice" dialog can merge (app.stet). It offers just the same train's other delays
@@ -246,14 +251,26 @@ on a slow machine, three times as long as By place takes.
 
 - **Times are the wall clock's,** to the minute and with no zone, and "before" goes by logged times.
   So the hour that repeats when the clocks go back isn't told apart. In it, a delay at the second
-  01:02 can be accepted as a cause of one at the first 01:59, the true link is refused, and a new
-  delay at the first 01:58 counts as being in the future.
+  01:02 can be suggested and accepted as a cause of one at the first 01:59, the true link is
+  refused, and a new delay at the first 01:58 counts as being in the future.
 - **A cause needs an earlier minute.** To link two delays that began in the same minute, a
   controller has to move one of the times.
 - **Delete relies on Undo,** and doesn't ask first. A reload, a switch of daybook or another tab's
-  change makes a deletion permanent.
+  change makes a deletion or a merge permanent.
 - **A restore leaves unreadable delays alone,** in case they can be mended. So their notice stays,
   and one that's mended comes back into the restored daybook.
+
+## Other limits
+
+- **A restore that's interrupted can be left half done,** with one daybook's delays and the other's
+  lines, and the page doesn't say so afterward. Give it 15 seconds before you reload or close the
+  browser, or else restore again.
+- **The list that "Unexplained" links to needn't add up to that figure.** It has the delays of every
+  day that keep unexplained minutes of their own, and leaves out the knock-on that's traced to them.
+- **A name's capitals can't be corrected once two delays have it,** since each takes the other's
+  spelling. Undo can also bring back an old spelling beside a new one, and the ranking then has a
+  row for each.
+- **A circle line can't be closed,** since a line can't list a station twice.
 
 ## Decisions where the brief is silent
 
@@ -286,7 +303,9 @@ on a slow machine, three times as long as By place takes.
   averaged five minutes or less. Hotspots count small delays whether or not they're explained.
 - A place, train or driver that's typed with other capitals, extra or unusual spaces, or accents
   that are encoded differently, takes the spelling that's already in use.
-- In the CSV, a ' goes before a name or a note that a spreadsheet would change or run, such as 007.
+- In the export, a ' goes before a name or a note that a spreadsheet would run as a formula or
+  change as a number, such as 007. **One that looks like a date gets none,** such as MAR12 or
+  28 May, so a spreadsheet may change it.
 - An import refuses a file that has one of its eight headings twice. A row that's blank in those
   eight columns and beyond the last heading is blank, however many cells it has. "None seen" is a
   blank fault, as in the form.
@@ -307,7 +326,7 @@ on a slow machine, three times as long as By place takes.
 
 In site/src, rules/ has the plain functions and their claims, book.stet has the open daybook and
 each way to change it, records.stet loads and saves its delays, screens/ and parts/ have the views,
-and sample/ makes up the sample.
+and sample/ makes up the sample. The script in test/ needs Python and Chromium.
 
 The page uses Stet's look, icons, data table, dialogs, toasts, menus, tooltips, combobox, shortcuts
 and uploads. These parts might have fitted, but were left:
