@@ -71,8 +71,10 @@ pub fn open_with(
   address: Str? = none,
   zone: Str? = none,
   language: Str? = none,
+  has_touch: Bool = false,
 ) -> BrowserTab {
   tab = open_blank_tab()
+  if has_touch { tab.add_touch_screen() }
   if zone is some(name) { tab.set_time_zone(name) }
   if language is some(tag) { tab.set_language(tag) }
   tab.store(:local, "shelf", `{"is_sample_open":false}`)
