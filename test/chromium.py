@@ -47,18 +47,21 @@ class Tab:
         while not (found := [at for at, it in enumerate(self.texts(selector)) if text in it]):
             assert time.monotonic() < deadline, f"no {selector} came to have {text!r}"
             time.sleep(0.02)
-        self.run("new Promise(done => requestAnimationFrame(() => setTimeout(done)))")
+        self.wait_for_paint()
         return found[0]
+
+    def wait_for_paint(self):
+        self.run("new Promise(done => requestAnimationFrame(() => setTimeout(done)))")
 
     def click(self, selector, text=""):
         at = self.wait_for(selector, text)
         self.run(f"document.querySelectorAll({json.dumps(selector)})[{at}].click()")
 
-    def choose_file(self, contents):
+    def choose_file(self, contents, name="delays.csv"):
         self.wait_for("input[type=file]")
         self.run(f"""{{
           const field = document.querySelector("input[type=file]"), chosen = new DataTransfer()
-          chosen.items.add(new File([{json.dumps(contents)}], "delays.csv"))
+          chosen.items.add(new File([{json.dumps(contents)}], {json.dumps(name)}))
           field.files = chosen.files
           field.dispatchEvent(new Event("change", {{ bubbles: true }}))
         }}""")

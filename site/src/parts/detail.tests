@@ -62,7 +62,7 @@ test "on a wide screen, the list and the detail stay side by side" {
 test "wherever the detail is below the list, each screen's links to a delay or a fault show it" {
   set_time_limit(120s)
   address = each("/?day=2027-02-28&delay=tail", "/explain", "/faults", "/hotspots", "/search")
-  tab = open_with(morning(), address: address)
+  tab = open_with(morning(), address: address, has_touch: each(false, true))
   tab.resize(each(375, 780, 1120), 740)
   var followed = 0
   for end in ["delay=alarm", "delay=tail", "delay=loose", "fault=doors-Mill"] {
