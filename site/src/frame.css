@@ -9,7 +9,18 @@
 }
 
 .tools { --gap: 0.1rem; flex-wrap: nowrap; }
-.brand { white-space: nowrap; }
+
+/* Where there's no room for the name, it wraps to a second row, which is out of sight. */
+.brand {
+  flex: 1 1 0;
+  flex-wrap: wrap;
+  min-width: 1.7em;
+  max-width: max-content;
+  max-height: 1.7em;
+  overflow: clip;
+  white-space: nowrap;
+}
+
 .brand :global(svg) { background: #e8590c; color: #fff; }
 
 main {
@@ -32,8 +43,10 @@ main {
   font-size: 0.85rem;
 }
 
-/* On a tablet the nav is still in the bar, which has no room for its icons. */
-@media (48rem < width < 64rem) {
+/* On a tablet the nav is still in the bar, which has no room for its icons. Touch enlarges it. */
+@media (48rem < width < 64rem), (48rem < width <= 70rem) and (pointer: coarse) {
+  .shell > header { column-gap: 0.5rem; }
+  nav { flex: none; }
   nav a { padding-inline: 0.4rem; }
   nav :global(svg) { display: none; }
 }

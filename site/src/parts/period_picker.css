@@ -1,2 +1,2 @@
-.dates { --gap: 0.4rem; flex-wrap: nowrap; color: var(--muted-foreground); }
+.dates { --gap: 0.4rem; color: var(--muted-foreground); }
 input { width: auto; }

@@ -1,4 +1,4 @@
-.day-picker { --gap: 0.35rem; flex-wrap: nowrap; }
+.day-picker { --gap: 0.35rem; }
 .day-picker input { width: auto; }
 
 .spread {
@@ -10,4 +10,9 @@
 
 @media (max-width: 70rem) {
   .spread { grid-template-columns: minmax(0, 1fr); }
+}
+
+/* Today has no room beside the day, so it shares the next row with "Log a delay". */
+@media (width < 22.5rem) {
+  .day-picker { display: contents; }
 }
