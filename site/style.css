@@ -20,6 +20,9 @@ h1 { font-size: 1.6rem; letter-spacing: -0.02em; }
 h2 { font-size: 1.1rem; }
 h3 { font-size: 0.9rem; }
 
+/* These quote the names of places, trains, lines and files, which may be of any length. */
+h2, .alert { overflow-wrap: anywhere; }
+
 :is(h2, h3) small {
   margin-left: 0.25rem;
   font-size: 0.8rem;

@@ -18,5 +18,5 @@ dl > div:not([data-part="all"]) dd { font-weight: 400; }
 .split-bar { background: var(--rule); }
 
 @media (max-width: 40rem) {
-  dl { display: grid; grid-template-columns: 1fr 1fr; }
+  dl > div { flex: 1 1 40%; }
 }

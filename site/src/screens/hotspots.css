@@ -4,3 +4,8 @@
 .figures { display: flex; justify-content: space-between; gap: 0.75rem; }
 dt { color: var(--muted-foreground); font-size: 0.8rem; }
 dd { font-size: 1.7rem; font-weight: 700; line-height: 1.2; }
+
+@media (max-width: 40rem) {
+  .figures { flex-wrap: wrap; }
+  .figures > div { flex: 1 1 0; max-width: max-content; }
+}
