@@ -34,6 +34,12 @@ last.
 - **Search** finds any delay, lists the unexplained ones, and imports and exports CSV.
 - **Lines** takes your own stations, for the map and for suggestions from nearby stops.
 
+The page fits any screen from 320 pixels wide, with touch or a mouse. It never scrolls sideways,
+though a table or a chart may inside its panel, and a tall dialog scrolls inside itself. The links to
+the six screens, Undo, Redo and the open daybook's name are in view whenever a screen opens. Where
+there's no room, the page's name gives way to its icon. This is tested, at the sizes under
+[Screen sizes](#screen-sizes), and isn't proved.
+
 On a narrow screen, the detail of a delay or a fault is below its list. It comes into view when you
 tap a row, open a link to one delay, or save a correction. A screen or a day opens at its top, and
 Back returns to the place that you left.
@@ -235,6 +241,23 @@ The page tests read figures, lists and charts back, and compare them with answer
 out by hand. The tracing is also compared with a slow model, a fault's history with the ranking's
 figures, and corrections, Undo and Redo with a plain list of versions.
 
+### Screen sizes
+
+**The touch screen was emulated in Chromium, and no real phone or tablet has been tried.** Another
+device's font may be wider, and its on-screen keyboard wasn't emulated.
+
+The tests check that the page is no wider than the screen, that the six links, Undo, Redo and the
+menu are in view and uncovered, and that with touch the last three are at least 44 pixels each way.
+
+| What | With | Sizes, in pixels |
+|-|-|-|
+| All six screens, in both daybooks | Touch and a mouse | 320, 359, 360, 375, 412, 640, 641, 768, 769, 1023, 1024, 1120, 1121 and 1280 by 740, 568 by 320, and 844 by 390 |
+| The same | Touch | 390 and 780 by 740, 820 by 1180, and 1024 by 768 |
+| The dialogs and the open menu | Touch and a mouse | 320 and 769 by 740, and 568 by 320 |
+
+test/small_screens.py has the first and last rows, and uses very long names and very large figures
+too. site/src/frame.tests has the other.
+
 ### Speed
 
 With 20,000 delays and 12 lines, a change took about 0.2 seconds when it was measured by hand.
@@ -326,7 +349,7 @@ on a slow machine, three times as long as By place takes.
 
 In site/src, rules/ has the plain functions and their claims, book.stet has the open daybook and
 each way to change it, records.stet loads and saves its delays, screens/ and parts/ have the views,
-and sample/ makes up the sample. The script in test/ needs Python and Chromium.
+and sample/ makes up the sample. The scripts in test/ need Python and Chromium.
 
 The page uses Stet's look, icons, data table, dialogs, toasts, menus, tooltips, combobox, shortcuts
 and uploads. These parts might have fitted, but were left:
