@@ -3,7 +3,8 @@ import test_tabs { BrowserTab, css, open_tab, wait }
 import ./rules/log { Log }
 import ./rules/network { Network }
 import ./testing {
-  balance, choose, logged, morning, offer_backup, one_line, open_with, store, with_broken_link,
+  balance, choose, go_to, logged, morning, offer_backup, one_line, open_with, store, two_lines,
+  with_broken_link,
 }
 
 with test_tabs
@@ -30,6 +31,27 @@ test "a backup replaces the daybook only once that's been agreed to" {
   tab.reload()
   tab.click("Previous day")
   expect balance(tab) == ["26", "6", "15", "5"]
+}
+
+test "a backup brings back one's own lines, and leaves the sample's alone" {
+  tab = open_with([], address: "/lines", lines: two_lines)
+  choose(tab, "Back up or restore…")
+  tab.click("Download a backup")
+  tab.click("Close")
+  for line in ["One", "Two"] {
+    tab.click("Remove {line}")
+    tab.click(css("dialog .danger"))
+  }
+
+  expect tab.is_visible("There are no lines yet")
+  offer_backup(tab, tab.downloads()[0].body)
+  tab.click("Replace")
+  go_to(tab, "Lines")
+  expect tab.texts(css(".strip :is(h3, .station)"))
+    == ["One", "Mill", "Quay", "Park", "Zoo", "Dock", "Hill", "Two", "Fort", "Park", "Yard"]
+  choose(tab, "The sample subway")
+  go_to(tab, "Lines")
+  expect tab.texts(css(".strip h3")) == ["Harbor", "River", "Garden"]
 }
 
 test "on a new device, a backup goes into one's own daybook and not into the sample" {

@@ -62,13 +62,30 @@ pub fn logged_twice() -> List<Entry> {
   ]
 }
 
+// Nine days in a row, each at a place of its own. Three days ago at P3, for example, a door lost 1
+// minute and held the next train for 3.
+pub fn nine_doors() -> List<Entry> {
+  List.filled_by(9, at => at + 1).flat_map(days => [
+    logged("door {days}", days, 800, "P{days}", "1", 1, fault: :doors),
+    logged("held {days}", days, 805, "P{days}", "2", days, after: ["door {days}"]),
+  ])
+}
+
 pub const one_line = Network {
   lines: [Line { name: "One", color: :red, stations: ["Mill", "Quay", "Park"] }],
+}
+
+pub const two_lines = Network {
+  lines: [
+    Line { name: "One", color: :red, stations: ["Mill", "Quay", "Park", "Zoo", "Dock", "Hill"] },
+    Line { name: "Two", color: :blue, stations: ["Fort", "Park", "Yard"] },
+  ],
 }
 
 pub fn open_with(
   entries: [Entry],
   address: Str? = none,
+  lines: Network = one_line,
   zone: Str? = none,
   language: Str? = none,
   has_touch: Bool = false,
@@ -78,7 +95,7 @@ pub fn open_with(
   if zone is some(name) { tab.set_time_zone(name) }
   if language is some(tag) { tab.set_language(tag) }
   tab.store(:local, "shelf", `{"is_sample_open":false}`)
-  tab.store(:local, "lines", json.encode(one_line))
+  tab.store(:local, "lines", json.encode(lines))
   tab.visit(address else "/?day={days_ago(1)}")
   for entry in entries { store(tab, entry) }
   tab.reload()
@@ -143,8 +160,10 @@ pub fn balance(tab: BrowserTab) -> List<Text> { tab.texts(css(".balance dd")) }
 
 pub fn rows(tab: BrowserTab) -> List<Text> { tab.texts(css("tbody tr")) }
 
-pub fn ranking(tab: BrowserTab) -> List<Text> {
+// Each fault with its total minutes. The tab comes back to the screen that it was on.
+pub fn ranking(tab: BrowserTab, grouping: Str? = none) -> List<Text> {
   go_to(tab, "Faults")
+  if grouping is some(button) { tab.click(button) }
   totals = tab.texts(css(".harm"))
   faults = tab.texts(css("tbody a"))
   tab.back()

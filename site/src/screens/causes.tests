@@ -1,6 +1,8 @@
 import json
 import test_tabs { BrowserTab, css, role, wait }
-import ../testing { balance, go_to, logged, morning, offer_backup, one_line, open_with, ranking }
+import ../testing {
+  balance, go_to, logged, morning, offer_backup, one_line, open_with, ranking, two_lines,
+}
 
 with test_tabs
 
@@ -207,4 +209,53 @@ test "a day is typed as the reader's own English shows it" {
   tab = open_with(earlier + [logged("zoo", 1, 900, "Zoo", "7", 2)], language: "en-GB")
   second = "2 Feb, 08:00 Train 1 at Mill"
   for typed in ["2 Feb", second] { expect offers_for(tab, typed) == [second] }
+}
+
+// Five delays could each have caused the one at 08:30, which is selected. The first shares its
+// driver and the second its train, and the rest were none, one and three stops away.
+fn open_with_five_candidates() -> BrowserTab {
+  var entries = [
+    logged("driver", 1, 600, "Hill", "1", 2),
+    logged("train", 1, 800, "Mill", "7", 2),
+    logged("here", 1, 826, "Park", "2", 2),
+    logged("near", 1, 827, "Quay", "3", 2),
+    logged("far", 1, 828, "Hill", "4", 2),
+    logged("held", 1, 830, "Park", "7", 5),
+  ]
+  (entries[0].delay.driver, entries[5].delay.driver) = ("Ng", "Ng")
+  open_with(entries, address: "/?day=2027-02-28&delay=held", lines: two_lines)
+}
+
+fn suggested_times(tab: BrowserTab) -> List<Text> { suggestions(tab).map(text => copy text[..5]) }
+
+test "the four likeliest are suggested, and a dismissal makes room for the fifth" {
+  tab = open_with_five_candidates()
+  expect suggested_times(tab) == ["08:26", "08:00", "06:00", "08:27"]
+  tab.click("Dismiss 08:26 Train 2 at Park")
+  expect suggested_times(tab) == ["08:00", "06:00", "08:27", "08:28"]
+  expect offers_for(tab, "Ng") == ["06:00 Train 1 at Hill"]
+}
+
+test "a dismissal is undone and redone by the keyboard, and the page says so" {
+  tab = open_with_five_candidates()
+  tab.click("Dismiss 08:26 Train 2 at Park")
+  tab.press("ctrl+z")
+  expect tab.is_visible("Undid dismissing a suggestion.")
+  expect suggested_times(tab) == ["08:26", "08:00", "06:00", "08:27"]
+  tab.press("ctrl+shift+z")
+  expect tab.is_visible("Redid dismissing a suggestion.")
+  expect suggested_times(tab) == ["08:00", "06:00", "08:27", "08:28"]
+}
+
+test "a linked delay's own fault is ranked only once it keeps some minutes, and its detail says so" {
+  entries = [
+    logged("door", 1, 800, "Mill", "1", 2, fault: :doors),
+    logged("signal", 1, 805, "Quay", "2", 25, fault: :signal, after: ["door"]),
+  ]
+  tab = open_with(entries, address: "/?day=2027-02-28&delay=signal", lines: two_lines)
+  notice = "Its “Signal fault” isn't counted as an original fault until it keeps some."
+  expect tab.is_visible(notice) and ranking(tab, grouping: "By kind") == ["Sticking door 27"]
+  keep(tab, 20)
+  expect not tab.is_visible(notice)
+  expect ranking(tab, grouping: "By kind") == ["Signal fault 20", "Sticking door 7"]
 }

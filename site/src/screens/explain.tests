@@ -1,8 +1,10 @@
 import test_tabs { BrowserTab, css, open_tab, role, wait }
 import ../rules/examples { file_a }
 import ../rules/log { Entry }
+import ../rules/network { Network }
 import ../testing {
-  balance, choose, days_ago, go_to, import_csv, logged, logged_twice, open_empty, open_with, store,
+  balance, choose, days_ago, go_to, import_csv, logged, logged_twice, offer_csv, open_empty,
+  open_with, ranking, store,
 }
 
 with test_tabs
@@ -29,6 +31,25 @@ fn long_day(count: Int) -> List<Entry> {
     time = at / 5 * 100 + at % 5 * 12
     logged("d{at}", 1, time, "Mill", "{at}", 2, fault: if at == 0 { :doors } else { none })
   })
+}
+
+test "README.md's example leads from four delays to the ranking of their faults" {
+  tab = open_with([], lines: Network {})
+  file = """
+    Day,Time,Place,Train,Minutes,Fault
+    2026-11-02,08:00,Mill,1,2,Sticking door
+    2026-11-02,08:03,Mill,2,4,
+    2026-11-02,08:20,Park,2,3,
+    2026-11-02,14:00,Quay,5,6,Signal fault
+    """
+  offer_csv(tab, file)
+  tab.click("Import 4 delays")
+  expect ranking(tab) == ["Signal fault at Quay 6", "Sticking door at Mill 2"]
+  expect balance_on_faults(tab) == ["15", "8", "0", "7"]
+  tab.click("Tick the likeliest")
+  tab.click("Accept ticked (2 links)")
+  expect ranking(tab) == ["Sticking door at Mill 9", "Signal fault at Quay 6"]
+  expect balance_on_faults(tab) == ["15", "8", "7", "0"]
 }
 
 test "each delay has the daybook's suggestions, and leads to its place there" {

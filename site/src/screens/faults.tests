@@ -1,5 +1,6 @@
 import test_tabs { BrowserTab, css, role }
-import ../testing { balance, days_ago, logged, open_with, rows, six_weeks }
+import ../rules/network { Network }
+import ../testing { balance, days_ago, logged, nine_doors, open_with, rows, six_weeks }
 
 with test_tabs
 
@@ -120,4 +121,22 @@ test "the ranking turns to the page that has the selected fault, whatever its pl
     tab.visit("/faults?fault=doors-S{i}")
     expect tab.texts(css("tbody [aria-current]")) == ["Sticking door at S{i}"]
   }
+}
+
+test "a fault has six worst cases, and a longer period's history goes by weeks" {
+  tab = open_with(nine_doors(), address: "/faults", lines: Network {})
+  tab.click("By kind")
+  expect tab.texts(css("tbody :is(a, .harm)")) == ["Sticking door", "54"]
+  expect tab.texts(css(".worst a > span")) == [
+    "1 + 9 = 10 min",
+    "1 + 8 = 9 min",
+    "1 + 7 = 8 min",
+    "1 + 6 = 7 min",
+    "1 + 5 = 6 min",
+    "1 + 4 = 5 min",
+  ]
+  tab.click("30 days")
+  expect tab.is_visible("Minutes each day, up to 10")
+  tab.click("90 days")
+  expect tab.count(css(".history i")) == 13 and tab.is_visible("Minutes every 7 days, up to 34")
 }

@@ -1,5 +1,6 @@
 import test_tabs { BrowserTab, css }
-import ../testing { logged, open_with, six_weeks }
+import ../rules/network { Network }
+import ../testing { logged, nine_doors, open_with, six_weeks }
 
 with test_tabs
 
@@ -57,4 +58,13 @@ test "each cell is under its own hour, whose bar is as tall as its minutes" {
   expect tab.texts(css(".cell")) == ["10", "", "7", "13", "", ""]
   heights = tab.bounding_boxes(css(".hour i")).map(bar => bar.height)
   expect (23.0 * (heights.last() else 0.0) / heights[0]).round() == 7.0
+}
+
+test "with no lines there's no map, and the grid has the eight worst places until it's asked" {
+  tab = open_with(nine_doors(), address: "/hotspots", lines: Network {})
+  expect tab.is_visible("Add your lines to see these places on a map.")
+  worst: List<Text> = ["P9 9", "P8 8", "P7 7", "P6 6", "P5 5", "P4 4", "P3 3", "P2 2"]
+  expect tab.texts(css(".grid .name")) == worst
+  tab.click("Show all 9 places")
+  expect tab.texts(css(".grid .name")) == worst + ["P1 1"]
 }

@@ -1,7 +1,7 @@
 import test_tabs { BrowserTab, css, open_tab, role, wait }
 import ../rules/log { Entry }
 import ../testing {
-  balance, go_to, import_csv, logged, logged_twice, open_with, ranking, rows, store,
+  balance, go_to, import_csv, logged, logged_twice, open_with, ranking, rows, store, two_lines,
 }
 
 with test_tabs
@@ -111,6 +111,27 @@ test "the page turns to the day of the one that stays, which takes the copy's fa
   expect balance(tab) == ["5", "5", "0", "0"] and ranking(tab) == ["Signal fault at Dock 11"]
   tab.click("Next day")
   expect balance(tab) == ["6", "0", "6", "0"]
+}
+
+test "following a chain stays on the day, but a merge turns the page, and Back returns" {
+  entries = [
+    logged("door", 2, 2350, "Mill", "1", 2, fault: :doors),
+    logged("stays", 2, 2358, "Mill", "2", 5),
+    logged("copy", 1, 3, "Mill", "2", 4, after: ["door"]),
+  ]
+  tab = open_with(entries, lines: two_lines)
+  tab.click(role(:link, "00:03, train 2"))
+  tab.click("Feb 27, 23:50 Train 1 at Mill, 2 min")
+  expect details(tab)[0] == "Train 1 lost 2 minutes"
+  expect tab.texts(css("h1")) == ["Sunday, February 28, 2027"]
+
+  start_at(tab, "00:03, train 2")
+  tab.click("Merge")
+  expect tab.texts(css("h1")) == ["Saturday, February 27, 2027"]
+  expect details(tab)[0] == "Train 2 lost 5 minutes" and balance(tab) == ["7", "2", "5", "0"]
+  tab.back()
+  expect tab.texts(css("h1")) == ["Sunday, February 28, 2027"]
+  expect tab.is_visible("Nothing is logged for this day")
 }
 
 fn alerts(tab: BrowserTab) -> List<Text> { tab.texts(css("dialog .alert")) }
