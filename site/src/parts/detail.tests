@@ -95,6 +95,37 @@ test "a corrected delay stays in view, and Back returns to the place that was le
   expect is_at_top(tab) and tab.texts(css("tbody [aria-current]")) == ["08:07"]
 }
 
+fn log_by_key(tab: BrowserTab, minutes: Str) {
+  tab.press("n")
+  tab.type(role(:field, "Place"), "Mill")
+  tab.type(role(:field, "Train"), "21")
+  tab.type("Minutes", minutes)
+  tab.type("Began on", "2027-02-28")
+  tab.type("Began at", "07:00")
+  tab.click("Save")
+}
+
+test "a new delay is scrolled to only if it was logged from another screen" {
+  set_time_limit(120s)
+  tab = open_with(twenty())
+  tab.resize(375, 740)
+  log_by_key(tab, "3")
+  expect is_at_top(tab) and tab.texts(css("#detail h2")) == ["Train 21 lost 3 minutes"]
+  go_to(tab, "Faults")
+  log_by_key(tab, "4")
+  expect not is_at_top(tab) and heading_in_view(tab) == "Train 21 lost 4 minutes"
+}
+
+test "on a wide screen, a delay that's logged from far down another screen opens at the top" {
+  set_time_limit(120s)
+  tab = open_with(twenty(), address: "/search")
+  tab.resize(1280, 600)
+  tab.scroll_by(css("h1"), 0.0, 300.0)
+  expect not is_at_top(tab)
+  log_by_key(tab, "3")
+  expect is_at_top(tab) and tab.texts(css("#detail h2")) == ["Train 21 lost 3 minutes"]
+}
+
 test "a grouping or another day doesn't scroll to the detail" {
   set_time_limit(120s)
   tab = open_with(
