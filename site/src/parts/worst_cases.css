@@ -1,6 +1,6 @@
 ul { margin: -0.5rem -0.5rem 0; padding: 0; list-style: none; }
 
-a {
+.case {
   display: flex;
   align-items: center;
   gap: 0.75rem;
@@ -10,7 +10,7 @@ a {
   text-decoration: none;
 }
 
-a:hover { background: var(--picked); }
+.case:hover { background: var(--picked); }
 div { flex: 1; min-width: 0; overflow-wrap: anywhere; }
 small { display: block; color: var(--muted-foreground); }
 span { color: var(--muted-foreground); font-variant-numeric: tabular-nums; white-space: nowrap; }

@@ -2,6 +2,7 @@ import ../rules/blame { blame_label }
 import ../rules/clock
 import ../rules/incidents { Incident }
 import ../wording
+import ./opening { LinkToDelay }
 
 const most_shown = 6
 
@@ -13,13 +14,13 @@ pub view WorstCases(incidents: [Incident]) {
   <ul class="worst">
     for it in @worst[..min(most_shown, @worst.size)] {
       <li>
-        <a href="/?day={clock.day_of(it.delay.start)}&delay={it.id}">
+        <LinkToDelay class="case" day={clock.day_of(it.delay.start)} delay={it.id}>
           <div>
             {wording.day_and_time(it.delay)}
             <small>"{blame_label(it.delay.fault)}, train {it.delay.train}, {it.delay.place}"</small>
           </div>
           <span>"{it.own} + {it.knock_on()} = "<strong>{wording.minutes(it.total)}</strong></span>
-        </a>
+        </LinkToDelay>
       </li>
     }
   </ul>

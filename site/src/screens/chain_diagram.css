@@ -26,7 +26,7 @@ path { fill: none; vector-effect: non-scaling-stroke; }
 .wire { stroke: var(--unexplained); stroke-width: 1.25; }
 .wire.near { stroke: var(--direct); stroke-width: 2; }
 
-a {
+.delay {
   display: grid;
   grid-template-columns: var(--names) minmax(0, 1fr);
   align-items: center;
@@ -37,8 +37,8 @@ a {
   text-decoration: none;
 }
 
-a:hover { background: var(--paper); }
-a[aria-current] { background: var(--picked); }
+.delay:hover { background: var(--paper); }
+.delay[aria-current] { background: var(--picked); }
 
 .who {
   padding-inline: 0.5rem;

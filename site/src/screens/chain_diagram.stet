@@ -2,8 +2,8 @@
 import locale
 import time { Date }
 import ../book
-import ../parts/detail { reveal_detail }
 import ../parts/marks { MinuteBar }
+import ../parts/opening { LinkWithinDay }
 import ../rules/blame { portions_of }
 import ../rules/chain { Chain, Link }
 import ../rules/clock
@@ -42,11 +42,12 @@ view ChainRow(chain: Chain, entry: Entry, day: Date, is_selected: Bool) {
   left = chain.percent_at(delay.start)
   right = chain.percent_at(delay.end())
 
-  <a
-    href="/?day={day}&delay={entry.id}"
+  <LinkWithinDay
+    class="delay"
+    day={day}
+    delay={entry.id}
+    is_selected={is_selected}
     aria-label="{at} {wording.train_and_place(delay)}, {wording.minutes(delay.minutes)}"
-    aria-current={if is_selected { "true" }}
-    on.click={reveal_detail()}
   >
     <span class="who"><strong>{delay.train}</strong>" {delay.place}"</span>
     <span class="track">
@@ -60,7 +61,7 @@ view ChainRow(chain: Chain, entry: Entry, day: Date, is_selected: Bool) {
         <b>"{delay.minutes}"</b>
       </span>
     </span>
-  </a>
+  </LinkWithinDay>
 }
 
 // The picture is stretched over the rows, so a unit is a percent across and a row down.

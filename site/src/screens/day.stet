@@ -1,12 +1,11 @@
 // One day's page of the daybook.
 import icons { Icon }
 import locale
-import router
 import time { Date }
 import ../book
 import ../frame { Frame }
 import ../now
-import ../parts/detail { reveal_detail }
+import ../parts/opening { reveal_on_arrival }
 import ../parts/totals { Balance }
 import ../rules/clock
 import ../rules/incidents { Totals, incidents_in }
@@ -23,10 +22,7 @@ view Day(edit day: Date? = none, edit delay: Text = "") at "/" in Frame {
   live entries = book.timeline.filter(entry => @period.has(entry.delay.start))
   live found = incidents_in(book.ledger, @period)
 
-  // Back returns to the place that was left, so it isn't scrolled.
-  task reveal_delay_on_arrival {
-    if book.current.entries.has(@delay) and router.arrival != :back_forward { reveal_detail() }
-  }
+  task arrive { reveal_on_arrival(@delay) }
 
   fn turn_to(other: Date?) {
     @day = other else return

@@ -3,8 +3,9 @@ import icons { Icon }
 import time { Date }
 import extra/data_table { Query }
 import ../book
-import ../parts/detail { is_detail_below, reveal_detail, turned_to }
+import ../parts/detail { is_detail_below, turned_to }
 import ../parts/marks { FaultIcon, Place, tone_of }
+import ../parts/opening { LinkWithinDay }
 import ../rules/blame { blame_label, portions_of, standing_of }
 import ../rules/clock
 import ../rules/log { Entry, Id }
@@ -53,16 +54,16 @@ pub view DayTable(entries: [Entry], day: Date, selected: Str) {
   <data_table.Table table={@table} label="The day's delays" class="day-table" cards={false}>
     view cell(row, field) {
       match field {
-        "start" => <a
+        "start" => <LinkWithinDay
           id={if row.id == selected { "selected-delay" }}
           class="row-link time"
-          href="/?day={day}&delay={row.id}"
+          day={day}
+          delay={row.id}
+          is_selected={row.id == selected}
           aria-label="{row.start}, train {row.train}"
-          aria-current={if row.id == selected { "true" }}
-          on.click={reveal_detail()}
         >
           {row.start}
-        </a>
+        </LinkWithinDay>
         "place" => <Place name={row.place}/>
         "origins" => if book.current.entries.get(row.id) is some(entry) {
           <TracedTo entry={entry}/>

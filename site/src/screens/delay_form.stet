@@ -6,7 +6,7 @@ import widgets/combobox
 import widgets/dialog
 import ../book
 import ../now
-import ../parts/detail { reveal_detail }
+import ../parts/opening { open_saved }
 import ../rules/clock { Minute }
 import ../rules/delay { Fault }
 import ../rules/draft { Draft, KnownNames, Problem }
@@ -71,9 +71,7 @@ view DelayForm(id: Id, first: Draft, opened: Minute, on.close) {
       return
     }
 
-    day = clock.day_of(book.current.entries[id].delay.start)
-    router.push("/?day={day}&delay={id}")
-    if saved is not none { reveal_detail() }
+    open_saved(book.current.entries[id], is_correction: saved is not none)
     on.close()
   }
 

@@ -28,7 +28,7 @@ small { display: block; color: var(--muted-foreground); }
 
 .cases > li + li, .pages { border-top: 1px solid var(--rule); }
 .effect { overflow-wrap: anywhere; }
-.effect a { color: inherit; font-weight: 600; }
+.effect .name { color: inherit; font-weight: 600; }
 .effect :global(.place) { white-space: normal; }
 
 ul {

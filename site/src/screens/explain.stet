@@ -5,6 +5,7 @@ import extra/data_table/pagination { Pagination }
 import ../book
 import ../frame { Frame }
 import ../parts/marks { Place }
+import ../parts/opening { LinkToDelay }
 import ../parts/period_picker { NothingFound, PeriodPicker }
 import ../rules/backlog { Case, ticked_in, to_explain }
 import ../rules/clock
@@ -124,7 +125,9 @@ view Effect(entry: Entry) {
   day = clock.day_of(delay.start)
 
   <div class="effect">
-    <a href="/?day={day}&delay={entry.id}">"Train {delay.train} at " <Place name={delay.place}/></a>
+    <LinkToDelay class="name" day={day} delay={entry.id}>
+      "Train {delay.train} at " <Place name={delay.place}/>
+    </LinkToDelay>
     <small>
       "{locale.date(day)}, {clock.label(delay.start)} · {wording.minutes(delay.minutes)}"
     </small>

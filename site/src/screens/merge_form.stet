@@ -1,10 +1,9 @@
 // The dialog in which a delay that was logged twice is merged into the one that stays.
-import router
 import widgets/dialog
 import widgets/toasts
 import ../book
-import ../parts/detail { reveal_detail }
 import ../parts/marks { Place }
+import ../parts/opening { open_merged }
 import ../rules/clock
 import ../rules/duplicates { most_minutes_apart, possible_originals }
 import ../rules/log { Entry, Id, Refusal }
@@ -47,10 +46,7 @@ view MergeForm(duplicate: Entry, on.close) {
     // The form already shows why, if it's refused.
     book.merge(duplicate.id, stays.id) catch _ { return }
     toasts.show("Merged the two delays to train {stays.delay.train}. Undo brings both back.")
-
-    // A push would scroll to the top, and on a phone the delay is far below that.
-    router.step("/?day={clock.day_of(stays.delay.start)}&delay={stays.id}")
-    reveal_detail()
+    open_merged(stays)
     on.close()
   }
 

@@ -9,6 +9,7 @@ import ../book
 import ../frame { Frame }
 import ../now
 import ../parts/marks { Place }
+import ../parts/opening { LinkToDelay }
 import ../rules/blame { Standing, standing_of }
 import ../rules/clock
 import ../rules/log { Entry, Id }
@@ -106,9 +107,9 @@ view Search(
     <DataTable table={@table} label="Delays" empty="Nothing has been logged yet.">
       view cell(row, field) {
         match field {
-          "day" => <a class="row-link" href="/?day={row.day}&delay={row.id}">
+          "day" => <LinkToDelay class="row-link" day={row.day} delay={row.id}>
             {locale.date(row.day)}
-          </a>
+          </LinkToDelay>
           "place" => <Place name={row.place}/>
           "standing" => <span class="badge" class.warning={row.standing == :unexplained}>
             {row.standing.label}
