@@ -5,16 +5,37 @@ import ./rules/clock
 import ./rules/delay { Delay }
 import ./rules/hotspots { Spot }
 
-// Such as "08:05", or "Mar 3, 08:05" if it began on another day than the one that's being read.
-pub fn time_seen_from(day: Date, delay: Delay) -> Text {
-  if clock.day_of(delay.start) == day { clock.label(delay.start) } else { day_and_time(delay) }
-}
+// Such as "Mar 3".
+pub fn day_name(day: Date) -> Text { locale.date(day, :month_and_day) }
 
 pub fn day_and_time(delay: Delay) -> Text {
-  "{locale.date(clock.day_of(delay.start), :month_and_day)}, {clock.label(delay.start)}"
+  "{day_name(clock.day_of(delay.start))}, {clock.label(delay.start)}"
 }
 
-pub fn train_and_place(delay: Delay) -> Text { "Train {delay.train} at {delay.place}" }
+// Such as "08:05", or "Mar 3, 08:05" if it began on another day than the one that's being read.
+pub fn time_seen_from(day: Date, delay: Delay) -> Text {
+  day_unless(day, delay) + clock.label(delay.start)
+}
+
+// Such as "08:05 Train 1 at Mill".
+pub fn delay_name(delay: Delay) -> Text {
+  "{clock.label(delay.start)} Train {delay.train} at {delay.place}"
+}
+
+// The same, after its day if that isn't the one that's being read.
+pub fn delay_name_seen_from(day: Date, delay: Delay) -> Text {
+  day_unless(day, delay) + delay_name(delay)
+}
+
+// A cause or an origin is read from its effect's day.
+pub fn cause_name(cause: Delay, effect: Delay) -> Text {
+  delay_name_seen_from(clock.day_of(effect.start), cause)
+}
+
+fn day_unless(day: Date, delay: Delay) -> Text {
+  began = clock.day_of(delay.start)
+  if began == day { "" } else { "{day_name(began)}, " }
+}
 
 pub fn train_and_time(delay: Delay) -> Text { "train {delay.train} ({day_and_time(delay)})" }
 

@@ -19,7 +19,7 @@ li {
 }
 
 li > div { flex: 1; min-width: 0; overflow-wrap: anywhere; }
-li small { display: block; color: var(--muted-foreground); }
+.links small { display: block; color: var(--muted-foreground); }
 .links li { background: var(--paper); }
 .suggestions li { border: 1px dashed var(--unexplained); }
 .accept { background: var(--direct); color: var(--sheet); }

@@ -2,7 +2,7 @@
 import icons { Icon }
 import widgets/combobox
 import ../book
-import ../rules/clock
+import ../parts/suggested_cause { SuggestedCause }
 import ../rules/log { Entry, KeptMinutes }
 import ../rules/suggestions { suggest }
 import ../rules/trace { passed_back }
@@ -20,11 +20,12 @@ pub view Causes(entry: Entry) {
     <ul class="links">
       for share in @passed {
         cause = book.current.entries.get(share.id) else continue
+        name = wording.cause_name(cause.delay, entry.delay)
         <li>
-          <div>{name_of(cause, entry)}<small>"Takes {wording.minutes(share.minutes)}"</small></div>
+          <div>{name}<small>"Takes {wording.minutes(share.minutes)}"</small></div>
           <button
             class="ghost icon small"
-            aria-label="Unlink {name_of(cause, entry)}"
+            aria-label="Unlink {name}"
             data-tip="Unlink"
             on.click={book.unlink(cause.id, entry.id)}
           >
@@ -37,11 +38,6 @@ pub view Causes(entry: Entry) {
     <Suggested entry={entry}/>
     <CausePicker entry={entry}/>
   </section>
-}
-
-pub fn name_of(cause: Entry, effect: Entry) -> Text {
-  at = wording.time_seen_from(clock.day_of(effect.delay.start), cause.delay)
-  "{at} {wording.train_and_place(cause.delay)}"
 }
 
 view OwnMinutes(entry: Entry) {
@@ -80,13 +76,9 @@ view Suggested(entry: Entry) {
   <h3>"Suggested "<small>"Not counted until you accept"</small></h3>
   <ul class="suggestions">
     for it in @offered key it.cause.id {
-      name = name_of(it.cause, entry)
+      name = wording.cause_name(it.cause.delay, entry.delay)
       <li>
-        <div>
-          {name}
-          <small>{wording.minutes_and_fault(it.cause.delay)}</small>
-          <small>{it.reason(entry.delay)}</small>
-        </div>
+        <div><SuggestedCause suggestion={it} effect={entry.delay}/></div>
         <button
           class="small accept"
           aria-label="Accept {name}"
@@ -125,7 +117,9 @@ view CausePicker(entry: Entry) {
     }
   >
     view row(id) {
-      if book.current.entries.get(id) is some(cause) { {name_of(cause, entry)} }
+      if book.current.entries.get(id) is some(cause) {
+        {wording.cause_name(cause.delay, entry.delay)}
+      }
     }
   </combobox.Combobox>
 }

@@ -1,5 +1,4 @@
 // Draws a chain with a row for each delay. Each block is a minute, in its origin's color.
-import locale
 import time { Date }
 import ../book
 import ../parts/marks { MinuteBar }
@@ -33,12 +32,11 @@ fn tick_label(chain: Chain, tick: Int) -> Text {
   if chain.step < clock.minutes_per_day { return clock.label(tick) }
 
   // The last tick may be past the end of the calendar.
-  locale.date(clock.day_of(clock.Minute.of(tick) else return ""), :month_and_day)
+  wording.day_name(clock.day_of(clock.Minute.of(tick) else return ""))
 }
 
 view ChainRow(chain: Chain, entry: Entry, day: Date, is_selected: Bool) {
   delay = entry.delay
-  at = wording.time_seen_from(day, delay)
   left = chain.percent_at(delay.start)
   right = chain.percent_at(delay.end())
 
@@ -47,7 +45,7 @@ view ChainRow(chain: Chain, entry: Entry, day: Date, is_selected: Bool) {
     day={day}
     delay={entry.id}
     is_selected={is_selected}
-    aria-label="{at} {wording.train_and_place(delay)}, {wording.minutes(delay.minutes)}"
+    aria-label="{wording.delay_name_seen_from(day, delay)}, {wording.minutes(delay.minutes)}"
   >
     <span class="who"><strong>{delay.train}</strong>" {delay.place}"</span>
     <span class="track">

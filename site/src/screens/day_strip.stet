@@ -1,4 +1,3 @@
-import locale
 import time { Date }
 import ../book
 import ../now
@@ -20,7 +19,7 @@ pub view DayStrip(day: Date, on.pick: Date) {
   <div class="day-strip">
     <div class="days" role="group" aria-label="Minutes lost each day">
       for bar in @bars {
-        label = "{locale.date(bar.first, :month_and_day)}: {wording.minutes(bar.minutes)}"
+        label = "{wording.day_name(bar.first)}: {wording.minutes(bar.minutes)}"
         <button
           class="plain"
           aria-label={label}
@@ -34,9 +33,9 @@ pub view DayStrip(day: Date, on.pick: Date) {
       }
     </div>
     <p class="chart-foot">
-      <span>{locale.date(@period.first, :month_and_day)}</span>
+      <span>{wording.day_name(@period.first)}</span>
       <span>"Minutes lost each day"</span>
-      <span>{locale.date(@period.last, :month_and_day)}</span>
+      <span>{wording.day_name(@period.last)}</span>
     </p>
   </div>
 }

@@ -7,12 +7,12 @@ import ../frame { Frame }
 import ../parts/marks { Place }
 import ../parts/opening { LinkToDelay }
 import ../parts/period_picker { NothingFound, PeriodPicker }
+import ../parts/suggested_cause { SuggestedCause }
 import ../rules/backlog { Case, ticked_in, to_explain }
 import ../rules/clock
 import ../rules/log { Entry, Link }
 import ../rules/suggestions { Suggestion, suggest }
 import ../wording
-import ./causes { name_of }
 
 const page_size = 25
 
@@ -135,17 +135,13 @@ view Effect(entry: Entry) {
 }
 
 view Offer(suggestion: Suggestion, effect: Entry, is_ticked: Bool, on.tick: Bool) {
-  name = name_of(suggestion.cause, effect)
-  pair = "{name} for {name_of(effect, effect)}"
+  name = wording.cause_name(suggestion.cause.delay, effect.delay)
+  pair = "{name} for {wording.delay_name(effect.delay)}"
 
   <li class="offer">
     <label>
       <input type="checkbox" aria-label={pair} checked={is_ticked} on.change={on.tick(checked)}/>
-      <span>
-        {name}
-        <small>{wording.minutes_and_fault(suggestion.cause.delay)}</small>
-        <small>{suggestion.reason(effect.delay)}</small>
-      </span>
+      <span><SuggestedCause suggestion={suggestion} effect={effect.delay}/></span>
     </label>
     <button
       class="ghost icon small"

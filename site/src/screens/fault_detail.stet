@@ -55,7 +55,7 @@ view History(row: Recurring, period: Period) {
     <h3>"History "<small>"Minutes {each}, up to {@largest}"</small></h3>
     <div class="history" role="img" aria-label="Minutes {each}, up to {@largest}">
       for bar in @bars {
-        <span data-tip="From {locale.date(bar.first, :month_and_day)}: {wording.minutes(bar.minutes)}">
+        <span data-tip="From {wording.day_name(bar.first)}: {wording.minutes(bar.minutes)}">
           <i style.height="{percent_of(bar.minutes, @largest)}%"></i>
         </span>
       }

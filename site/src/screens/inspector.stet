@@ -6,7 +6,6 @@ import ../book
 import ../parts/marks { FaultIcon, MinuteBar, Place }
 import ../rules/blame { blame_label, portions_of }
 import ../rules/chain { Chain }
-import ../rules/clock
 import ../rules/log { Entry }
 import ../wording
 import ./causes { Causes }
@@ -81,7 +80,6 @@ view Origins(entry: Entry) {
     <ul class="origins">
       for portion in @portions key portion.origin.id {
         origin = portion.origin.delay
-        at = wording.time_seen_from(clock.day_of(entry.delay.start), origin)
         <li>
           <FaultIcon fault={origin.fault}/>
           <div>
@@ -90,7 +88,7 @@ view Origins(entry: Entry) {
               if portion.is_own {
                 "This delay itself"
               } else {
-                "{at} {wording.train_and_place(origin)}"
+                {wording.cause_name(origin, entry.delay)}
               }
             </small>
           </div>

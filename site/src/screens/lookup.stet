@@ -1,5 +1,5 @@
-// Finds the earlier delays that match what's typed into the field that links one.
-import locale
+// Finds the earlier delays that match what's typed into the field that links one. It matches
+// the words that the field shows, and takes them from wording.stet as the field does.
 import text_search
 import time { Date }
 import unicode
@@ -32,7 +32,7 @@ data Match { id: Id, is_in_full: Bool }
 
 fn match_of(entry: Entry, words: [Text], days: [TypedDay]) -> Match? {
   delay = entry.delay
-  text = "{time_train_and_place(delay)} {delay.driver}"
+  text = "{wording.delay_name(delay)} {delay.driver}"
   for day in days {
     if day.has(delay) and day.other_words.all(word => text_search.contains(text, word)) {
       return Match { id: entry.id, is_in_full: names_in_full(day.other_words, delay) }
@@ -48,13 +48,9 @@ fn match_of(entry: Entry, words: [Text], days: [TypedDay]) -> Match? {
   none
 }
 
-fn time_train_and_place(delay: Delay) -> Text {
-  "{clock.label(delay.start)} {wording.train_and_place(delay)}"
-}
-
 // Whether these are just the delay's time, train and place, in any order.
 fn names_in_full(words: [Text], delay: Delay) -> Bool {
-  telling(words) == telling(words_in(time_train_and_place(delay)))
+  telling(words) == telling(words_in(wording.delay_name(delay)))
 }
 
 fn telling(words: [Text]) -> List<Text> {
@@ -83,7 +79,7 @@ fn days_in(words: [Text]) -> List<TypedDay> {
   }
 
   for date in leap_year {
-    name = words_in(locale.date(date, :month_and_day))
+    name = words_in(wording.day_name(date))
     for at in positions_of(name, words) {
       days.push(read_as(date, words, at, name.size, is_any_year: true))
     }

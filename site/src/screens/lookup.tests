@@ -33,8 +33,9 @@ fn crowd() -> List<Entry> {
 test "every earlier delay can be found by its day, time, train and place" {
   set_time_limit(120s)
   (timeline, later) = (crowd(), effect())
+  next_day = Date { year: 2027, month: 3, day: 2 }
   for cause in timeline {
-    as_listed = "{wording.day_and_time(cause.delay)} {wording.train_and_place(cause.delay)}"
+    as_listed = wording.delay_name_seen_from(next_day, cause.delay)
     for typed in [as_listed, cause.id] {
       found = latest_matches(later, timeline, typed)
       expect found.has(cause.id) and found.size <= 8

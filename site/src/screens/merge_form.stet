@@ -60,7 +60,7 @@ view MergeForm(duplicate: Entry, on.close) {
       </p>
     } else {
       <p>
-        <strong>"{clock.label(delay.start)} {wording.train_and_place(delay)}"</strong>
+        <strong>{wording.delay_name(delay)}</strong>
         " ({wording.minutes(delay.minutes)}) is the copy, and will be removed. The one that stays"
         " takes over its links, and its fault, driver or note if it has none."
       </p>

@@ -1,0 +1,1 @@
+small { display: block; color: var(--muted-foreground); }
