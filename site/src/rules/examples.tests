@@ -23,6 +23,14 @@ pub fn log_of(delays: [(Str, Delay)], links: [(Str, Str)] = []) -> Log {
   log
 }
 
+// a caused b, which caused c.
+pub fn three_in_a_row() -> Log {
+  log_of(
+    [("a", delay_at(10, 3)), ("b", delay_at(20, 3)), ("c", delay_at(30, 3))],
+    [("a", "b"), ("b", "c")],
+  )
+}
+
 // Day 0 has two small door faults at Mill that spread, one long signal fault that doesn't, and a
 // delay that nobody explained. The second door's chain runs on past midnight.
 pub fn two_days() -> Log {
