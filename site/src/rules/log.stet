@@ -95,6 +95,14 @@ pub fn in_order(entries: [Entry]) -> List<Entry> { entries.sorted_by(entry => en
 // were loaded.
 pub fn Entry.sort_key(self) -> (Int, Id) { (@delay.start, @id) }
 
+// The claims of several kinds of change use these.
+
+spec fn has_same_links(was: Log, now: Log) -> Bool {
+  every a: Id {
+    every b: Id { now.has_link(a, b) == was.has_link(a, b) }
+  }
+}
+
 spec fn differs_only_at(was: Log, now: Log, id: Id) -> Bool {
   every other: Id {
     other == id or now.entries.get(other) == was.entries.get(other)

@@ -16,9 +16,7 @@ pub fn Log.record(edit self, id: Id, delay: Delay) {
     @entries.get(id) == Entry { ..was, delay }
   }
 
-  claim every a: Id {
-    every b: Id { @has_link(a, b) == (old self).has_link(a, b) }
-  }
+  claim has_same_links(old self, self)
 
   entry = copy @entries.get(id) else {
     @entries[id] = Entry { id, delay }
@@ -52,9 +50,7 @@ pub fn Log.add_all(edit self, delays: [Delay], batch: Str) {
     any _, entry in @entries { entry.delay == delay }
   }
 
-  claim every a: Id {
-    every b: Id { @has_link(a, b) == (old self).has_link(a, b) }
-  }
+  claim has_same_links(old self, self)
 
   for at, delay in delays {
     var id = "{batch}-{at.zero_pad(6)}"
@@ -63,7 +59,8 @@ pub fn Log.add_all(edit self, delays: [Delay], batch: Str) {
   }
 }
 
-// Removes a delay, and the links to and from it.
+// Removes a delay, and the links to and from it. An effect that has no cause left loses its setting
+// for kept minutes.
 pub fn Log.remove(edit self, id: Id) {
   claim not @entries.has(id)
   claim every other, entry in old @entries {
@@ -79,5 +76,5 @@ pub fn Log.remove(edit self, id: Id) {
   }
 
   @entries.swap_remove(id)
-  @entries = without_broken_links(@entries)
+  @entries = all_mended(@entries)
 }

@@ -61,9 +61,7 @@ pub fn Log.unlink(edit self, cause: Id, effect: Id) {
 pub fn Log.dismiss(edit self, cause: Id, effect: Id) {
   claim has_same_minutes(old self, self)
   claim if @entries.get(effect) is some(entry) { entry.dismissed.has(cause) }
-  claim every a: Id {
-    every b: Id { @has_link(a, b) == (old self).has_link(a, b) }
-  }
+  claim has_same_links(old self, self)
 
   if edit @entries.get(effect) is some(entry) { entry.dismissed.add(cause) }
 }
@@ -73,9 +71,7 @@ pub fn Log.keep(edit self, id: Id, minutes: KeptMinutes) {
   claim differs_only_at(old self, self, id)
   claim @entries.get(id)
     == (old @entries).get(id).map(was => Entry { ..was, kept: kept_with(was.causes, minutes) })
-  claim every a: Id {
-    every b: Id { @has_link(a, b) == (old self).has_link(a, b) }
-  }
+  claim has_same_links(old self, self)
 
   if edit @entries.get(id) is some(entry) and not entry.causes.is_empty() { entry.kept = minutes }
 }

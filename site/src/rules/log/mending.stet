@@ -10,10 +10,10 @@ pub fn Log.of(saved: [Entry]) -> Log {
     any given in saved { is_mended(entry, given, result.entries) }
   }
 
-  Log { entries: without_broken_links(Map.of(saved, entry => (entry.id, entry))) }
+  Log { entries: all_mended(Map.of(saved, entry => (entry.id, entry))) }
 }
 
-fn without_broken_links(given: Map<Id, Entry>) -> Map<Id, Entry> {
+fn all_mended(given: Map<Id, Entry>) -> Map<Id, Entry> {
   claim every id, _ in result { given.has(id) }
   claim every _, entry in result {
     every cause in entry.causes { begins_before(result, cause, entry.delay.start) }
@@ -51,7 +51,8 @@ pub fn Entry.mended_for(self, others: Map<Id, Entry>) -> Entry {
   mended
 }
 
-// Whether `mended` is `entry` with just those causes that exist and begin earlier.
+// Whether `mended` is `entry` with just those causes that exist and begin earlier, and with its
+// kept minutes only if one of those is left.
 pub spec fn is_mended(mended: Entry, entry: Entry, entries: Map<Id, Entry>) -> Bool {
   mended.id == entry.id
     and mended.delay == entry.delay
