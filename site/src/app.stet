@@ -2,7 +2,7 @@ import calls { CallError }
 import widgets/dialog
 import ./frame { Frame }
 import ./book
-import ./records
+import ./records { Daybook }
 import ./rules/backup { read_backup }
 import ./rules/changes { History }
 import ./rules/log { Id, Link, Log }
@@ -30,22 +30,20 @@ claim never uses History.add except [book.revise]
 
 // Whatever is saved is the same daybook's log after one more step, an Undo or a Redo, or else the
 // sample or an agreed backup as it came. Only the sample's own daybook gets the sample.
-claim before records.save(log, is_sample) {
+claim before records.daybooks.save(log, daybook) {
   (any History.add(_, _, was, now) returned _ {
-    is_loaded(was, is_sample) and identical(now, log) and adds_only_accepted(was, now)
+    is_loaded(was, daybook) and identical(now, log) and adds_only_accepted(was, now)
   })
-    or (any History.undo(_, was) returned now { is_loaded(was, is_sample) and identical(now, log) })
-    or (any History.redo(_, was) returned now { is_loaded(was, is_sample) and identical(now, log) })
-    or (is_sample and any sample_log(_) returned sample { identical(sample, log) })
-    or (not is_sample
+    or (any History.undo(_, was) returned now { is_loaded(was, daybook) and identical(now, log) })
+    or (any History.redo(_, was) returned now { is_loaded(was, daybook) and identical(now, log) })
+    or (daybook == :sample and any sample_log(_) returned sample { identical(sample, log) })
+    or (daybook == :own
       and dialog.confirm returned true
       and any read_backup(_) returned some(found) { identical(found.log, log) })
 }
 
-spec fn is_loaded(log: Log, is_sample: Bool) -> Bool {
-  any records.load(from_sample) returned loaded {
-    from_sample == is_sample and identical(loaded, log)
-  }
+spec fn is_loaded(log: Log, daybook: Daybook) -> Bool {
+  any records.daybooks.load(from) returned loaded { from == daybook and identical(loaded.log, log) }
 }
 
 spec fn adds_only_accepted(was: Log, now: Log) -> Bool {

@@ -1,10 +1,10 @@
-// The open daybook: what's saved in the browser, and every way to change it.
+// The open daybook: which one it is, what it holds, and every way to change it.
 import json { Json }
 import page
 import storage
 import widgets/toasts
 import ./now
-import ./records
+import ./records { Daybook }
 import ./rules/changes { History }
 import ./rules/delay { Delay }
 import ./rules/log { Id, KeptMinutes, Link, Log }
@@ -16,17 +16,22 @@ import ./sample/sample { sample_log }
 data Shelf { is_sample_open: Bool = true, is_sample_written: Bool = false }
 Shelf is Json
 
-// The sample is saved apart from a controller's own daybook, so trying things in it does no harm.
 live shelf = storage.slot("shelf", Shelf {})
-live own_network = storage.slot("lines", Network {})
-live sample_network = storage.slot("sample-lines", city.subway)
+live daybooks = records.daybooks(on.outside_change: forget_steps(value))
 
 pub var history = History()
 
 // Each tab keeps to the daybook that it opened, even after a reload, so another tab can't send its
 // entries astray.
 live was_sample = storage.slot("was-sample", false, area: :session)
-pub var is_sample = @was_sample.found else @shelf.value.is_sample_open
+
+var opened: Daybook = if @was_sample.found else @shelf.value.is_sample_open {
+  :sample
+} else {
+  :own
+}
+
+pub live is_sample = @opened == :sample
 
 task remember_daybook {
   restart on @is_sample
@@ -34,59 +39,59 @@ task remember_daybook {
   @was_sample.set(@is_sample)
 }
 
-pub live is_loading = records.is_loading or (@is_sample and not @shelf.value.is_sample_written)
+pub live is_loading = @daybooks.is_loading or (@is_sample and not @shelf.value.is_sample_written)
+pub live is_unavailable = @daybooks.is_unavailable
 
-pub live network = if @is_sample { @sample_network.value } else { @own_network.value }
+live contents = @daybooks.load(@opened)
+pub live current = @contents.log
+pub live network = @contents.network
+pub live unreadable_delays = @contents.unreadable_delays
+pub live are_lines_unreadable = @contents.are_lines_unreadable
 
-pub live own_lines = @own_network.value
+pub live is_all_read =
+  not (@is_loading or @is_unavailable or @are_lines_unreadable) and @unreadable_delays == 0
 
-pub live are_lines_unreadable = if @is_sample {
-  @sample_network.is_unreadable
-} else {
-  @own_network.is_unreadable
-}
-
-pub live is_all_read = not (@is_loading or records.is_unavailable or @are_lines_unreadable)
-  and records.count_unreadable(@is_sample) == 0
-
-pub live current = records.load(@is_sample)
 pub live timeline = @current.timeline()
 pub live ledger = Ledger.of(@current)
 
+// An import or a restore goes into one's own daybook, whichever is open.
+pub live own = @daybooks.load(:own)
+pub live own_size = @daybooks.own_size
+
 task write_sample_once {
-  run while @is_sample and not records.is_loading and not @shelf.value.is_sample_written
+  run while @is_sample and not @daybooks.is_loading and not @shelf.value.is_sample_written
 
   write_sample()
 }
 
 pub fn write_sample() {
   if not @is_sample { return }
-  overwrite(sample_log(now.today.plus_days(-1) else now.today), city.subway, is_sample: true)
+  overwrite(sample_log(now.today.plus_days(-1) else now.today), city.subway, :sample)
   @shelf.change(it => it.is_sample_written = true)
 }
 
 // A backup is someone's real work, so it never goes into the sample.
 pub fn restore(log: Log, network: Network) {
-  open(is_sample: false)
-  overwrite(log, network, is_sample: false)
+  open(:own)
+  overwrite(log, network, :own)
 }
 
-fn overwrite(log: Log, network: Network, is_sample: Bool) {
-  records.save(log, is_sample)
-  if is_sample { @sample_network.set(network) } else { @own_network.set(network) }
-  forget_steps(is_sample)
+fn overwrite(log: Log, network: Network, daybook: Daybook) {
+  @daybooks.save(log, daybook)
+  @daybooks.set_lines(network, daybook)
+  forget_steps(daybook)
 }
 
-pub fn open(is_sample: Bool) {
-  if is_sample != @is_sample { forget_steps(@is_sample) }
-  @is_sample = is_sample
-  @shelf.change(it => it.is_sample_open = is_sample)
+pub fn open(daybook: Daybook) {
+  if daybook != @opened { forget_steps(@opened) }
+  @opened = daybook
+  @shelf.change(it => it.is_sample_open = daybook == :sample)
 }
 
 // Undo mustn't reach into the other daybook, or erase what another tab has done. Only the open
 // daybook has steps to forget.
-pub fn forget_steps(is_sample: Bool) {
-  if is_sample == @is_sample { @history = History() }
+fn forget_steps(daybook: Daybook) {
+  if daybook == @opened { @history = History() }
 }
 
 pub fn record(id: Id, delay: Delay) {
@@ -96,7 +101,7 @@ pub fn record(id: Id, delay: Delay) {
 
 // A spreadsheet is someone's real work, so it never goes into the sample.
 pub fn import_delays(delays: [Delay]) {
-  open(is_sample: false)
+  open(:own)
   batch = page.uuid()
   revise("importing {delays.size.with_noun("delay", "delays")}", log => log.add_all(delays, batch))
 }
@@ -132,23 +137,23 @@ pub fn keep(id: Id, minutes: KeptMinutes) {
 
 // A change that's refused saves nothing.
 fn revise<E>(label: Str, make_change: fn(edit Log) fails E) fails E {
-  was = records.load(@is_sample)
+  was = @daybooks.load(@opened).log
   var revised = copy was
   make_change(edit revised)
   @history.add(label, was, revised)
-  records.save(revised, @is_sample)
+  @daybooks.save(revised, @opened)
 }
 
 pub fn change_network<E>(make_change: pure fn(edit Network) fails E) fails E {
-  if @is_sample { @sample_network.change(make_change) } else { @own_network.change(make_change) }
+  @daybooks.change_lines(@opened, make_change)
 }
 
 pub fn undo() {
   toasts.show("Undid {@history.next_undo() else return}.")
-  records.save(@history.undo(records.load(@is_sample)), @is_sample)
+  @daybooks.save(@history.undo(@daybooks.load(@opened).log), @opened)
 }
 
 pub fn redo() {
   toasts.show("Redid {@history.next_redo() else return}.")
-  records.save(@history.redo(records.load(@is_sample)), @is_sample)
+  @daybooks.save(@history.redo(@daybooks.load(@opened).log), @opened)
 }

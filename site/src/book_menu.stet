@@ -8,11 +8,11 @@ import widgets/menus
 import widgets/toasts
 import ./book
 import ./now
-import ./records
+import ./records { Daybook }
 import ./rules/backup { Backup, read_backup, write_backup }
 
-pub fn switch_book(is_sample: Bool) {
-  book.open(is_sample)
+pub fn switch_book(daybook: Daybook) {
+  book.open(daybook)
   router.push("/")
 }
 
@@ -24,10 +24,10 @@ pub view BookMenu() {
       if book.is_sample { "Sample" } else { "My daybook" }
       <Icon name={icons.chevron_down}/>
     }
-    <menus.RadioItem checked={not book.is_sample} on.click={switch_book(false)}>
+    <menus.RadioItem checked={not book.is_sample} on.click={switch_book(:own)}>
       "My own daybook"
     </menus.RadioItem>
-    <menus.RadioItem checked={book.is_sample} on.click={switch_book(true)}>
+    <menus.RadioItem checked={book.is_sample} on.click={switch_book(:sample)}>
       "The sample subway"
     </menus.RadioItem>
     <hr/>
@@ -111,7 +111,7 @@ action restore(file: File) {
 }
 
 fn warning_for(found: Backup) -> Text {
-  (ours, theirs) = (count_delays(records.own_size), count_delays(found.log.entries.size))
+  (ours, theirs) = (count_delays(book.own_size), count_delays(found.log.entries.size))
   warning = "Its lines and {ours} will be replaced by the backup's lines and {theirs}, for good."
   if found.broken_links == 0 { return warning }
   links = found.broken_links.with_noun("link", "links")

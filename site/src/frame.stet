@@ -7,7 +7,6 @@ import widgets/toasts
 import widgets/tooltips
 import ./book
 import ./book_menu { BookMenu, switch_book }
-import ./records
 import ./screens/delay_form
 import ./screens/merge_form
 
@@ -99,9 +98,9 @@ view UndoButtons() {
 }
 
 view StorageTrouble() {
-  unreadable = records.count_unreadable(book.is_sample)
+  unreadable = book.unreadable_delays
 
-  if records.is_unavailable {
+  if book.is_unavailable {
     <p class="alert danger">
       "This browser won't open its storage, so saved delays are missing and new ones may be lost."
     </p>
@@ -123,6 +122,6 @@ view SampleNotice() {
       " Pick a delay to see where its minutes began, or change anything."
       " Your own daybook is kept apart."
     </span>
-    <button class="link" on.click={switch_book(false)}>"Open my daybook"</button>
+    <button class="link" on.click={switch_book(:own)}>"Open my daybook"</button>
   </p>
 }

@@ -8,7 +8,6 @@ import widgets/dialog
 import widgets/toasts
 import ../book
 import ../now
-import ../records
 import ../rules/clock
 import ../rules/delay { Delay }
 import ../rules/draft { KnownNames }
@@ -66,9 +65,8 @@ view Refused(name: Str, reason: Str, on.close) {
 
 view Preview(name: Str, rows: [Row], on.close) {
   // It follows the daybook, so what another tab logs meanwhile isn't logged again.
-  live own = records.load(is_sample: false)
-  live known = KnownNames.of(@own.timeline(), book.own_lines)
-  live judged = judge(rows, @own, @known)
+  live known = KnownNames.of(book.own.log.timeline(), book.own.network)
+  live judged = judge(rows, book.own.log, @known)
   live counts = Counts.of(@judged)
   live remarks = @judged.filter_map(remark_on)
 
@@ -96,7 +94,7 @@ view Preview(name: Str, rows: [Row], on.close) {
           "The new rows go into your own daybook, with no links. Any others are skipped."
         }
       </p>
-      if records.is_unavailable or records.count_unreadable(is_sample: false) > 0 {
+      if book.is_unavailable or book.own.unreadable_delays > 0 {
         <p class="alert warning">
           "Some of your daybook couldn't be read, and a row that repeats any of that counts as new."
         </p>

@@ -1,5 +1,5 @@
 import test_tabs { BrowserTab, css, open_tab, role, wait }
-import ../testing { balance, days_ago, logged, morning, open_with }
+import ../testing { balance, choose, days_ago, go_to, logged, morning, open_with }
 
 with test_tabs
 
@@ -88,4 +88,23 @@ test "the browser asks before Back loses a line that's being typed, and not if n
   tab.type(field, typed)
   tab.back()
   expect tab.browser_messages() == ["Leave without saving this line?"]
+}
+
+test "a line is added to the open daybook alone, and starting the sample over spares one's own" {
+  tab = open_with([], address: "/lines")
+  tab.click("Add a line")
+  expect submit(tab, "Mine", "A\nB").is_empty()
+  choose(tab, "The sample subway")
+  go_to(tab, "Lines")
+  tab.click("Add a line")
+  expect submit(tab, "Trial", "A\nB").is_empty()
+  expect tab.texts(css(".strip h3")) == ["Harbor", "River", "Garden", "Trial"]
+
+  choose(tab, "Start the sample over…")
+  tab.click("Start over")
+  go_to(tab, "Lines")
+  expect tab.texts(css(".strip h3")) == ["Harbor", "River", "Garden"]
+  choose(tab, "My own daybook")
+  go_to(tab, "Lines")
+  expect tab.texts(css(".strip h3")) == ["One", "Mine"]
 }
