@@ -4,6 +4,7 @@ import time { Date }
 import ./rules/clock
 import ./rules/delay { Delay }
 import ./rules/hotspots { Spot }
+import ./rules/ranking { Grouping, Recurring }
 
 // Such as "Mar 3".
 pub fn day_name(day: Date) -> Text { locale.date(day, :month_and_day) }
@@ -45,6 +46,15 @@ pub fn minutes(count: Int) -> Text { "{count.with_commas()} min" }
 pub fn minutes_and_fault(delay: Delay) -> Text {
   fault = delay.fault else return minutes(delay.minutes)
   "{minutes(delay.minutes)} · {fault.label}"
+}
+
+pub fn fault_name(row: Recurring, by: Grouping) -> Text {
+  (label, site) = (row.culprit.fault.label, row.culprit.site)
+  match by {
+    :place => "{label} at {site}"
+    :train => "{label} on train {site}"
+    :kind => label
+  }
 }
 
 pub fn spot_name(spot: Spot) -> Text {

@@ -55,7 +55,8 @@ test "on a wide screen, the list and the detail stay side by side" {
   tab.resize(1280, 800)
   tab.click(role(:link, "08:07, train 7"))
   expect is_at_top(tab)
-  (list, detail) = (tab.bounding_box(css(".spread > .flush")), tab.bounding_box(css("#detail")))
+  (list, detail) =
+    (tab.bounding_box(css(".list-and-detail > .flush")), tab.bounding_box(css("#detail")))
   expect list.y == detail.y and list.x + list.width < detail.x
 }
 

@@ -45,12 +45,12 @@ pub fn Chain.ticks(self) -> List<Int> {
   List.filled_by((@to - @from) / @step + 1, i => @from + i * @step)
 }
 
-// The ends are positions in `entries`.
-pub data Link { cause: Int, effect: Int }
+// A link as it's drawn. Its ends are positions in `entries`.
+pub data Wire { cause: Int, effect: Int }
 
-pub fn Chain.links(self) -> List<Link> {
+pub fn Chain.wires(self) -> List<Wire> {
   row_of = Map.of_pairs(List.filled_by(@entries.size, row => (@entries[row].id, row)))
-  @entries.flat_map(entry => entry.causes.map(id => Link {
+  @entries.flat_map(entry => entry.causes.map(id => Wire {
     cause: row_of[id],
     effect: row_of[entry.id],
   }))

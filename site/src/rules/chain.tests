@@ -4,7 +4,7 @@ test "a chain has the other causes of a delay's effects, and nothing that isn't 
   log = two_days()
   chain = Chain.around(log, log.entries["mystery"])
   expect chain.entries.map(entry => entry.id) == ["door", "mystery", "held"]
-  expect chain.links() == [Link { cause: 0, effect: 2 }, Link { cause: 1, effect: 2 }]
+  expect chain.wires() == [Wire { cause: 0, effect: 2 }, Wire { cause: 1, effect: 2 }]
   expect chain.ticks() == [480, 485, 490, 495]
   expect chain.wake_of(Ledger.of(log), "mystery") == Wake { minutes: 6, delays: 1 }
 }

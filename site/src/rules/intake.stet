@@ -4,7 +4,7 @@ import ./delay { Delay }
 import ./draft { KnownNames }
 import ./log { Log }
 import ./names { Spellings, key_of }
-import ./sheet { BadRow, Row }
+import ./csv_import { BadRow, Row }
 
 // A repeat `differs` from the delay that it repeats if their minutes or their faults do.
 pub type Verdict = new(Delay) | same | differs(given: Delay, kept: Delay) | refused(BadRow)

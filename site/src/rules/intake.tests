@@ -2,7 +2,7 @@ import ./backlog { to_explain }
 import ./clock
 import ./examples { days, delay_at, log_of, two_days }
 import ./network { Line, Network }
-import ./sheet { read_sheet }
+import ./csv_import { read_csv }
 
 fn numbered(delays: [Delay]) -> List<Row> {
   List.filled_by(delays.size, at => Row { number: at + 2, reading: :sound(delays[at]) })
@@ -92,7 +92,7 @@ test "20,000 rows with as many trains are imported once, and then listed" {
     file.add("\n{clock.day_of(start)},{clock.label(start)},mill,T{at},2")
   }
 
-  rows = read_sheet(file, 200_000)
+  rows = read_csv(file, 200_000)
   log.add_all(new_delays(judge_in(log, rows)), "batch")
   expect Counts.of(judge_in(log, rows)) == Counts { new: 0, repeated: 20_000, refused: 0 }
   expect to_explain(log.timeline(), Network {}, days(0, 200)).size == 10_000

@@ -79,11 +79,11 @@ pub fn rank(incidents: [Incident], grouping: Grouping) -> List<Recurring> {
   rows.values().sorted_by(row => (-row.total, Int(row.culprit.fault), row.culprit.site))
 }
 
-// A fault's place in the ranking, and the one that it would have if only its own minutes counted.
-pub data Places { as_traced: Int, as_logged: Int }
+// A fault's rank, and the one that it would have if only its own minutes counted.
+pub data Ranks { as_traced: Int, as_logged: Int }
 
-// Returns each row's places. They count from 1, and faults that tie share one.
-pub fn places_in(rows: [Recurring]) -> List<Places> {
+// Returns each row's ranks. They count from 1, and faults that tie share one.
+pub fn ranks_in(rows: [Recurring]) -> List<Ranks> {
   claim result.size == rows.size and every at, row in rows {
     result[at].as_traced == 1 + rows.count(other => other.total > row.total)
       and result[at].as_logged == 1 + rows.count(other => other.own() > row.own())
@@ -91,14 +91,14 @@ pub fn places_in(rows: [Recurring]) -> List<Places> {
 
   totals = rows.map(row => row.total).sorted()
   owns = rows.map(row => row.own()).sorted()
-  rows.map(row => Places {
-    as_traced: place_among(totals, row.total),
-    as_logged: place_among(owns, row.own()),
+  rows.map(row => Ranks {
+    as_traced: rank_among(totals, row.total),
+    as_logged: rank_among(owns, row.own()),
   })
 }
 
 // It searches and doesn't count, since a ranking by train can have tens of thousands of rows.
-fn place_among(sorted: [Int], minutes: Int) -> Int {
+fn rank_among(sorted: [Int], minutes: Int) -> Int {
   proved require every at in 1..sorted.size { sorted[at - 1] <= sorted[at] }
   claim result == 1 + sorted.count(other => other > minutes)
 

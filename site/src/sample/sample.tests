@@ -1,6 +1,6 @@
 import ../rules/incidents { incidents_in }
 import ../rules/period { Period }
-import ../rules/ranking { places_in, rank }
+import ../rules/ranking { ranks_in, rank }
 import ../rules/trace { Ledger }
 
 const last_day = Date { year: 2027, month: 1, day: 8 }
@@ -14,5 +14,5 @@ test "the costliest fault is a small one, which a plain log would rank lower" {
   period = Period { first: Date { year: 2026, month: 1, day: 1 }, last: last_day }
   rows = rank(incidents_in(Ledger.of(sample_log(last_day)), period), :place)
   expect rows[0].culprit.site == "Market Cross" and rows[0].culprit.fault == :doors
-  expect places_in(rows)[0].as_logged > 2
+  expect ranks_in(rows)[0].as_logged > 2
 }

@@ -4,7 +4,7 @@ import ../book
 import ../parts/marks { MinuteBar }
 import ../parts/opening { LinkWithinDay }
 import ../rules/blame { portions_of }
-import ../rules/chain { Chain, Link }
+import ../rules/chain { Chain, Wire }
 import ../rules/clock
 import ../rules/log { Entry }
 import ../wording
@@ -68,20 +68,20 @@ view Wires(chain: Chain, selected: Entry) {
     for tick in chain.ticks() {
       <path class="tick" d="M {chain.percent_at(tick)} 0 V {chain.entries.size}"/>
     }
-    for link in chain.links() key (link.cause, link.effect) {
-      ends = [chain.entries[link.cause].id, chain.entries[link.effect].id]
-      <path class="wire" class.near={ends.has(selected.id)} d={wire(chain, link)}/>
+    for wire in chain.wires() key (wire.cause, wire.effect) {
+      ends = [chain.entries[wire.cause].id, chain.entries[wire.effect].id]
+      <path class="wire" class.near={ends.has(selected.id)} d={path_of(chain, wire)}/>
     }
   </svg>
 }
 
 // A wire drops from the first minute of its cause. Every later row starts to the right of that, so
 // it never runs through a bar.
-fn wire(chain: Chain, link: Link) -> Text {
-  start = chain.entries[link.cause].delay.start
+fn path_of(chain: Chain, wire: Wire) -> Text {
+  start = chain.entries[wire.cause].delay.start
   from = (chain.percent_at(start) + chain.percent_at(start + 1)) / 2.0
-  to = chain.percent_at(chain.entries[link.effect].delay.start)
-  (top, level) = (F64(link.cause) + 0.5, F64(link.effect) + 0.5)
+  to = chain.percent_at(chain.entries[wire.effect].delay.start)
+  (top, level) = (F64(wire.cause) + 0.5, F64(wire.effect) + 0.5)
   bend = min(to, from + 2.0)
   "M {from} {top} V {level - 0.3} Q {from} {level} {bend} {level} H {to}"
 }

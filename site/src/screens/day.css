@@ -1,7 +1,7 @@
 .day-picker { --gap: 0.35rem; }
 .day-picker input { width: auto; }
 
-.spread {
+.list-and-detail {
   display: grid;
   grid-template-columns: minmax(36rem, 4fr) minmax(0, 5fr);
   gap: 1rem;
@@ -9,7 +9,7 @@
 }
 
 @media (max-width: 70rem) {
-  .spread { grid-template-columns: minmax(0, 1fr); }
+  .list-and-detail { grid-template-columns: minmax(0, 1fr); }
 }
 
 /* Today has no room beside the day, so it shares the next row with "Log a delay". */

@@ -51,7 +51,7 @@ view Day(edit day: Date? = none, edit delay: Text = "") at "/" in Frame {
       <p>"When a train is delayed, press “Log a delay”. Then link it to whatever held it up."</p>
     </div>
   } else {
-    <Spread
+    <ListAndDetail
       key={(@shown, book.is_sample)}
       day={@shown}
       entries={@entries}
@@ -62,7 +62,7 @@ view Day(edit day: Date? = none, edit delay: Text = "") at "/" in Frame {
 }
 
 // The day's list, beside the delay that's selected in it.
-view Spread(day: Date, entries: [Entry], chosen: Str, costliest: Str) {
+view ListAndDetail(day: Date, entries: [Entry], chosen: Str, costliest: Str) {
   // This is kept from when the day opened, so that a new link doesn't move the selection.
   var opening: Id = costliest
   live selected =
@@ -70,7 +70,7 @@ view Spread(day: Date, entries: [Entry], chosen: Str, costliest: Str) {
 
   entry = @selected else return
 
-  <div class="spread">
+  <div class="list-and-detail">
     <div class="panel flush"><DayTable entries={entries} day={day} selected={entry.id}/></div>
     <Inspector entry={entry} day={day}/>
   </div>

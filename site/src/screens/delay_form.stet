@@ -65,7 +65,7 @@ view DelayForm(id: Id, first: Draft, opened: Minute, on.close) {
     book.record(id, merged.to_delay(@known, latest)) catch e {
       @problem = match e {
         Problem(it) => it.message
-        Refusal(it) => explain(it)
+        Refusal(it) => why_not_saved(it)
       }
 
       return
@@ -118,7 +118,7 @@ view DelayForm(id: Id, first: Draft, opened: Minute, on.close) {
   </dialog.AlertDialog>
 }
 
-fn explain(refusal: Refusal) -> Text {
+fn why_not_saved(refusal: Refusal) -> Text {
   match refusal {
     :before_cause(cause) =>
       "It has to begin after its cause, {wording.train_and_time(cause)}. Remove that link first."

@@ -10,21 +10,12 @@ import ../wording
 
 const most_bars = 60
 
-pub fn name_of(row: Recurring, by: Grouping) -> Text {
-  (label, site) = (row.culprit.fault.label, row.culprit.site)
-  match by {
-    :place => "{label} at {site}"
-    :train => "{label} on train {site}"
-    :kind => label
-  }
-}
-
 pub view FaultDetail(row: Recurring, by: Grouping, period: Period) {
   times = row.incidents.size.with_noun("time", "times")
   reach = F64(row.incidents.sum(it => it.reached)) / F64(row.incidents.size)
 
   <article id="detail" class="panel detail" aria-label="The selected fault">
-    <h2><FaultIcon fault={row.culprit.fault}/>{name_of(row, by)}</h2>
+    <h2><FaultIcon fault={row.culprit.fault}/>{wording.fault_name(row, by)}</h2>
     <p class="summary">
       "It happened {times}, for {row.typical().to_fixed(1)} minutes on average."
       if row.knock_on() > 0 {

@@ -3,9 +3,9 @@ import extra/data_table { Query }
 import ../parts/detail { reveal_detail, turned_to }
 import ../parts/marks { FaultIcon }
 import ../rules/delay { Fault }
-import ../rules/ranking { Grouping, Places, Recurring }
+import ../rules/ranking { Grouping, Ranks, Recurring }
 import ../rules/trend { percent_of }
-import ./fault_detail { name_of }
+import ../wording
 
 data Row {
   id: Text,
@@ -16,28 +16,28 @@ data Row {
   own: Int,
   knock_on: Int,
   total: Int,
-  places_gained: Int,
+  ranks_gained: Int,
 }
 
 Row is fields.Fields
 
 pub fn id_of(row: Recurring) -> Text { "{row.culprit.fault.name}-{row.culprit.site}" }
 
-fn row_of(row: Recurring, places: Places, by: Grouping) -> Row {
+fn row_of(row: Recurring, ranks: Ranks, by: Grouping) -> Row {
   Row {
     id: id_of(row),
-    rank: places.as_traced,
+    rank: ranks.as_traced,
     fault: row.culprit.fault,
-    name: name_of(row, by),
+    name: wording.fault_name(row, by),
     times: row.incidents.size,
     own: row.own(),
     knock_on: row.knock_on(),
     total: row.total,
-    places_gained: places.as_logged - places.as_traced,
+    ranks_gained: ranks.as_logged - ranks.as_traced,
   }
 }
 
-pub view FaultTable(ranked: [Recurring], places: [Places], by: Grouping, selected: Str) {
+pub view FaultTable(ranked: [Recurring], ranks: [Ranks], by: Grouping, selected: Str) {
   var query = Query { page_size: 10 }
   live columns = [
     data_table.column("rank", "#", cell_class: "wide-only"),
@@ -47,7 +47,7 @@ pub view FaultTable(ranked: [Recurring], places: [Places], by: Grouping, selecte
     data_table.column("knock_on", "Knock-on"),
     data_table.column("total", "Total minutes"),
   ]
-  live rows = List.filled_by(ranked.size, at => row_of(ranked[at], places[at], by))
+  live rows = List.filled_by(ranked.size, at => row_of(ranked[at], ranks[at], by))
   live table = data_table.table(
     @rows,
     row => row.id,
@@ -97,8 +97,8 @@ view NameCell(row: Row, by: Grouping, is_selected: Bool) {
     >
       {row.name}
     </a>
-    if row.places_gained > 0 {
-      <small>"▲{row.places_gained}"</small>
+    if row.ranks_gained > 0 {
+      <small>"▲{row.ranks_gained}"</small>
     }
   </span>
 }

@@ -4,14 +4,15 @@ import ../frame { Frame }
 import ../parts/period_picker { NothingFound, PeriodPicker }
 import ../parts/totals { Balance }
 import ../rules/incidents { Totals }
-import ../rules/ranking { Grouping, Places, Recurring, places_in, rank }
-import ./fault_detail { FaultDetail, name_of }
+import ../rules/ranking { Grouping, Ranks, Recurring, ranks_in, rank }
+import ../wording
+import ./fault_detail { FaultDetail }
 import ./fault_table { FaultTable, id_of }
 
 view Faults(edit by: Grouping = :place, edit fault: Text = "") at "/faults" in Frame {
   live totals = Totals.of(period_picker.found)
   live ranked = rank(period_picker.found, @by)
-  live places = places_in(@ranked)
+  live ranks = ranks_in(@ranked)
   live selected = @ranked.first_where(row => id_of(row) == @fault) else @ranked.first()
 
   <title>"Faults · Subway Delay Daybook"</title>
@@ -25,7 +26,7 @@ view Faults(edit by: Grouping = :place, edit fault: Text = "") at "/faults" in F
   <section class="panel overview" aria-label="The period's minutes">
     <Balance totals={@totals}/>
     if @ranked.find_where(row => row.is_small_and_recurring()) is some(at) {
-      <Finding row={@ranked[at]} places={@places[at]} by={@by} all_minutes={@totals.all()}/>
+      <Finding row={@ranked[at]} ranks={@ranks[at]} by={@by} all_minutes={@totals.all()}/>
     }
   </section>
   if @selected is some(row) {
@@ -41,7 +42,7 @@ view Faults(edit by: Grouping = :place, edit fault: Text = "") at "/faults" in F
             }
           </div>
         </div>
-        <FaultTable key={@by} ranked={@ranked} places={@places} by={@by} selected={id_of(row)}/>
+        <FaultTable key={@by} ranked={@ranked} ranks={@ranks} by={@by} selected={id_of(row)}/>
       </section>
       <FaultDetail row={row} by={@by} period={period_picker.chosen}/>
     </div>
@@ -50,13 +51,13 @@ view Faults(edit by: Grouping = :place, edit fault: Text = "") at "/faults" in F
   }
 }
 
-view Finding(row: Recurring, places: Places, by: Grouping, all_minutes: Int) {
+view Finding(row: Recurring, ranks: Ranks, by: Grouping, all_minutes: Int) {
   share = locale.percent(F64(row.total) / F64(all_minutes))
-  (traced, logged) = (places.as_traced, places.as_logged)
+  (traced, logged) = (ranks.as_traced, ranks.as_logged)
 
   <div class="finding">
     <small>"The costliest small, recurring fault"</small>
-    <h2>{name_of(row, by)}</h2>
+    <h2>{wording.fault_name(row, by)}</h2>
     <p>
       "It's only {row.typical().to_fixed(1)} minutes a time, but it caused {share} of all delay."
       if logged > traced { " Tracing lifts it from number {logged} to number {traced}." }

@@ -113,7 +113,7 @@ test "a fault's history has its knock-on on the day when that was lost" {
     == ["From Feb 27: 2 min", "From Feb 28: 5 min", "From Mar 1: 0 min"]
 }
 
-test "the ranking turns to the page that has the selected fault, whatever its place" {
+test "the ranking turns to the page that has the selected fault, whatever its rank" {
   set_time_limit(120s)
   faults = List.filled_by(21, i => logged("{i}", 1, 800 + i, "S{i}", "1", 30 - i, fault: :doors))
   tab = open_with(faults, address: "/faults")

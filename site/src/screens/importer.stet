@@ -12,7 +12,7 @@ import ../rules/clock
 import ../rules/delay { Delay }
 import ../rules/draft { KnownNames }
 import ../rules/intake { Counts, Judged, judge, new_delays }
-import ../rules/sheet { Row, read_sheet }
+import ../rules/csv_import { Row, read_csv }
 import ../wording
 
 type Chosen = rows(List<Row>) | refused(reason: Text)
@@ -46,7 +46,7 @@ pub view Importer() {
 // The clock is read just once, so a row that's refused as being in the future stays refused.
 fn contents_of(file: List<u8>?) -> Chosen {
   bytes = file else return :refused("The browser couldn't read it. Try choosing it again.")
-  Chosen.rows(read_sheet(bytes, now.read_clock())) catch why { Chosen.refused(why.message()) }
+  Chosen.rows(read_csv(bytes, now.read_clock())) catch why { Chosen.refused(why.message()) }
 }
 
 view Refused(name: Str, reason: Str, on.close) {

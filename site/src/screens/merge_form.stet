@@ -77,7 +77,7 @@ view MergeForm(duplicate: Entry, on.close) {
       </fieldset>
     }
     if @refusal is some(refusal) {
-      <p class="alert danger" role="alert">{explain(refusal)}</p>
+      <p class="alert danger" role="alert">{why_not_merged(refusal)}</p>
     } else if @original is some(original) {
       if original.causes.has(duplicate.id) or duplicate.causes.has(original.id) {
         <p class="muted">"The link between these two will go, since a delay can't cause itself."</p>
@@ -105,7 +105,7 @@ view Offer(entry: Entry, duplicate: Entry, is_picked: Bool, on.pick) {
   </label>
 }
 
-fn explain(refusal: Refusal) -> Text {
+fn why_not_merged(refusal: Refusal) -> Text {
   way_out = "Remove that link or correct a time first."
   match refusal {
     :before_cause(cause) => "The one that stays has to begin after the copy's cause, {wording.train_and_time(cause)}. {way_out}"

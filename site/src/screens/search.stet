@@ -13,7 +13,7 @@ import ../parts/opening { LinkToDelay }
 import ../rules/blame { Standing, standing_of }
 import ../rules/clock
 import ../rules/log { Entry, Id }
-import ../rules/spreadsheet { to_csv }
+import ../rules/csv_export { to_csv }
 import ./importer { Importer }
 
 data Row {

@@ -56,7 +56,7 @@ pub type Reading = sound(Delay) | bad(BadRow)
 pub data Row { number: Int, reading: Reading }
 
 // Returns the rows that aren't blank, with their names as they're spelled in the file.
-pub fn read_sheet(file: [u8], now: Minute) -> List<Row> {
+pub fn read_csv(file: [u8], now: Minute) -> List<Row> {
   text = file.utf8() else fail BadFile.not_utf8
   separator = separator_of(text)
   rows_in(csv.repair(text, separator), separator, now) catch csv.ParseError(error) {

@@ -1,13 +1,13 @@
 import ./clock { minutes_per_day }
 import ./examples { file_a, two_days }
-import ./spreadsheet { to_csv }
+import ./csv_export { to_csv }
 import ./trace { Ledger }
 
 // 09:00 on March 1, 2027.
 const nine: Minute = Date { year: 2027, month: 3, day: 1 }.day_number() * minutes_per_day + 9 * 60
 
 fn told(file: Str) -> List<Text> {
-  read_sheet(file, nine).map(row => match row.reading {
+  read_csv(file, nine).map(row => match row.reading {
     :sound(it) => {
       began = "{clock.day_of(it.start)} {clock.label(it.start)}"
       rest = "{it.place}|{it.train}|{it.minutes}|{it.fault?.name else ""}|{it.driver}|{it.note}"
@@ -18,7 +18,7 @@ fn told(file: Str) -> List<Text> {
 }
 
 fn reading_of(row: Str) -> Reading {
-  read_sheet("Day,Time,Place,Train,Minutes,Fault\n{row}", nine)[0].reading
+  read_csv("Day,Time,Place,Train,Minutes,Fault\n{row}", nine)[0].reading
 }
 
 test "each row gives a delay, whatever ends its lines" {
@@ -93,12 +93,12 @@ test "a fault is any of the form's names, in any capitals" {
 
 test "a file is refused whole, with its own reason" {
   exported = to_csv(Ledger.of(two_days()), two_days().timeline())
-  expect read_sheet(exported, nine) fails BadFile.exported
-  expect read_sheet(concat([file_a, [u8(0xe2)], "telet"]), nine) fails BadFile.not_utf8
-  expect read_sheet(file_a.replace(`open"`, "open"), nine) fails BadFile.not_csv(_)
-  expect read_sheet(file_a.replace("Minutes", "Mins"), nine) fails BadFile.lacks(["Minutes"])
-  expect read_sheet(file_a.replace("Note", "time"), nine) fails BadFile.doubles("Time")
-  expect read_sheet("", nine) fails BadFile.lacks(["Day", "Time", "Place", "Train", "Minutes"])
+  expect read_csv(exported, nine) fails BadFile.exported
+  expect read_csv(concat([file_a, [u8(0xe2)], "telet"]), nine) fails BadFile.not_utf8
+  expect read_csv(file_a.replace(`open"`, "open"), nine) fails BadFile.not_csv(_)
+  expect read_csv(file_a.replace("Minutes", "Mins"), nine) fails BadFile.lacks(["Minutes"])
+  expect read_csv(file_a.replace("Note", "time"), nine) fails BadFile.doubles("Time")
+  expect read_csv("", nine) fails BadFile.lacks(["Day", "Time", "Place", "Train", "Minutes"])
 }
 
 type Few = Int where 0 <= it <= 3
@@ -121,8 +121,8 @@ test "a row is never imported with a stray separator in any of its cells" (
 
   end = separator.repeat(padding)
   first_row = headings[..cells.size].join(separator) + end
-  expect read_sheet("{first_row}\n{cells.join(separator)}{end}", nine)[0].reading is :sound(_)
+  expect read_csv("{first_row}\n{cells.join(separator)}{end}", nine)[0].reading is :sound(_)
 
   cells[stray % cells.size].add("{separator}5")
-  expect read_sheet("{first_row}\n{cells.join(separator)}{end}", nine)[0].reading is :bad(_)
+  expect read_csv("{first_row}\n{cells.join(separator)}{end}", nine)[0].reading is :bad(_)
 }
