@@ -1,4 +1,5 @@
 // A group of delays that are joined by accepted links, and where each falls along its time.
+import ./clock { minutes_per_day }
 import ./log { Entry, Id, Log, in_order }
 import ./trace { Ledger }
 
@@ -35,7 +36,8 @@ fn linked_to(log: Log, first: Entry) -> List<Entry> {
 const round_steps: List<Int> = [5, 10, 15, 30, 60, 120, 360, 720]
 
 fn step_for(span: Int) -> Int {
-  round_steps.first_where(step => span <= 5 * step) else (span.ceil_div(5 * 1440) * 1440)
+  round_steps.first_where(step => span <= 5 * step)
+    else (span.ceil_div(5 * minutes_per_day) * minutes_per_day)
 }
 
 // How far along the drawing a minute is, as a percentage.

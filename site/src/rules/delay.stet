@@ -1,7 +1,7 @@
 // What a controller writes down about one delay.
 import json { Json }
 import unicode
-import ./clock { Minute }
+import ./clock { Minute, minutes_per_day }
 
 pub table Fault | label: Str {
   doors         | "Sticking door"
@@ -18,7 +18,9 @@ pub table Fault | label: Str {
 }
 
 // A day is the limit, since a longer stoppage is a closure and not a delay.
-pub type Minutes = Int where 1 <= it <= 1440, "Enter whole minutes, from 1 to 1440."
+pub const longest_delay = minutes_per_day
+
+pub type Minutes = Int where 1 <= it <= longest_delay
 
 pub data Delay {
   start: Minute,

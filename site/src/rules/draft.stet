@@ -2,7 +2,7 @@
 import time { Date, TimeOfDay }
 import unicode
 import ./clock { Minute }
-import ./delay { Delay, Fault, Minutes }
+import ./delay { Delay, Fault, Minutes, longest_delay }
 import ./edits { newest }
 import ./log { Entry }
 import ./names { spelled_as }
@@ -51,7 +51,7 @@ pub table Problem | message: Str {
   no_place        | "Say where it happened."
   no_train        | "Say which train was delayed."
   no_minutes      | "Say how many minutes were lost."
-  wrong_minutes   | "Enter whole minutes, from 1 to 1440."
+  wrong_minutes   | "Enter whole minutes, from 1 to {longest_delay}."
 }
 
 pub data KnownNames { places: List<Text>, trains: List<Text>, drivers: List<Text> }

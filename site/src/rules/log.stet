@@ -1,12 +1,14 @@
 // The delays, and the links that controllers have accepted between them. This file has the types
 // and what always holds of them, and its parts in log/ have every way to load or change a log.
 import json { Json }
-import ./delay { Delay }
+import ./delay { Delay, longest_delay }
 
 part log/mending, log/delays, log/links, log/merge
 
 pub type Id = Text
-pub type KeptMinutes = Int where 0 <= it <= 1440
+
+// A delay may keep anything from none of its minutes to all of them.
+pub type KeptMinutes = Int where 0 <= it <= longest_delay
 
 pub data Entry {
   key id: Id,

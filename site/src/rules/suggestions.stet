@@ -1,12 +1,11 @@
 // Proposes causes for a delay. Nothing here changes the log, so a suggestion has no effect on any
 // figure until a controller accepts it.
-import ./delay { Delay }
+import ./delay { Delay, longest_delay }
 import ./log { Entry, is_in_order }
 import ./network { Network }
 
 const most_suggestions = 4
 const most_stops = 3
-const longest_delay = 1440
 
 // A clue counts for `strength` while the earlier delay lasts, and fades over `reach` minutes once
 // that has cleared. A late driver can carry a delay through a break and into the next shift.
