@@ -3,8 +3,8 @@ import test_tabs { BrowserTab, css, open_tab, wait }
 import ./rules/log { Log }
 import ./rules/network { Network }
 import ./testing {
-  balance, choose, go_to, logged, morning, offer_backup, one_line, open_with, store, two_lines,
-  with_broken_link,
+  alerts, balance, choose, go_to, logged, morning, offer_backup, one_line, open_with, store,
+  two_lines, with_broken_link,
 }
 
 with test_tabs
@@ -114,7 +114,7 @@ test "a backup of the sample can't be taken for one of one's own daybook" {
   tab = open_with(morning())
   choose(tab, "The sample subway")
   choose(tab, "Back up or restore…")
-  expect tab.texts(css("dialog .alert")) == [sample_warning]
+  expect alerts(tab) == [sample_warning]
   tab.click("Download a backup")
   expect tab.downloads()[0].name == "sample-daybook-2027-03-01.json"
 }
@@ -135,5 +135,5 @@ test "the dialog has a warning just when its backup isn't the whole of one's own
   tab.click("Download a backup")
   is_whole = read_backup(tab.downloads()[0].text()) == whole
   expect is_whole == not (in_sample or is_delay_damaged or are_lines_damaged)
-  expect tab.count(css("dialog .alert")) == if is_whole { 0 } else { 1 }
+  expect alerts(tab).size == if is_whole { 0 } else { 1 }
 }

@@ -1,20 +1,14 @@
 // How the page fits a small screen. test/small_screens.py tries other sizes and odder daybooks.
 import test_tabs { BoundingBox, BrowserTab, css, role, wait }
-import ./rules/delay { Fault }
-import ./testing { balance, choose, logged, offer_csv, open_with }
+import ./testing { balance, choose, go_to, offer_csv, open_with, twenty_delays }
 
 with test_tabs
 
 const screens: List<Text> = ["Daybook", "To explain", "Faults", "Hotspots", "Search", "Lines"]
 const controls = ".shell > header nav a, .tools > button"
 
-// February 28 has a delay in each minute from 08:00, to trains 1 to 20, with each fault in turn.
 fn open_twenty(width: Int, height: Int, has_touch: Bool = true) -> BrowserTab {
-  entries = List.filled_by(
-    20,
-    at => logged("{at}", 1, 800 + at, "Mill", "{at + 1}", 2, fault: Fault.all[at % 11]),
-  )
-  tab = open_with(entries, has_touch: has_touch)
+  tab = open_with(twenty_delays(), has_touch: has_touch)
   tab.resize(width, height)
   tab
 }
@@ -41,7 +35,7 @@ fn expect_fit(tab: BrowserTab, width: Int, height: Int, daybook: Str) {
 
 fn expect_each_screen_to_fit(tab: BrowserTab, width: Int, height: Int, daybook: Str) {
   for screen in screens {
-    tab.click(css(".shell > header nav a", text: screen))
+    go_to(tab, screen)
     expect_fit(tab, width, height, daybook)
     expect tab.texts(css(".shell > header [aria-current]")) == [screen]
   }

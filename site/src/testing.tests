@@ -62,6 +62,14 @@ pub fn logged_twice() -> List<Entry> {
   ]
 }
 
+// Yesterday has a delay in each minute from 08:00, to trains 1 to 20, with each fault in turn. Each
+// one's id is its train.
+pub fn twenty_delays() -> List<Entry> {
+  List.filled_by(20, at => {
+    logged("{at + 1}", 1, 800 + at, "Mill", "{at + 1}", 2, fault: Fault.all[at % 11])
+  })
+}
+
 // Nine days in a row, each at a place of its own. Three days ago at P3, for example, a door lost 1
 // minute and held the next train for 3.
 pub fn nine_doors() -> List<Entry> {
@@ -129,7 +137,7 @@ pub fn open_empty() -> BrowserTab {
   tab
 }
 
-pub fn go_to(tab: BrowserTab, screen: Str) { tab.click(css("nav a", text: screen)) }
+pub fn go_to(tab: BrowserTab, screen: Str) { tab.click(css(".shell > header nav a", text: screen)) }
 
 pub fn offer_csv(tab: BrowserTab, contents: [u8]) {
   go_to(tab, "Search")
@@ -159,6 +167,12 @@ pub fn offer_backup(tab: BrowserTab, contents: [u8]) {
 pub fn balance(tab: BrowserTab) -> List<Text> { tab.texts(css(".balance dd")) }
 
 pub fn rows(tab: BrowserTab) -> List<Text> { tab.texts(css("tbody tr")) }
+
+// What the open dialog warns of or refuses.
+pub fn alerts(tab: BrowserTab) -> List<Text> { tab.texts(css("dialog .alert")) }
+
+// The causes that are suggested for the selected delay.
+pub fn suggestions(tab: BrowserTab) -> List<Text> { tab.texts(css(".suggestions li > div")) }
 
 // Each fault with its total minutes. The tab comes back to the screen that it was on.
 pub fn ranking(tab: BrowserTab, grouping: Str? = none) -> List<Text> {

@@ -1,17 +1,7 @@
 import test_tabs { BrowserTab, css, role, wait }
-import ../rules/delay { Fault }
-import ../rules/log { Entry }
-import ../testing { go_to, logged, morning, open_with }
+import ../testing { go_to, logged, morning, open_with, twenty_delays }
 
 with test_tabs
-
-// A delay in each minute from 08:00, with each fault in turn.
-fn twenty() -> List<Entry> {
-  List.filled_by(
-    20,
-    at => logged("{at}", 1, 800 + at, "Mill", "{at}", 2, fault: Fault.all[at % 11]),
-  )
-}
 
 fn is_at_top(tab: BrowserTab) -> Bool {
   wait(1s)
@@ -30,18 +20,18 @@ fn heading_in_view(tab: BrowserTab) -> Text? {
 
 test "on a phone, a day opens at its top, and a tapped delay or fault comes into view" {
   set_time_limit(120s)
-  tab = open_with(twenty(), address: "/")
+  tab = open_with(twenty_delays(), address: "/")
   tab.resize(375, 740)
   tab.click("Previous day")
   expect is_at_top(tab) and heading_in_view(tab) is none
-  tab.click(role(:link, "08:07, train 7"))
-  expect heading_in_view(tab) == "Train 7 lost 2 minutes"
+  tab.click(role(:link, "08:07, train 8"))
+  expect heading_in_view(tab) == "Train 8 lost 2 minutes"
   expect tab.texts(css("tbody [aria-current]")) == ["08:07"]
 
   go_to(tab, "Search")
   expect is_at_top(tab)
   tab.click(css("tbody tr:nth-child(13) a"))
-  expect heading_in_view(tab) == "Train 7 lost 2 minutes"
+  expect heading_in_view(tab) == "Train 8 lost 2 minutes"
 
   go_to(tab, "Faults")
   expect is_at_top(tab)
@@ -51,9 +41,9 @@ test "on a phone, a day opens at its top, and a tapped delay or fault comes into
 
 test "on a wide screen, the list and the detail stay side by side" {
   set_time_limit(120s)
-  tab = open_with(twenty())
+  tab = open_with(twenty_delays())
   tab.resize(1280, 800)
-  tab.click(role(:link, "08:07, train 7"))
+  tab.click(role(:link, "08:07, train 8"))
   expect is_at_top(tab)
   (list, detail) =
     (tab.bounding_box(css(".list-and-detail > .flush")), tab.bounding_box(css("#detail")))
@@ -82,12 +72,12 @@ test "wherever the detail is below the list, each screen's links to a delay or a
 
 test "a corrected delay stays in view, and Back returns to the place that was left" {
   set_time_limit(120s)
-  tab = open_with(twenty(), address: "/?day=2027-02-28&delay=7")
+  tab = open_with(twenty_delays(), address: "/?day=2027-02-28&delay=8")
   tab.resize(375, 740)
   tab.click("Correct")
   tab.type("Minutes", "3")
   tab.click("Save")
-  expect heading_in_view(tab) == "Train 7 lost 3 minutes"
+  expect heading_in_view(tab) == "Train 8 lost 3 minutes"
 
   tab.scroll_by(css("#detail"), 0.0, -5000.0)
   expect is_at_top(tab)
@@ -108,7 +98,7 @@ fn log_by_key(tab: BrowserTab, minutes: Str) {
 
 test "a new delay is scrolled to only if it was logged from another screen" {
   set_time_limit(120s)
-  tab = open_with(twenty())
+  tab = open_with(twenty_delays())
   tab.resize(375, 740)
   log_by_key(tab, "3")
   expect is_at_top(tab) and tab.texts(css("#detail h2")) == ["Train 21 lost 3 minutes"]
@@ -119,7 +109,7 @@ test "a new delay is scrolled to only if it was logged from another screen" {
 
 test "on a wide screen, a delay that's logged from far down another screen opens at the top" {
   set_time_limit(120s)
-  tab = open_with(twenty(), address: "/search")
+  tab = open_with(twenty_delays(), address: "/search")
   tab.resize(1280, 600)
   tab.scroll_by(css("h1"), 0.0, 300.0)
   expect not is_at_top(tab)
@@ -130,10 +120,10 @@ test "on a wide screen, a delay that's logged from far down another screen opens
 test "a grouping or another day doesn't scroll to the detail" {
   set_time_limit(120s)
   tab = open_with(
-    twenty() + List.filled_by(20, at => logged("older {at}", 2, 800, "Zoo", "{at}", 1))
+    twenty_delays() + List.filled_by(20, at => logged("older {at}", 2, 800, "Zoo", "{at}", 1))
   )
   tab.resize(375, 740)
-  tab.click(role(:link, "08:07, train 7"))
+  tab.click(role(:link, "08:07, train 8"))
   wait(1s)
   tab.click("Previous day")
   expect heading_in_view(tab) is none and tab.has_text(css("#detail"), "Zoo")

@@ -1,7 +1,8 @@
 import json
 import test_tabs { BrowserTab, css, role, wait }
 import ../testing {
-  balance, go_to, logged, morning, offer_backup, one_line, open_with, ranking, two_lines,
+  alerts, balance, go_to, logged, morning, offer_backup, one_line, open_with, ranking, suggestions,
+  two_lines,
 }
 
 with test_tabs
@@ -14,7 +15,6 @@ fn open_at(row: Str) -> BrowserTab {
 
 fn origins(tab: BrowserTab) -> List<Text> { tab.texts(css(".origins li")) }
 fn links(tab: BrowserTab) -> List<Text> { tab.texts(css(".links li > div")) }
-fn suggestions(tab: BrowserTab) -> List<Text> { tab.texts(css(".suggestions li > div")) }
 
 test "where causes meet, each shows the minutes that it takes" {
   tab = open_at("08:05, train 3")
@@ -70,13 +70,14 @@ test "minutes that a delay keeps aren't passed back" {
 
 test "a correction can't put a delay before its cause or after its effect" {
   tab = open_at("08:05, train 3")
+  way_out = "Remove that link first."
   tab.click("Correct")
   tab.type("Began at", "08:01")
   tab.click("Save")
-  expect tab.has_text(css("dialog .alert"), "It has to begin after its cause, train 2")
+  expect alerts(tab) == ["It has to begin after its cause, train 2 (Feb 28, 08:01). {way_out}"]
   tab.type("Began at", "08:20")
   tab.click("Save")
-  expect tab.has_text(css("dialog .alert"), "It has to begin before its effect, train 4")
+  expect alerts(tab) == ["It has to begin before its effect, train 4 (Feb 28, 08:20). {way_out}"]
   tab.type("Began at", "08:19")
   tab.type("Minutes", "12")
   tab.click("Save")

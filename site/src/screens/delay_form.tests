@@ -1,7 +1,7 @@
 import tasks
 import test_tabs { BrowserTab, css, open_blank_tab, open_tab, role, wait }
 import time
-import ../testing { balance, days_ago, logged, morning, open_with, rows }
+import ../testing { alerts, balance, days_ago, go_to, logged, morning, open_with, rows }
 
 with test_tabs
 
@@ -26,7 +26,7 @@ fn begin_at(utc: Str, offset: Duration = 0s) {
 
 fn refusal(tab: BrowserTab) -> List<Text> {
   tab.click("Save")
-  tab.texts(css("dialog .alert"))
+  alerts(tab)
 }
 
 test "a delay is logged on the day that's typed, and is still there after a reload" {
@@ -111,7 +111,7 @@ test "a delay that's logged after midnight is on the new day, and can follow one
   expect balance(tab) == ["3", "0", "3", "0"]
   tab.click("Previous day")
   expect balance(tab) == ["4", "4", "0", "0"]
-  tab.click(css("nav a", text: "Faults"))
+  go_to(tab, "Faults")
   expect rows(tab) == ["1 Sticking door at Mill 1 4 3 7"]
 }
 
@@ -232,7 +232,7 @@ test "a delay that's saved just after midnight lands on a page that knows it's t
   expect heading(tab) == "Tuesday, March 2, 2027" and tab.is_disabled("Today")
   expect tab.texts(css(".day-strip .chart-foot span"))
     == ["Feb 3", "Minutes lost each day", "Mar 2"]
-  tab.click(css("nav a", text: "Faults"))
+  go_to(tab, "Faults")
   tab.click("30 days")
   expect balance(tab) == ["4", "0", "0", "4"]
 }

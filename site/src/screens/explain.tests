@@ -4,7 +4,7 @@ import ../rules/log { Entry }
 import ../rules/network { Network }
 import ../testing {
   balance, choose, days_ago, go_to, import_csv, logged, logged_twice, offer_csv, open_empty,
-  open_with, ranking, store,
+  open_with, ranking, store, suggestions,
 }
 
 with test_tabs
@@ -66,14 +66,14 @@ test "each delay has the daybook's suggestions, and leads to its place there" {
     "08:03 Train 3 at Quay 9 min Same train, cleared 28 min before",
   ]
   tab.click(css(".effect a", text: "Train 3 at Quay"))
-  expect tab.texts(css(".suggestions li > div")) == shown[..2]
+  expect suggestions(tab) == shown[..2]
 }
 
 test "a suggestion shows the earlier delay's minutes, and only a fault of its own" {
   tab = open_with(logged_twice() + [logged("new", 1, 804, "Mill", "6", 2)])
   of_door = "08:00 Train 1 at Mill 2 min · Sticking door Same place, cleared 2 min before"
   tab.click(role(:link, "08:04, train 6"))
-  expect tab.texts(css(".suggestions li > div")) == [of_door]
+  expect suggestions(tab) == [of_door]
 
   // The minutes of 08:05 all end up with the door, but it has no fault itself.
   tab.click(role(:link, "08:12, train 4"))
@@ -82,7 +82,7 @@ test "a suggestion shows the earlier delay's minutes, and only a fault of its ow
   tab.type("Place", "Quay")
   tab.click("Save")
   tab.click("Show 4 more suggestions")
-  for_train_4 = tab.texts(css(".suggestions li > div"))
+  for_train_4 = suggestions(tab)
   expect for_train_4.has("08:05 Train 3 at Quay 9 min Same place, still going on")
   go_to(tab, "To explain")
   expect offers(tab) == [of_door] + for_train_4

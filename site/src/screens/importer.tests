@@ -1,6 +1,8 @@
 import test_tabs { BrowserTab, css, open_tab, role, wait }
 import ../rules/examples { file_a }
-import ../testing { balance, choose, go_to, import_csv, morning, offer_csv, open_empty, open_with }
+import ../testing {
+  alerts, balance, choose, go_to, import_csv, morning, offer_csv, open_empty, open_with,
+}
 
 with test_tabs
 
@@ -86,7 +88,7 @@ test "each refused row is listed, and stays refused however long the preview is 
 
 fn refusal_of(tab: BrowserTab, file: [u8]) -> Text {
   offer_csv(tab, file)
-  reason = tab.texts(css("dialog .alert"))[0]
+  reason = alerts(tab)[0]
   tab.click("Close")
   reason
 }
@@ -137,7 +139,7 @@ test "the preview warns that it can't recognize a delay that couldn't be read" {
   if is_damaged { tab.store_file("delays/loose", "?".bytes) }
   tab.reload()
   offer_csv(tab, file_a)
-  expect tab.count(css("dialog .alert")) == Int(is_damaged)
+  expect alerts(tab).size == Int(is_damaged)
 }
 
 test "every refused row of a long list can be read on a phone" {

@@ -1,19 +1,12 @@
 import test_tabs { BrowserTab, css, role }
 import ../rules/log { Entry, KeptMinutes }
-import ../testing { logged, open_with }
+import ../testing { logged, open_with, ranking }
 
 with test_tabs
 
 fn origins_of(tab: BrowserTab, row: Str) -> List<Text> {
   tab.click(role(:link, row))
   tab.texts(css(".origins li"))
-}
-
-fn ranking(tab: BrowserTab) -> List<Text> {
-  tab.click(css("nav a", text: "Faults"))
-  totals = tab.texts(css(".harm"))
-  faults = tab.texts(css("tbody a"))
-  List.filled_by(faults.size, i => "{faults[i]} {totals[i]}")
 }
 
 test "a spare minute goes to the origin that began first, though it came by the later cause" {

@@ -1,5 +1,5 @@
-import test_tabs { BrowserTab, css, open_tab, role, wait }
-import ../testing { balance, choose, days_ago, go_to, logged, morning, open_with }
+import test_tabs { BrowserTab, css, open_tab, wait }
+import ../testing { alerts, balance, choose, days_ago, go_to, logged, morning, open_with }
 
 with test_tabs
 
@@ -7,7 +7,7 @@ fn submit(tab: BrowserTab, name: Str, stations: Str) -> List<Text> {
   tab.type("Name", name)
   tab.type("Stations", stations)
   tab.click("Save")
-  tab.texts(css("dialog .alert"))
+  alerts(tab)
 }
 
 test "a new line makes its stations neighbors, however they're capitalized" {
@@ -41,7 +41,7 @@ test "a line can be renamed and removed, and its delays stay" {
   tab.click("Remove Loop")
   tab.click(css("dialog .danger"))
   expect tab.is_visible("There are no lines yet")
-  tab.click(role(:link, "Faults"))
+  go_to(tab, "Faults")
   expect balance(tab)[0] == "26"
 }
 
@@ -78,7 +78,7 @@ test "editing a line changes just the fields that were changed in its own form" 
 
 test "the browser asks before Back loses a line that's being typed, and not if none is" {
   tab = open_with([])
-  tab.click(role(:link, "Lines"))
+  go_to(tab, "Lines")
   tab.click("Add a line")
   tab.back()
   expect tab.browser_messages().is_empty()

@@ -1,7 +1,8 @@
 import test_tabs { BrowserTab, css, open_tab, role, wait }
 import ../rules/log { Entry }
 import ../testing {
-  balance, go_to, import_csv, logged, logged_twice, open_with, ranking, rows, store, two_lines,
+  alerts, balance, go_to, import_csv, logged, logged_twice, open_with, ranking, rows, store,
+  suggestions, two_lines,
 }
 
 with test_tabs
@@ -134,8 +135,6 @@ test "following a chain stays on the day, but a merge turns the page, and Back r
   expect tab.is_visible("Nothing is logged for this day")
 }
 
-fn alerts(tab: BrowserTab) -> List<Text> { tab.texts(css("dialog .alert")) }
-
 fn delete_in_another_tab(id: Str) {
   open_tab("/?day=2027-02-28&delay={id}").click("Delete")
   wait(2s)
@@ -230,7 +229,7 @@ test "the copy's dismissed suggestions are forgotten, and those of the one that 
   ])
   start_at(tab, "08:06, train 3")
   tab.click("Merge")
-  expect tab.texts(css(".suggestions li > div")).map(text => copy text[..5]) == ["08:00"]
+  expect suggestions(tab).map(text => copy text[..5]) == ["08:00"]
 }
 
 test "importing a merged copy's row again logs it afresh" {
