@@ -1,4 +1,4 @@
-import test_tabs { css, open_tab, wait }
+import test_tabs { css }
 import ./testing { days_ago, open_with, six_weeks }
 
 with test_tabs
@@ -29,15 +29,4 @@ test "random use never panics" {
   address =
     ["/?day={days_ago(1)}", "/faults", "/hotspots", "/search", "/lines", "/explain"][each(0..6)]
   open_with(six_weeks(), address: address).run_random_steps(25)
-}
-
-test "every screen fits a phone and a tablet" {
-  set_time_limit(120s)
-  tab = open_tab("/")
-  tab.resize(each(360, 780), 740)
-  for screen in ["Daybook", "To explain", "Faults", "Hotspots", "Search", "Lines"] {
-    tab.click(css("nav a", text: screen))
-    wait(1s)
-    expect tab.count(css(".panel")) > 0 and not tab.overflows_horizontally(css("html"))
-  }
 }

@@ -38,6 +38,7 @@ fn expect_each_screen_to_fit(tab: BrowserTab, width: Int, height: Int, daybook: 
     go_to(tab, screen)
     expect_fit(tab, width, height, daybook)
     expect tab.texts(css(".shell > header [aria-current]")) == [screen]
+    expect tab.count(css(".panel")) > 0
   }
 }
 
@@ -122,12 +123,13 @@ test "on a touch screen, a tapped delay comes into view, and the bars stay clear
   expect_fit(tab, 375, 740, "My daybook")
 }
 
-test "with a mouse, every screen of both daybooks fits the narrowest window" {
+test "with a mouse, every screen of both daybooks fits a narrow window" {
   set_time_limit(120s)
-  tab = open_twenty(320, 740, has_touch: false)
-  expect_each_screen_to_fit(tab, 320, 740, "My daybook")
+  width = each(320, 360, 780)
+  tab = open_twenty(width, 740, has_touch: false)
+  expect_each_screen_to_fit(tab, width, 740, "My daybook")
   choose(tab, "The sample subway")
-  expect_each_screen_to_fit(tab, 320, 740, "Sample")
+  expect_each_screen_to_fit(tab, width, 740, "Sample")
 }
 
 test "a wide screen has the page's name and all nine controls in one row" {
