@@ -124,17 +124,9 @@ pub fn with_broken_link() -> List<Entry> {
   ]
 }
 
-// The ticket's cases begin with no delays, on this line.
-pub fn open_empty() -> BrowserTab {
-  tab = open_with([], address: "/search")
-  line = Line {
-    name: "One",
-    color: :red,
-    stations: ["Mill", "Quay", "Park", "Zoo", "Dock", "Hill"],
-  }
-
-  tab.store(:local, "lines", json.encode(Network { lines: [line] }))
-  tab
+// Opens Search in a daybook with no delays. Its one line has every place in `five_delays_csv`.
+pub fn open_for_import() -> BrowserTab {
+  open_with([], address: "/search", lines: Network { lines: two_lines.lines[..1] })
 }
 
 pub fn go_to(tab: BrowserTab, screen: Str) { tab.click(css(".shell > header nav a", text: screen)) }

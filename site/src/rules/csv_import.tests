@@ -1,5 +1,5 @@
 import ./clock { minutes_per_day }
-import ./examples { file_a, two_days }
+import ./examples { five_delays_csv, two_days }
 import ./csv_export { to_csv }
 import ./trace { Ledger }
 
@@ -22,7 +22,7 @@ fn reading_of(row: Str) -> Reading {
 }
 
 test "each row gives a delay, whatever ends its lines" {
-  expect told(file_a.replace("\n", each("\n", "\r\n", "\r"))) == [
+  expect told(five_delays_csv.replace("\n", each("\n", "\r\n", "\r"))) == [
     "2: 2027-02-28 08:00|Mill|1|2|doors||",
     "3: 2027-02-28 08:01|Zoo|2|4|alarm||",
     "4: 2027-02-28 08:03|quay|3|9|||Held, doors open",
@@ -94,10 +94,10 @@ test "a fault is any of the form's names, in any capitals" {
 test "a file is refused whole, with its own reason" {
   exported = to_csv(Ledger.of(two_days()), two_days().timeline())
   expect read_csv(exported, nine) fails BadFile.exported
-  expect read_csv(concat([file_a, [u8(0xe2)], "telet"]), nine) fails BadFile.not_utf8
-  expect read_csv(file_a.replace(`open"`, "open"), nine) fails BadFile.not_csv(_)
-  expect read_csv(file_a.replace("Minutes", "Mins"), nine) fails BadFile.lacks(["Minutes"])
-  expect read_csv(file_a.replace("Note", "time"), nine) fails BadFile.doubles("Time")
+  expect read_csv(concat([five_delays_csv, [u8(0xe2)], "telet"]), nine) fails BadFile.not_utf8
+  expect read_csv(five_delays_csv.replace(`open"`, "open"), nine) fails BadFile.not_csv(_)
+  expect read_csv(five_delays_csv.replace("Minutes", "Mins"), nine) fails BadFile.lacks(["Minutes"])
+  expect read_csv(five_delays_csv.replace("Note", "time"), nine) fails BadFile.doubles("Time")
   expect read_csv("", nine) fails BadFile.lacks(["Day", "Time", "Place", "Train", "Minutes"])
 }
 

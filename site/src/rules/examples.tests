@@ -75,8 +75,9 @@ pub fn drawn_log(drawn: [Drawn]) -> Log {
   log
 }
 
-// The ticket's file A.
-pub const file_a = """
+// A door and an alarm may both have held train 3 at Quay, which is late again at Hill. Nothing
+// explains train 4. Some of the cells are written loosely, as a spreadsheet's may be.
+pub const five_delays_csv = """
   Day,Time,Place,Train,Minutes,Fault,Driver,Note
   2027-02-28,08:00,Mill,1,2,Sticking door,,
   2027-02-28,08:01,Zoo,2,4,passenger alarm,,

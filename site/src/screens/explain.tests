@@ -1,17 +1,18 @@
 import test_tabs { BrowserTab, css, open_tab, role, wait }
-import ../rules/examples { file_a }
+import ../rules/examples { five_delays_csv }
 import ../rules/log { Entry }
 import ../rules/network { Network }
 import ../testing {
-  balance, choose, days_ago, go_to, import_csv, logged, logged_twice, offer_csv, open_empty,
+  balance, choose, days_ago, go_to, import_csv, logged, logged_twice, offer_csv, open_for_import,
   open_with, ranking, store, suggestions,
 }
 
 with test_tabs
 
-fn after_case_1() -> BrowserTab {
-  tab = open_empty()
-  import_csv(tab, file_a)
+// Train 3's delay at Quay has two suggestions, and its delay at Hill has one.
+fn open_with_two_waiting() -> BrowserTab {
+  tab = open_for_import()
+  import_csv(tab, five_delays_csv)
   go_to(tab, "To explain")
   tab
 }
@@ -53,7 +54,7 @@ test "README.md's example leads from four delays to the ranking of their faults"
 }
 
 test "each delay has the daybook's suggestions, and leads to its place there" {
-  tab = after_case_1()
+  tab = open_with_two_waiting()
   expect total(tab) == ["2 delays, 12 minutes"]
   expect tab.texts(css(".effect")) == [
     "Train 3 at Quay Feb 28, 2027, 08:03 · 9 min",
@@ -89,7 +90,7 @@ test "a suggestion shows the earlier delay's minutes, and only a fault of its ow
 }
 
 test "a delay leaves the list with its last suggestion, and no minute moves" {
-  tab = after_case_1()
+  tab = open_with_two_waiting()
   tab.click("Dismiss {held}")
   expect total(tab) == ["1 delay, 9 minutes"]
   tab.click("Dismiss {door}")
@@ -145,8 +146,8 @@ fn balance_on_faults(tab: BrowserTab) -> List<Text> {
   found
 }
 
-test "ticks count only once they're accepted, and are then one step (case 2)" {
-  tab = after_case_1()
+test "ticks count only once they're accepted, and are then one step" {
+  tab = open_with_two_waiting()
   expect count_ticks(tab) == 0 and tab.is_disabled("Accept ticked (0 links)")
   tab.click("Tick the likeliest")
   expect [door, alarm, held].map(it => tab.is_checked(it)) == [true, false, true]
@@ -164,7 +165,7 @@ test "ticks count only once they're accepted, and are then one step (case 2)" {
 }
 
 test "a tick can be taken off, and the likeliest join those that are there" {
-  tab = after_case_1()
+  tab = open_with_two_waiting()
   tab.click(alarm)
   tab.click("Tick the likeliest")
   tab.click(held)
@@ -176,8 +177,8 @@ test "a tick can be taken off, and the likeliest join those that are there" {
   expect balance_on_faults(tab) == ["23", "6", "9", "8"]
 }
 
-test "changing the period clears the ticks, even of delays that stay (case 7)" {
-  tab = after_case_1()
+test "changing the period clears the ticks, even of delays that stay" {
+  tab = open_with_two_waiting()
   tab.click(door)
   tab.type("From", "2027-03-01")
   tab.press("enter")
@@ -192,8 +193,8 @@ test "changing the period clears the ticks, even of delays that stay (case 7)" {
   expect total(tab) == ["1 delay, 9 minutes"] and balance_on_faults(tab) == ["23", "6", "0", "17"]
 }
 
-test "a tick goes for good with its suggestion, when another tab deletes the cause (case 8)" {
-  tab = after_case_1()
+test "a tick goes for good with its suggestion, when another tab deletes the cause" {
+  tab = open_with_two_waiting()
   tab.click("Tick the likeliest")
   if each(false, true) { tab.hide() }
   other = open_tab("/?day=2027-02-28")
@@ -212,7 +213,7 @@ test "a tick goes for good with its suggestion, when another tab deletes the cau
 }
 
 test "a dismissed suggestion comes back unticked" {
-  tab = after_case_1()
+  tab = open_with_two_waiting()
   tab.click("Tick the likeliest")
   tab.click("Dismiss {door}")
   tab.click("Undo")
@@ -246,7 +247,7 @@ test "when another tab adds an earlier day, only the tick that's pushed off the 
 }
 
 test "the screen is for the open daybook, and a switch clears its ticks" {
-  tab = after_case_1()
+  tab = open_with_two_waiting()
   tab.click("Tick the likeliest")
   choose(tab, "The sample subway")
   tab.back()
@@ -259,7 +260,7 @@ test "the screen is for the open daybook, and a switch clears its ticks" {
 }
 
 test "Ctrl+Z takes back an Accept, though its button has gone" {
-  tab = after_case_1()
+  tab = open_with_two_waiting()
   tab.click("Tick the likeliest")
   tab.click("Accept ticked (2 links)")
   expect listed(tab).is_empty()

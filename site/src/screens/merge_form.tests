@@ -26,7 +26,7 @@ fn causes(tab: BrowserTab) -> List<Text> {
 
 const causes_before: List<Text> = ["", "", "08:00", "08:00 08:01", "08:06", "08:05 08:06"]
 
-test "the one that stays takes over the copy's links, as one step (case 1)" {
+test "the one that stays takes over the copy's links, as one step" {
   tab = open_with(logged_twice())
   expect ranking(tab) == ["Sticking door at Mill 19", "Passenger alarm at Zoo 13"]
   before = rows(tab)
@@ -52,7 +52,7 @@ test "the one that stays takes over the copy's links, as one step (case 1)" {
   expect balance(tab) == ["24", "6", "18", "0"] and causes(tab) == merged
 }
 
-test "the later one can be the one that stays (case 2)" {
+test "the later one can be the one that stays" {
   tab = open_with(logged_twice())
   start_at(tab, "08:05, train 3")
   tab.click("Merge")
@@ -61,7 +61,7 @@ test "the later one can be the one that stays (case 2)" {
   expect ranking(tab) == ["Passenger alarm at Zoo 15", "Sticking door at Mill 8"]
 }
 
-test "the one that stays keeps the minutes that it would have lost anyway (case 3)" {
+test "the one that stays keeps the minutes that it would have lost anyway" {
   var entries = logged_twice()
   (entries[2].kept, entries[3].kept) = (3, 5)
   tab = open_with(entries)
@@ -77,7 +77,7 @@ fn around_noon() -> List<Entry> {
     + [logged("zoo", 1, 1200, "Zoo", "9", 3), logged("ten", 1, 1200, "Park", "10", 4)]
 }
 
-test "the same train's delays are offered, nearest first, or it says that there are none (case 5)" {
+test "the same train's delays are offered, nearest first, or it says that there are none" {
   tab = open_with(around_noon(), address: "/?day=2027-02-28&delay=1200")
   tab.click("Logged twice")
   expect offers(tab) == [
@@ -99,7 +99,7 @@ test "the same train's delays are offered, nearest first, or it says that there 
   expect offers(tab).is_empty() and tab.is_disabled("Merge")
 }
 
-test "the page turns to the day of the one that stays, which takes the copy's fault (case 6)" {
+test "the page turns to the day of the one that stays, which takes the copy's fault" {
   tab = open_with([
     logged("late", 2, 2359, "Dock", "7", 5),
     logged("early", 1, 1, "Dock", "7", 4, fault: :signal),
@@ -142,7 +142,7 @@ fn delete_in_another_tab(id: Str) {
 
 const pick_is_gone = "The one that was picked has been deleted or changed."
 
-test "nothing is merged once another tab has deleted the one that would stay (case 4)" {
+test "nothing is merged once another tab has deleted the one that would stay" {
   tab = open_with(logged_twice())
   start_at(tab, "08:06, train 3")
   pick(tab, "08:05 Quay 9 min")
