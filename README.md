@@ -66,13 +66,14 @@ it passes on, or that nothing crashes. Those in app.stet rest on Stet's experime
 
 - That holds in every daybook, even one from storage or a backup. Loading leaves out just the links
   that have no earlier cause.
-- A correction, a link or a merge of logged delays is refused just when it would break this rule.
-  Then nothing changes.
+- A correction, or a link or a merge of two logged delays, is refused just when it would break this
+  rule. Then nothing changes.
 
 **Suggested links count only after a controller accepts them.**
 
 - Only **Accept**, the field that links an earlier delay, and **Accept ticked** can make a link. The
-  last makes just those that are ticked on the page, and changes no delay's details.
+  last makes just those that are ticked on the page, and changes no delay's details. A merge only
+  moves links.
 - The sample and a backup come with their own links. The sample's delays are never saved into your
   daybook, and a backup is restored only after a yes.
 - Undo brings back exactly the daybook from before the last step, if nothing else has changed it,
@@ -86,7 +87,8 @@ it passes on, or that nothing crashes. Those in app.stet rest on Stet's experime
 
 - Each row that was read is new, repeated or refused. One that isn't refused is new unless it's a
   repeat, so importing the same rows straight afterward adds nothing.
-- Each new row becomes one delay, with its time, minutes, fault and note. No link changes.
+- Each new row becomes one delay, with its time, minutes, fault and note, and no links. No other
+  link changes.
 - No delay is read from a row that runs beyond its headings.
 
 **A merge takes just the copy's minutes out of the total, and changes no third delay's details.**
@@ -172,8 +174,9 @@ alarm 6. If that train has a fault of its own, it isn't ranked unless the delay 
 ### Suggestions and links
 
 - An earlier delay is suggested if it had the same train and ended at most 45 minutes before, had
-  the same driver and ended at most four hours before, or was up to three stops away along one line
-  and ended at most 10 minutes before. One that has been accepted or dismissed isn't suggested.
+  the same driver and ended at most four hours before, or was at the same place or up to three stops
+  away along one line and ended at most 10 minutes before. One that has been accepted or dismissed
+  isn't suggested.
 - The four likeliest are shown. Each has the earlier delay's minutes, and its own fault if it has
   one.
 - The field that links an earlier delay finds it by its day, time, train, place or driver, and shows
