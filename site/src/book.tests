@@ -170,6 +170,17 @@ test "saved lines that are damaged are reported" {
   expect tab.texts(css("main .alert")) == ["The saved lines couldn't be read, and are left out."]
 }
 
+test "damage is reported only in the daybook that has it" {
+  (in_sample, is_sample_damaged) = (each(false, true), each(false, true))
+  tab = open_with(morning())
+  open_book(tab, in_sample)
+  prefix = if is_sample_damaged { "sample-" } else { "" }
+  tab.store_file("{prefix}delays/damaged", `{}`.bytes)
+  tab.store(:local, "{prefix}lines", `{"lines":[{"name":"One"}]}`)
+  wait(2s)
+  expect tab.count(css("main .alert")) == if in_sample == is_sample_damaged { 2 } else { 0 }
+}
+
 fn correct_start(tab: BrowserTab, row: Str, at: Str) {
   tab.click(role(:link, row))
   tab.click("Correct")

@@ -146,6 +146,40 @@ fn balance_on_faults(tab: BrowserTab) -> List<Text> {
   found
 }
 
+test "a line brings its suggestions at once, and neither adding nor removing it moves a minute" {
+  tab = open_with([], lines: Network {})
+  file = """
+    Day,Time,Place,Train,Minutes,Fault
+    2026-11-02,08:00,Mill,1,2,Sticking door
+    2026-11-02,08:05,Quay,2,4,
+    """
+  import_csv(tab, file)
+  expect balance_on_faults(tab) == ["6", "2", "0", "4"] and tab.is_visible(nothing_waiting)
+
+  go_to(tab, "Lines")
+  tab.click("Add a line")
+  tab.type("Name", "One")
+  tab.type("Stations", "Mill\nQuay")
+  tab.click("Save")
+  go_to(tab, "To explain")
+  tab.click("08:00 Train 1 at Mill for 08:05 Train 2 at Quay")
+  expect listed(tab) == ["Train 2 at Quay"] and offers(tab).size == 1
+  expect balance_on_faults(tab) == ["6", "2", "0", "4"]
+
+  tab.click("Tick the likeliest")
+  tab.click("Accept ticked (1 link)")
+  expect balance_on_faults(tab) == ["6", "2", "4", "0"]
+  go_to(tab, "Lines")
+  tab.click("Remove One")
+  tab.click(css("dialog .danger"))
+  expect balance_on_faults(tab) == ["6", "2", "4", "0"]
+
+  tab.click("Undo")
+  expect balance_on_faults(tab) == ["6", "2", "0", "4"] and tab.is_visible(nothing_waiting)
+  go_to(tab, "Lines")
+  expect tab.is_visible("There are no lines yet")
+}
+
 test "ticks count only once they're accepted, and are then one step" {
   tab = open_with_two_waiting()
   expect count_ticks(tab) == 0 and tab.is_disabled("Accept ticked (0 links)")

@@ -1,6 +1,6 @@
 import test_tabs { BrowserTab, css }
 import ../rules/network { Network }
-import ../testing { logged, nine_doors, open_with, six_weeks }
+import ../testing { go_to, logged, nine_doors, open_with, six_weeks }
 
 with test_tabs
 
@@ -67,4 +67,16 @@ test "with no lines there's no map, and the grid has the eight worst places unti
   expect tab.texts(css(".grid .name")) == worst
   tab.click("Show all 9 places")
   expect tab.texts(css(".grid .name")) == worst + ["P1 1"]
+}
+
+test "the map shows a line's new stations at once" {
+  tab = open_hotspots()
+  expect tab.texts(css(".station")) == ["Mill", "Quay", "Park"]
+  go_to(tab, "Lines")
+  tab.click("Edit One")
+  tab.type("Stations", "Park\nZoo")
+  tab.click("Save")
+  go_to(tab, "Hotspots")
+  expect tab.texts(css(".station")) == ["Park", "Zoo"]
+  expect tab.texts(css(".grid .name strong")) == ["13", "10"]
 }
