@@ -67,6 +67,16 @@ class Tab:
         }}""")
 
 
+def go_to(tab, screen):
+    tab.click("nav a", screen)
+    tab.wait_for("title", f"{screen} ·")
+
+
+def choose(tab, item):
+    tab.click("[aria-label='Daybook menu']")
+    tab.click("[role^=menuitem]", item)
+
+
 @contextlib.contextmanager
 def open_site():
     chromium = os.environ.get("CHROME_PATH") or shutil.which("chromium") or sys.exit("No Chromium.")

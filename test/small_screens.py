@@ -5,7 +5,7 @@ Unlike a page test's window, this one grows with a page that's too wide, as a ph
 a mouse it has a scrollbar.
 """
 import json, pathlib, sys
-from chromium import open_site
+from chromium import choose, go_to, open_site
 
 # The narrowest screen, some phones either way up, and both sides of each width where the styles change.
 WIDTHS = [320, 359, 360, 375, 412, 640, 641, 768, 769, 1023, 1024, 1120, 1121, 1280]
@@ -61,11 +61,6 @@ def check(tab, scene, sizes, daybook):
                 misfits.append(f"{daybook}, {scene}, {width} by {height}, {'touch' if is_touch else 'mouse'}: {found}")
 
 
-def go_to(tab, screen):
-    tab.click("nav a", screen)
-    tab.wait_for("title", f"{screen} ·")
-
-
 def open_a_delay(tab):
     go_to(tab, "Search")
     tab.click("tbody tr:nth-child(3) a")
@@ -91,11 +86,6 @@ def check_dialog(tab, scene, daybook, opened="dialog"):
     for kind in ["keyDown", "keyUp"]:
         tab.call("Input.dispatchKeyEvent", type=kind, key="Escape", windowsVirtualKeyCode=27)
     tab.wait_for(f"body:not(:has({opened}))")
-
-
-def choose(tab, item):
-    tab.click("[aria-label='Daybook menu']")
-    tab.click("[role^=menuitem]", item)
 
 
 def check_dialogs(tab, daybook):
