@@ -8,6 +8,10 @@ from datetime import datetime, timedelta
 from chromium import choose, go_to, open_site
 
 DELAYS = 100_000
+SCREENS = ["Daybook", "To explain", "Faults", "Hotspots", "Search"]
+
+# This is plenty to draw a line with, and too few to go through the delays.
+FEW_CALLS = DELAYS // 2
 
 too_slow = []
 
@@ -33,16 +37,22 @@ def count_saved(tab):
     })""")
 
 
-def wait_until_saved(tab, delays):
+def wait_until(tab, is_ready):
     deadline = time.monotonic() + 120
-    while count_saved(tab) != delays:
-        assert time.monotonic() < deadline, "the delays weren't saved"
+    while not is_ready():
+        assert time.monotonic() < deadline, "the page didn't catch up"
         time.sleep(0.2)
     tab.wait_for_paint()
 
 
+def wait_until_saved(tab, delays):
+    wait_until(tab, lambda: count_saved(tab) == delays)
+
+
 def reload(tab):
-    tab.run("document.body.replaceChildren()")
+    # The address lags behind the screen after many quick visits, since browsers limit its changes.
+    wait_until(tab, lambda: tab.run("document.querySelector('nav [aria-current]').pathname == location.pathname"))
+    tab.run("document.body.replaceChildren()")  # So the old page isn't taken for the new one.
     tab.call("Page.reload")
     tab.wait_for(".panel")
 
@@ -77,10 +87,24 @@ def add_line(tab):
     save_line(tab, "Add a line", ["A", "B"])
 
 
+def edit_line(tab):
+    save_line(tab, "Edit", ["P1", "P2", "P3"])
+
+
 def remove_line(tab):
     tab.click("main button", "Remove")
     tab.click("dialog button", "Remove")
     tab.wait_for("main", "no lines yet")
+
+
+def add_line_elsewhere(tab):
+    """The page hears a frame's write as it would another tab's."""
+    lines = json.dumps({"lines": [{"name": "Two", "color": "blue", "stations": ["C", "D"]}]})
+    tab.run(f"""{{
+      const frame = document.head.appendChild(document.createElement("iframe"))
+      frame.contentWindow.localStorage.setItem("lines", {json.dumps(lines)})
+    }}""")
+    tab.wait_for(".station", "D")
 
 
 def calls_to_open(tab, screen):
@@ -95,15 +119,31 @@ def check_faults_after(tab, change, totals):
     go_to(tab, "Lines")
     usual = calls_to_open(tab, "Faults")
     change(tab)
-    expect_at_most(usual + DELAYS // 2, calls_for(tab, go_to, "Faults"), f"Faults after {change.__name__}")
+    expect_at_most(usual + FEW_CALLS, calls_for(tab, go_to, "Faults"), f"Faults after {change.__name__}")
     assert tab.texts(".balance dd") == totals
+
+
+def check_screens_after(tab, change, limit):
+    """Starts and ends on Lines. The limit is for the change itself, so the work can't just move there."""
+    # It's the first change after one to the delays that's at risk.
+    saved = count_saved(tab)
+    tab.click("[aria-label=Undo]" if saved < DELAYS else "[aria-label=Redo]")
+    wait_until_saved(tab, DELAYS if saved < DELAYS else DELAYS - 1)
+    for screen in SCREENS:
+        go_to(tab, screen)
+    go_to(tab, "Lines")
+
+    usual = {screen: calls_to_open(tab, screen) for screen in SCREENS}
+    expect_at_most(limit, calls_for(tab, change), change.__name__)
+    for screen in SCREENS:
+        expect_at_most(usual[screen] + FEW_CALLS, calls_to_open(tab, screen), f"{screen} after {change.__name__}")
 
 
 with open_site() as tab:
     tab.wait_for("#detail")
     tab.call("Profiler.enable")
     tab.call("Profiler.startPreciseCoverage", callCount=True)
-    reload(tab)
+    reload(tab)  # Only code that's loaded from now on is counted.
 
     go_to(tab, "Lines")
     choose(tab, "Back up or restore")
@@ -124,5 +164,15 @@ with open_site() as tab:
     wait_until_saved(tab, DELAYS - 1)
     go_to(tab, "Faults")
     check_faults_after(tab, add_line, ["399,990", "79,997", "319,993", "0"])
+
+    # A save goes through the delays once, for the spellings of their places.
+    go_to(tab, "Lines")
+    check_screens_after(tab, edit_line, 35 * DELAYS)
+    check_screens_after(tab, remove_line, FEW_CALLS)
+    check_screens_after(tab, add_line, 35 * DELAYS)
+    check_screens_after(tab, add_line_elsewhere, FEW_CALLS)
+
+    # Lines opens once the delays have been read from storage, without waiting for their links' check.
+    expect_at_most(150 * DELAYS, calls_for(tab, reload), "a reload on Lines")
 
 sys.exit("\n".join(too_slow) or 0)
