@@ -111,7 +111,7 @@ it passes on, or that nothing crashes. Those in app.stet rest on Stet's experime
   format of backups, and all that happens between tabs.
 - How an import splits a file into cells, which other rows it refuses, what makes a repeat and which
   repeats differ, and which daybook gets it.
-- Search, the CSV export, how the page fits a screen, and where it scrolls to.
+- Search, the CSV export, the page's speed, how it fits a screen, and where it scrolls to.
 
 The page tests compare figures, lists and charts with answers that were worked out by hand. The
 tracing is also compared with a slow model, a fault's history with the ranking's figures, and
@@ -354,6 +354,10 @@ turn of the page takes under 0.05 seconds, and an Accept or a dismissal about 0.
 a delay in every minute. A merge takes about 0.7 in the tests' build. With 100,000 delays on 3,000
 trains, By train and picking a row each take about 0.4 seconds.
 
+A change to the lines makes no screen slower to open. With 100,000 delays, Faults opens in about 0.1
+seconds either way. Saving a line takes under 0.1, or about 0.4 if it's the first thing to need the
+delays since they were loaded or changed, as after a reload on Lines.
+
 ## The code
 
 The program is in site/src.
@@ -368,7 +372,8 @@ The program is in site/src.
 `stet test --scripts` runs the tests and the scripts in test/, which need Python and Chromium.
 test/small_screens.py and frame.tests check the fit, and the script also tries very long names and
 very large figures. test/large_daybook.py times the screens with 100,000 delays. It allows each step
-two seconds, or on a slow machine, three times as long as By place takes.
+two seconds, or on a slow machine, three times as long as By place takes. test/line_changes.py
+counts the page's calls with that many, to check that a change to the lines slows no screen.
 
 The page uses Stet's look, icons, data table, dialogs, toasts, menus, tooltips, combobox, shortcuts
 and uploads. These parts might have fitted, but were left:

@@ -43,7 +43,7 @@ claim before records.daybooks.save(log, daybook) {
 }
 
 spec fn is_loaded(log: Log, daybook: Daybook) -> Bool {
-  any records.daybooks.load(from) returned loaded { from == daybook and identical(loaded.log, log) }
+  any records.daybooks.load(from) returned loaded { from == daybook and identical(loaded, log) }
 }
 
 spec fn adds_only_accepted(was: Log, now: Log) -> Bool {

@@ -42,11 +42,10 @@ task remember_daybook {
 pub live is_loading = @daybooks.is_loading or (@is_sample and not @shelf.value.is_sample_written)
 pub live is_unavailable = @daybooks.is_unavailable
 
-live contents = @daybooks.load(@opened)
-pub live current = @contents.log
-pub live network = @contents.network
-pub live unreadable_delays = @contents.unreadable_delays
-pub live are_lines_unreadable = @contents.are_lines_unreadable
+pub live current = @daybooks.load(@opened)
+pub live network = @daybooks.load_lines(@opened)
+pub live unreadable_delays = @daybooks.count_unreadable(@opened)
+pub live are_lines_unreadable = @daybooks.are_lines_unreadable(@opened)
 
 pub live is_all_read =
   not (@is_loading or @is_unavailable or @are_lines_unreadable) and @unreadable_delays == 0
@@ -55,7 +54,9 @@ pub live timeline = @current.timeline()
 pub live ledger = Ledger.of(@current)
 
 // An import or a restore goes into one's own daybook, whichever is open.
-pub live own = @daybooks.load(:own)
+pub live own_log = @daybooks.load(:own)
+pub live own_network = @daybooks.load_lines(:own)
+pub live own_unreadable_delays = @daybooks.count_unreadable(:own)
 pub live own_size = @daybooks.own_size
 
 task write_sample_once {
@@ -137,7 +138,7 @@ pub fn keep(id: Id, minutes: KeptMinutes) {
 
 // A change that's refused saves nothing.
 fn revise<E>(label: Str, make_change: fn(edit Log) fails E) fails E {
-  was = @daybooks.load(@opened).log
+  was = @daybooks.load(@opened)
   var revised = copy was
   make_change(edit revised)
   @history.add(label, was, revised)
@@ -150,10 +151,10 @@ pub fn change_network<E>(make_change: pure fn(edit Network) fails E) fails E {
 
 pub fn undo() {
   toasts.show("Undid {@history.next_undo() else return}.")
-  @daybooks.save(@history.undo(@daybooks.load(@opened).log), @opened)
+  @daybooks.save(@history.undo(@daybooks.load(@opened)), @opened)
 }
 
 pub fn redo() {
   toasts.show("Redid {@history.next_redo() else return}.")
-  @daybooks.save(@history.redo(@daybooks.load(@opened).log), @opened)
+  @daybooks.save(@history.redo(@daybooks.load(@opened)), @opened)
 }

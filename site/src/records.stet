@@ -9,30 +9,37 @@ import ./sample/city
 // The sample is saved apart from a controller's own daybook, so trying things in it does no harm.
 pub type Daybook = own | sample
 
-// What could be read of a daybook, and what couldn't.
-pub data Contents { log: Log, network: Network, unreadable_delays: Int, are_lines_unreadable: Bool }
-
 // This is the only place that picks between the two daybooks' stores. A store can't be kept in a
-// variable or handed to a closure, so each of the four functions has its own `match`.
+// variable or handed to a closure, so each function has its own `match`.
+//
+// Each part of a daybook is read by itself. If one value held them all, a change to any part would
+// count as a change to a large log, and every figure would be worked out again.
 pub helper daybooks(on.outside_change: Daybook) {
   live own_delays = storage.records<Entry>("delays", on.outside_change: on.outside_change(:own))
   live own_lines = storage.slot("lines", Network {})
-  live own = store(@own_delays, @own_lines)
+  live own = store(@own_delays)
 
   live sample_delays =
     storage.records<Entry>("sample-delays", on.outside_change: on.outside_change(:sample))
 
   live sample_lines = storage.slot("sample-lines", city.subway)
-  live sample = store(@sample_delays, @sample_lines)
+  live sample = store(@sample_delays)
 
   pub live is_loading = @own_delays.is_loading or @sample_delays.is_loading
   pub live is_unavailable = @own_delays.is_unavailable
   pub live own_size = @own_delays.all.size
 
-  pub fn load(daybook: Daybook) -> Contents {
+  pub fn load(daybook: Daybook) -> Log {
     match daybook {
-      :own => @own.contents
-      :sample => @sample.contents
+      :own => @own.log
+      :sample => @sample.log
+    }
+  }
+
+  pub fn count_unreadable(daybook: Daybook) -> Int {
+    match daybook {
+      :own => @own_delays.unreadable.size
+      :sample => @sample_delays.unreadable.size
     }
   }
 
@@ -40,6 +47,20 @@ pub helper daybooks(on.outside_change: Daybook) {
     match daybook {
       :own => @own.save(log)
       :sample => @sample.save(log)
+    }
+  }
+
+  pub fn load_lines(daybook: Daybook) -> Network {
+    match daybook {
+      :own => @own_lines.value
+      :sample => @sample_lines.value
+    }
+  }
+
+  pub fn are_lines_unreadable(daybook: Daybook) -> Bool {
+    match daybook {
+      :own => @own_lines.is_unreadable
+      :sample => @sample_lines.is_unreadable
     }
   }
 
@@ -58,16 +79,9 @@ pub helper daybooks(on.outside_change: Daybook) {
   }
 }
 
-// One daybook. Nothing in here can reach the other.
-helper store(delays: storage.records<Entry>, lines: storage.slot<Network>) {
-  live log = Log.of(delays.all.values())
-
-  pub live contents = Contents {
-    log: @log,
-    network: lines.value,
-    unreadable_delays: delays.unreadable.size,
-    are_lines_unreadable: lines.is_unreadable,
-  }
+// One daybook's delays. Nothing in here can reach the lines, or the other daybook.
+helper store(delays: storage.records<Entry>) {
+  pub live log = Log.of(delays.all.values())
 
   // It compares the log with the records and not with the loaded log, which has no trace of a link
   // that was left out.

@@ -65,8 +65,8 @@ view Refused(name: Str, reason: Str, on.close) {
 
 view Preview(name: Str, rows: [Row], on.close) {
   // It follows the daybook, so what another tab logs meanwhile isn't logged again.
-  live known = KnownNames.of(book.own.log.timeline(), book.own.network)
-  live judged = judge(rows, book.own.log, @known)
+  live known = KnownNames.of(book.own_log.timeline(), book.own_network)
+  live judged = judge(rows, book.own_log, @known)
   live counts = Counts.of(@judged)
   live remarks = @judged.filter_map(remark_on)
 
@@ -94,7 +94,7 @@ view Preview(name: Str, rows: [Row], on.close) {
           "The new rows go into your own daybook, with no links. Any others are skipped."
         }
       </p>
-      if book.is_unavailable or book.own.unreadable_delays > 0 {
+      if book.is_unavailable or book.own_unreadable_delays > 0 {
         <p class="alert warning">
           "Some of your daybook couldn't be read, and a row that repeats any of that counts as new."
         </p>
